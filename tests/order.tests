@@ -1,0 +1,38 @@
+import lazysort { LazySort }
+import ./helpers { Shape, cards_of, fully_sorted, is_lower }
+
+test "the smallest come first, and ties keep their original order" {
+  var words = LazySort<Text>.new(["pear", "fig", "plum", "apple", "yam", "kiwi"])
+  expect words.smallest(4, (a, b) => a.size < b.size) == ["fig", "yam", "pear", "plum"]
+  expect words.nth(5, (a, b) => a.size < b.size) == "apple"
+  expect words.items == ["pear", "fig", "plum", "apple", "yam", "kiwi"]
+}
+
+test "a count may be zero or too large, and a rank that's out of range finds nothing" {
+  cards = cards_of([2, 1])
+  var sort = LazySort(cards)
+  expect sort.smallest(0, is_lower).is_empty()
+  expect sort.smallest(Int.max_value(), is_lower) == [cards[1], cards[0]]
+  expect sort.nth(each(Int.min_value(), -1, 2, Int.max_value()), is_lower) is none
+}
+
+test "any list's smallest are the start of a full sort" (values: List<Int>, count: u8) {
+  cards = cards_of(values)
+  var sort = LazySort(cards)
+  expect sort.smallest(count, is_lower) == fully_sorted(cards).first_items(count)
+}
+
+// The sizes are on both sides of each point where the algorithm changes its method.
+test "each rank is right when it's the first to be asked for" {
+  cards = each(Shape.all).cards(each(0, 1, 2, 8, 9, 10, 63, 64, 65, 150))
+  for rank, expected in fully_sorted(cards) {
+    var sort = LazySort(cards)
+    expect sort.nth(rank, is_lower) == expected
+  }
+}
+
+test "reading everything gives a full sort" {
+  cards = each(Shape.all).cards(5000)
+  var sort = LazySort(cards)
+  expect sort.smallest(cards.size, is_lower) == fully_sorted(cards)
+}
