@@ -16,6 +16,8 @@ pub type LazySort<T> {
   // A rank is settled once `order` has its final value there, with the lower ranks' items all to
   // its left. So each run between two settled ranks can be sorted by itself, or never.
   settled: List<Bool>,
+  // How many items `next` and `next_items` have handed out.
+  pub readonly taken: Size,
 }
 
 // Takes the items, and compares none of them yet.
@@ -25,8 +27,36 @@ pub fn LazySort.new(take items: List<T>) -> LazySort<T> {
     items,
     order: List.filled_by(size, position => position),
     settled: List.filled(size, false),
+    taken: 0,
   }
 }
+
+// Returns how many items `next` and `next_items` have yet to hand out.
+pub fn LazySort.remaining(self) -> Size { @items.size - @taken }
+
+// Hands out the smallest item that hasn't been taken yet, or none if all of them have.
+pub fn LazySort.next<T: Copy, E>(edit self, before: fn(T, T) -> Bool fails E) -> T? fails E {
+  item = try @nth(@taken, before)
+  @taken += 1
+  item
+}
+
+// Hands out the next `count` items in order, or all that remain if there are fewer. If `before`
+// fails, none of them is taken.
+pub fn LazySort.next_items<T: Copy, E>(
+  edit self,
+  count: Int,
+  before: fn(T, T) -> Bool fails E,
+) -> List<T> fails E {
+  require count >= 0
+
+  end = @taken + min(count, @remaining())
+  found = @items_between(@taken, end, before)
+  @taken = end
+  found
+}
+
+// The requests below are about all of the items, taken or not, and take none of them.
 
 // Returns the item that a stable sort would put at this index, or none if there's no such index.
 pub fn LazySort.nth<T: Copy, E>(edit self, rank: Int, before: fn(T, T) -> Bool fails E) -> T?
