@@ -20,6 +20,9 @@ pub type LazySort<T> {
   pub readonly taken: Size,
 }
 
+// The two middle items of the sorted order. For an odd count they're the same item.
+pub data Median<T> { lower: T, upper: T }
+
 // Takes the items, and compares none of them yet.
 pub fn LazySort.new(take items: List<T>) -> LazySort<T> {
   size = items.size
@@ -74,6 +77,44 @@ pub fn LazySort.smallest<T: Copy, E>(
   require count >= 0
 
   @items_between(0, min(count, @items.size), before)
+}
+
+// Returns the middle of the sorted order, or none if there are no items.
+pub fn LazySort.median<T: Copy, E>(edit self, before: fn(T, T) -> Bool fails E) -> Median<T>?
+    fails E {
+  if @items.is_empty() { return none }
+  lower = @position_at((@items.size - 1) / 2, before)
+  upper = @position_at(@items.size / 2, before)
+  Median { lower: @items[lower], upper: @items[upper] }
+}
+
+// Returns every item that ties for least, in their original order.
+pub fn LazySort.least<T: Copy, E>(edit self, before: fn(T, T) -> Bool fails E) -> List<T> fails E {
+  if @items.is_empty() { return [] }
+  first = @position_at(0, before)
+  var end = 1
+  while end < @items.size {
+    position = @position_at(end, before)
+    if before(@items[first], @items[position]) { break }
+    end += 1
+  }
+
+  @items_between(0, end, before)
+}
+
+// Returns every item that ties for greatest, in their original order.
+pub fn LazySort.greatest<T: Copy, E>(edit self, before: fn(T, T) -> Bool fails E) -> List<T>
+    fails E {
+  if @items.is_empty() { return [] }
+  var start = @items.size - 1
+  last = @position_at(start, before)
+  while start > 0 {
+    position = @position_at(start - 1, before)
+    if before(@items[position], @items[last]) { break }
+    start -= 1
+  }
+
+  @items_between(start, @items.size, before)
 }
 
 fn LazySort.items_between<T: Copy, E>(

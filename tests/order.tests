@@ -1,4 +1,4 @@
-import lazysort { LazySort }
+import lazysort { LazySort, Median }
 import ./helpers { Shape, cards_of, fully_sorted, is_lower }
 
 test "the smallest come first, and ties keep their original order" {
@@ -35,4 +35,33 @@ test "reading everything gives a full sort" {
   cards = each(Shape.all).cards(5000)
   var sort = LazySort(cards)
   expect sort.smallest(cards.size, is_lower) == fully_sorted(cards)
+}
+
+test "the median is the middle item of an odd count, and both middle items of an even one" {
+  var odd = LazySort<Int>.new([5, 1, 3]), even = LazySort<Int>.new([5, 1, 3, 8])
+  expect odd.median((a, b) => a < b) == Median { lower: 3, upper: 3 }
+  expect even.median((a, b) => a < b) == Median { lower: 3, upper: 5 }
+}
+
+test "ties at the median are settled by position" {
+  cards = cards_of([1, 1, 1, 0, 1, 1])
+  var sort = LazySort(cards)
+  expect sort.median(is_lower) == Median { lower: cards[1], upper: cards[2] }
+}
+
+test "the least and the greatest have all of their ties, in their original order" {
+  var words = LazySort<Text>.new(["yam", "lemon", "plum", "fig", "apple"])
+  expect words.least((a, b) => a.size < b.size) == ["yam", "fig"]
+  expect words.greatest((a, b) => a.size < b.size) == ["lemon", "apple"]
+}
+
+test "if all of the items tie, each is both least and greatest" {
+  cards = Shape.all_equal.cards(each(0, 1, 100))
+  var sort = LazySort(cards)
+  expect sort.greatest(is_lower) == cards and sort.least(is_lower) == cards
+}
+
+test "an empty list has no median" {
+  var sort = LazySort(cards_of([]))
+  expect sort.median(is_lower) is none
 }

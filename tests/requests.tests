@@ -1,4 +1,4 @@
-import lazysort { LazySort }
+import lazysort { LazySort, Median }
 import ./helpers { Card, Shape, cards_of, fully_sorted, is_lower }
 
 test "each request carries on where the last one stopped" {
@@ -19,7 +19,14 @@ test "pages of any size add up to a full sort" {
   expect read_so_far == fully_sorted(cards)
 }
 
-type Request = next | next_items(u8) | nth(u8) | smallest(u8)
+type Request = next | next_items(u8) | nth(u8) | smallest(u8) | median | least | greatest
+
+// Drops an item from each end until one or two are left.
+fn plain_median(sorted: [Card]) -> Median<Card>? {
+  var rest = sorted
+  while rest.size > 2 { rest = rest[1..rest.size - 1] }
+  Median { lower: try rest.first(), upper: try rest.last() }
+}
 
 // Makes a request, and checks its answer against the plain version: a sorted list and a count.
 fn check<E>(
@@ -47,6 +54,18 @@ fn check<E>(
     :smallest(count) => {
       found = sort.smallest(count, before)
       expect found == sorted.first_items(count)
+    }
+    :median => {
+      found = sort.median(before)
+      expect found == plain_median(sorted)
+    }
+    :least => {
+      found = sort.least(before)
+      expect found == sort.items.filter(card => card.value == sorted[0].value)
+    }
+    :greatest => {
+      found = sort.greatest(before)
+      expect found == sort.items.filter(card => card.value == sorted[sorted.size - 1].value)
     }
   }
 }
