@@ -1,5 +1,7 @@
 // The steps of a quickselect. The items never move. Each step rearranges a run of their positions.
 
+import arrays
+
 // A run of up to this many is quicker to sort than to split.
 pub const short_run = 8
 
@@ -26,12 +28,28 @@ pub fn sort_short<T, E>(items: [T], edit run: [Int], before: fn(T, T) -> Bool fa
 }
 
 // Chooses a pivot and returns the index where it belongs, with all that precede it to its left and
-// the rest to its right.
+// the rest to its right. It takes linear time, and leaves an eighth or more of the run on each
+// side.
+//
+// A bad pivot is replaced at once, even if the caller only wants its short side. The long side
+// would be left to the next request, and a series of those could take quadratic time.
 pub fn split<T, E>(items: [T], edit run: [Int], before: fn(T, T) -> Bool fails E) -> Int fails E {
   require run.size > short_run
 
-  split_around(items, edit run, sampled_pivot(items, run, before), before)
+  guess = split_around(items, edit run, sampled_pivot(items, run, before), before)
+  if is_balanced(guess, run.size) { return guess }
+
+  pivot_at = median_of_medians(items, edit run, before)
+  sure = split_around(items, edit run, pivot_at, before)
+  if is_balanced(sure, run.size) { return sure }
+
+  // Only a `before` that contradicts itself gets here, as `<` does on floats with a NaN among them.
+  // No pivot can be trusted then, but a full sort still ends in good time.
+  run.sort_with((a, b) => precedes(items, a, b, before))
+  run.size / 2
 }
+
+fn is_balanced(pivot_at: Int, size: Size) -> Bool { size / 8 <= pivot_at < size - size / 8 }
 
 // Splits a run as `split` does, around the item at the index `pivot_at`.
 fn split_around<T, E>(
@@ -66,10 +84,13 @@ fn sampled_pivot<T, E>(items: [T], run: [Int], before: fn(T, T) -> Bool fails E)
     return middle_of(items, run, quarter, 2 * quarter, 3 * quarter, before)
   }
 
-  step = run.size / 10
-  left = middle_of(items, run, step, 4 * step, 7 * step, before)
-  center = middle_of(items, run, 2 * step, 5 * step, 8 * step, before)
-  right = middle_of(items, run, 3 * step, 6 * step, 9 * step, before)
+  // One sample comes from each ninth of the run, each at a different offset. Evenly spaced ones
+  // would all hit the same part of a pattern that repeats, such as sorted batches of equal size.
+  ninth = run.size / 9
+  at = arrays.map([0, 1, 2, 3, 4, 5, 6, 7, 8], i => i * ninth + i * i * ninth / 81)
+  left = middle_of(items, run, at[0], at[3], at[6], before)
+  center = middle_of(items, run, at[1], at[4], at[7], before)
+  right = middle_of(items, run, at[2], at[5], at[8], before)
   middle_of(items, run, left, center, right, before)
 }
 
@@ -85,4 +106,37 @@ fn middle_of<T, E>(
   a_precedes_b = precedes(items, run[a], run[b], before)
   if a_precedes_b != precedes(items, run[a], run[c], before) { return a }
   if a_precedes_b == precedes(items, run[b], run[c], before) { b } else { c }
+}
+
+// Returns the index of an item that has about three tenths or more of the run on each side of it,
+// whatever the input. It's the median of the medians of groups of five.
+fn median_of_medians<T, E>(items: [T], edit run: [Int], before: fn(T, T) -> Bool fails E) -> Int
+    fails E {
+  require run.size > short_run
+
+  groups = run.size / 5
+  for group in 0..groups {
+    start = 5 * group
+    sort_short(items, edit run[start..start + 5], before)
+    run.swap(group, start + 2)
+  }
+
+  select(items, edit run[..groups], groups / 2, before)
+  groups / 2
+}
+
+// Moves the item that belongs at this index to it. The splits aren't remembered, since they're
+// only of a sample.
+fn select<T, E>(items: [T], edit sample: [Int], wanted: Int, before: fn(T, T) -> Bool fails E)
+    fails E {
+  require 0 <= wanted < sample.size
+
+  var from = 0, to = sample.size
+  while to - from > short_run {
+    pivot = from + split(items, edit sample[from..to], before)
+    if pivot == wanted { return }
+    if pivot < wanted { from = pivot + 1 } else { to = pivot }
+  }
+
+  sort_short(items, edit sample[from..to], before)
 }

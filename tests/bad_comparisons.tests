@@ -1,0 +1,40 @@
+// With a comparison that isn't a valid order, the order of the results is unspecified. Each item
+// still comes out once, and in good time.
+import lazysort { LazySort }
+import random
+
+fn check_each_comes_out_once(size: Size, before: fn(Int, Int) -> Bool) {
+  positions = List.filled_by(size, position => position)
+  var sort = LazySort(positions)
+  _ = sort.median(before)
+  _ = sort.greatest(before)
+  _ = sort.least(before)
+  expect sort.next_items(size, before).sorted() == positions
+}
+
+test "a comparison that answers at random loses nothing" (size: u8, seed: u8, eagerness: u8) {
+  var rng = random.new(seed)
+  check_each_comes_out_once(size, (_, _) => rng.below(255) < eagerness)
+}
+
+test "floats with NaNs among them are all handed out" {
+  var rng = random.new(1)
+  one_in = each(1, 2, 20)
+  floats = List.filled_by(1000, _ => if rng.below(one_in) == 0 { F64.nan() } else { rng.float() })
+  check_each_comes_out_once(floats.size, (a, b) => floats[a] < floats[b])
+}
+
+// A pivot is in one comparison after another, and this liar puts any such item first. No choice of
+// pivot helps against that.
+test "a comparison that lies about every pivot can't make the sort quadratic" {
+  size = 4000
+  var previous = (0, 0), comparisons = 0
+  check_each_comes_out_once(size, (a, b) => {
+    comparisons += 1
+    is_repeated = a == previous.0 or a == previous.1
+    previous = (a, b)
+    is_repeated
+  })
+
+  expect comparisons <= size * size.bit_width().pow(2)
+}

@@ -1,0 +1,129 @@
+// Each split does a fixed amount of other work for each comparison, so these tests count
+// comparisons in place of time.
+import lazysort { LazySort }
+import ./helpers { Card, Shape, fully_sorted, is_lower }
+
+// McIlroy's adversary ("A Killer Adversary for Quicksort", 1999). It decides each item's value only
+// when it has to, so as to make every pivot a bad one. Its answers are always those of a valid
+// order.
+type Adversary {
+  values: List<Int>,
+  decided: Int = 0,
+  suspect: Int = 0,
+  direction: Direction,
+  comparisons: Int = 0,
+}
+
+// Whether the adversary puts the pivots at the low end or the high end.
+type Direction = low | high
+
+const undecided = Int.max_value()
+
+fn Adversary.new(size: Size, direction: Direction) -> Adversary {
+  Adversary { values: List.filled(size, undecided), direction }
+}
+
+fn Adversary.before(edit self, a: Int, b: Int) -> Bool {
+  @comparisons += 1
+  if @values[a] == undecided and @values[b] == undecided {
+    @values[if a == @suspect { a } else { b }] = @decided
+    @decided += 1
+  }
+
+  if @values[a] == undecided { @suspect = a } else if @values[b] == undecided { @suspect = b }
+  @is_lower(a, b)
+}
+
+fn Adversary.is_lower(self, a: Int, b: Int) -> Bool {
+  match @direction {
+    :low => @values[a] < @values[b]
+    :high => @values[a] > @values[b]
+  }
+}
+
+fn positions(size: Size) -> List<Int> { List.filled_by(size, position => position) }
+
+fn k_log_k(k: Int) -> Int { k * k.bit_width() }
+
+// With no fallback for bad pivots, the adversary forces hundreds of comparisons an item at this
+// size.
+const hostile_size = 8000
+
+test "hostile input: the first k take linear time plus k log k, even one at a time" {
+  count = each(1, 100, hostile_size / 10, hostile_size)
+  var adversary = Adversary(hostile_size, each(Direction.all))
+  var sort = LazySort(positions(hostile_size))
+  found = List.filled_by(
+    count,
+    _ => sort.next((a, b) => adversary.before(a, b)) else panic("too few items"),
+  )
+  expect adversary.comparisons <= 7 * hostile_size + k_log_k(count)
+
+  var sorted = positions(hostile_size)
+  sorted.sort_with((a, b) => adversary.is_lower(a, b))
+  expect found == sorted[..count]
+}
+
+test "hostile input: a median takes linear time" {
+  size = each(hostile_size / 8, hostile_size)
+  var adversary = Adversary(size, each(Direction.all)), sort = LazySort(positions(size))
+  median = try sort.median((a, b) => adversary.before(a, b))
+  expect adversary.comparisons <= 7 * size
+
+  var sorted = positions(size)
+  sorted.sort_with((a, b) => adversary.is_lower(a, b))
+  expect median.lower == sorted[size / 2 - 1] and median.upper == sorted[size / 2]
+}
+
+fn counted(edit comparisons: Int, a: Card, b: Card) -> Bool {
+  comparisons += 1
+  is_lower(a, b)
+}
+
+test "ordinary input: the first k take about three comparisons an item, plus k log k" {
+  size = 8000
+  count = each(1, 100, size)
+  var sort = LazySort(each(Shape.all).cards(size)), comparisons = 0
+  _ = sort.next_items(count, (a, b) => counted(edit comparisons, a, b))
+  expect comparisons <= 3 * size + k_log_k(count)
+}
+
+test "ordinary input: a median takes about three comparisons an item" {
+  size = 8000
+  var sort = LazySort(each(Shape.all).cards(size)), comparisons = 0
+  _ = sort.median((a, b) => counted(edit comparisons, a, b))
+  expect comparisons <= 3 * size
+}
+
+test "reading in pages makes no more comparisons than reading all at once" {
+  cards = each(Shape.all).cards(2000)
+  var paged = LazySort(cards), whole = LazySort(cards), in_pages = 0, at_once = 0
+  for _ in 0..50 {
+    _ = paged.next_items(10, (a, b) => counted(edit in_pages, a, b))
+  }
+
+  _ = whole.next_items(500, (a, b) => counted(edit at_once, a, b))
+  expect in_pages == at_once
+}
+
+test "a rank that has been found is never worked out again" {
+  var sort = LazySort(each(Shape.all).cards(2000)), comparisons = 0
+  median = sort.median(is_lower)
+  page = sort.next_items(30, is_lower)
+  expect sort.smallest(30, (a, b) => counted(edit comparisons, a, b)) == page
+  expect sort.median((a, b) => counted(edit comparisons, a, b)) == median
+  expect comparisons == 0
+}
+
+test "a median leaves less than half of the items for the first page to look at" {
+  cards = each(Shape.all).cards(2000)
+  var sort = LazySort(cards), upper_half_compared = 0
+  upper_half = Set.of(fully_sorted(cards)[999..].map(card => card.id))
+  _ = sort.median(is_lower)
+  _ = sort.next_items(10, (a, b) => {
+    if upper_half.has(a.id) or upper_half.has(b.id) { upper_half_compared += 1 }
+    is_lower(a, b)
+  })
+
+  expect upper_half_compared == 0
+}
