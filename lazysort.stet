@@ -117,6 +117,21 @@ pub fn LazySort.greatest<T: Copy, E>(edit self, before: fn(T, T) -> Bool fails E
   @items_between(start, @items.size, before)
 }
 
+// Returns the positions of `count` items in sorted order, starting at the rank `from`, or fewer if
+// the items run out. It copies no item, so it also suits those that are large or can't be copied.
+pub fn LazySort.positions<T, E>(
+  edit self,
+  from: Int,
+  count: Int,
+  before: fn(T, T) -> Bool fails E,
+) -> List<Int> fails E {
+  require from >= 0, count >= 0
+
+  var found = List<Int>()
+  for rank in from..from + min(count, @items.size - from) { found.push(@position_at(rank, before)) }
+  found
+}
+
 fn LazySort.items_between<T: Copy, E>(
   edit self,
   from: Int,

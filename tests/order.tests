@@ -65,3 +65,31 @@ test "an empty list has no median" {
   var sort = LazySort(cards_of([]))
   expect sort.median(is_lower) is none
 }
+
+test "a page of positions is cut short at the end, however large its numbers are" {
+  var sort = LazySort(cards_of([30, 10, 20]))
+  expect sort.positions(1, Int.max_value(), is_lower) == [2, 0]
+  expect sort.positions(each(3, 4, Int.max_value()), each(0, 1, Int.max_value()), is_lower)
+    .is_empty()
+}
+
+unique type Ticket { holder: Text, price: Int }
+
+test "items that can't be copied are read by their positions" {
+  var tickets =
+    LazySort<Ticket>.new([Ticket { holder: "Ann", price: 9 }, Ticket { holder: "Bo", price: 4 }])
+  cheapest_first = tickets.positions(0, 2, (a, b) => a.price < b.price)
+  expect cheapest_first.map(position => tickets.items[position].holder) == ["Bo", "Ann"]
+}
+
+test "items may be borrowed" {
+  text: Text = "pear fig apple"
+  var words = LazySort(text.words().list())
+  expect words.next((a, b) => a < b) == "apple"
+  expect words.next_items(5, (a, b) => a < b) == ["fig", "pear"]
+}
+
+test "a single request needs no variable" {
+  numbers: List<Int> = [3, 1, 2]
+  expect LazySort(numbers).smallest(2, (a, b) => a < b) == [1, 2]
+}

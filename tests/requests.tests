@@ -19,7 +19,15 @@ test "pages of any size add up to a full sort" {
   expect read_so_far == fully_sorted(cards)
 }
 
-type Request = next | next_items(u8) | nth(u8) | smallest(u8) | median | least | greatest
+type Request =
+  | next
+  | next_items(u8)
+  | nth(u8)
+  | smallest(u8)
+  | positions(u8, u8)
+  | median
+  | least
+  | greatest
 
 // Drops an item from each end until one or two are left.
 fn plain_median(sorted: [Card]) -> Median<Card>? {
@@ -54,6 +62,10 @@ fn check<E>(
     :smallest(count) => {
       found = sort.smallest(count, before)
       expect found == sorted.first_items(count)
+    }
+    :positions(from, count) => {
+      found = sort.positions(from, count, before)
+      expect found == sorted[min(from, sorted.size)..].first_items(count).map(card => card.id)
     }
     :median => {
       found = sort.median(before)
