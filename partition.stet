@@ -44,8 +44,7 @@ pub fn split<T, E>(items: [T], edit run: [Int], before: fn(T, T) -> Bool fails E
   if is_balanced(sure, run.size) { return sure }
 
   // Only a `before` that contradicts itself gets here, as `<` does on floats with a NaN among them.
-  // No pivot can be trusted then, but a full sort still ends in good time.
-  run.sort_with((a, b) => precedes(items, a, b, before))
+  // There's no right order to find then, and a cut in the middle still makes good progress.
   run.size / 2
 }
 

@@ -1,6 +1,6 @@
 import ./tests/helpers { Card, Shape, cards_of, is_lower }
 
-// If this broke, `split` would still give right answers by sorting, but not in linear time.
+// `split` relies on this to tell a valid comparison from one that contradicts itself.
 fn check_median_of_medians(cards: [Card]) {
   var run = List.filled_by(cards.size, position => position)
   pivot_at = median_of_medians(cards, edit run, is_lower)

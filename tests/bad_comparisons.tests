@@ -26,7 +26,7 @@ test "floats with NaNs among them are all handed out" {
 
 // A pivot is in one comparison after another, and this liar puts any such item first. No choice of
 // pivot helps against that.
-test "a comparison that lies about every pivot can't make the sort quadratic" {
+test "a comparison that lies about every pivot still takes n log n time" {
   size = 4000
   var previous = (0, 0), comparisons = 0
   check_each_comes_out_once(size, (a, b) => {
@@ -36,5 +36,5 @@ test "a comparison that lies about every pivot can't make the sort quadratic" {
     is_repeated
   })
 
-  expect comparisons <= size * size.bit_width().pow(2)
+  expect comparisons <= 8 * size * size.bit_width()
 }
