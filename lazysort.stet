@@ -6,6 +6,8 @@
 
 pub module
 
+must only panic explicitly
+
 import ./partition
 
 pub type LazySort<T> {
@@ -19,6 +21,11 @@ pub type LazySort<T> {
   // How many items `next` and `next_items` have handed out.
   pub readonly taken: Size,
 }
+  claim @order.size == @items.size and @settled.size == @items.size and @taken <= @items.size
+
+  // No item is lost or repeated, whatever a comparison does.
+  claim is_permutation(@order, range_list(0, @items.size))
+  claim partition.are_positions(@order, @items.size)
 
 // The two middle items of the sorted order. For an odd count they're the same item.
 pub data Median<T> { lower: T, upper: T }
@@ -150,6 +157,8 @@ fn LazySort.items_between<T: Copy, E>(
 fn LazySort.position_at<T, E>(edit self, rank: Int, before: fn(T, T) -> Bool fails E) -> Int
     fails E {
   require 0 <= rank < @items.size
+  claim terminates
+  claim if succeeds { 0 <= result < @items.size }
 
   if not @settled[rank] { @settle(rank, before) }
   @order[rank]

@@ -12,12 +12,17 @@ const long_run = 64
 // so equal items need no special care anywhere else.
 inline fn precedes<T, E>(items: [T], a: Int, b: Int, before: fn(T, T) -> Bool fails E) -> Bool
     fails E {
+  proved require 0 <= a < items.size, 0 <= b < items.size
+
   // The earlier item stays ahead unless the later one comes before it, so one comparison is enough.
   before(items[max(a, b)], items[min(a, b)]) != (a < b)
 }
 
 // An insertion sort.
 pub fn sort_short<T, E>(items: [T], edit run: [Int], before: fn(T, T) -> Bool fails E) fails E {
+  proved require are_positions(run, items.size)
+  claim is_permutation(run, old run)
+
   for next in 1..run.size {
     var at = next
     while at > 0 and precedes(items, run[at], run[at - 1], before) {
@@ -35,10 +40,15 @@ pub fn sort_short<T, E>(items: [T], edit run: [Int], before: fn(T, T) -> Bool fa
 // would be left to the next request, and a series of those could take quadratic time.
 pub fn split<T, E>(items: [T], edit run: [Int], before: fn(T, T) -> Bool fails E) -> Int fails E {
   require run.size > short_run
+  proved require are_positions(run, items.size)
+  claim is_permutation(run, old run)
+  claim if succeeds { 0 <= result < run.size }
+  decreases (run.size, 1)
 
   guess = split_around(items, edit run, sampled_pivot(items, run, before), before)
   if is_balanced(guess, run.size) { return guess }
 
+  // allow(deep-input): each level of this recursion has a fifth of the items of the last.
   pivot_at = median_of_medians(items, edit run, before)
   sure = split_around(items, edit run, pivot_at, before)
   if is_balanced(sure, run.size) { return sure }
@@ -58,6 +68,9 @@ fn split_around<T, E>(
   before: fn(T, T) -> Bool fails E,
 ) -> Int fails E {
   require 0 <= pivot_at < run.size
+  proved require are_positions(run, items.size)
+  claim is_permutation(run, old run)
+  claim if succeeds { 0 <= result < run.size }
 
   last = run.size - 1
   pivot = run[pivot_at]
@@ -77,6 +90,8 @@ fn split_around<T, E>(
 // Returns the index of an item that's usually near the middle of the run's order.
 fn sampled_pivot<T, E>(items: [T], run: [Int], before: fn(T, T) -> Bool fails E) -> Int fails E {
   require run.size > short_run
+  proved require are_positions(run, items.size)
+  claim if succeeds { 0 <= result < run.size }
 
   if run.size < long_run {
     quarter = run.size / 4
@@ -102,6 +117,9 @@ fn middle_of<T, E>(
   c: Int,
   before: fn(T, T) -> Bool fails E,
 ) -> Int fails E {
+  require 0 <= a < run.size, 0 <= b < run.size, 0 <= c < run.size
+  proved require are_positions(run, items.size)
+
   a_precedes_b = precedes(items, run[a], run[b], before)
   if a_precedes_b != precedes(items, run[a], run[c], before) { return a }
   if a_precedes_b == precedes(items, run[b], run[c], before) { b } else { c }
@@ -112,6 +130,10 @@ fn middle_of<T, E>(
 fn median_of_medians<T, E>(items: [T], edit run: [Int], before: fn(T, T) -> Bool fails E) -> Int
     fails E {
   require run.size > short_run
+  proved require are_positions(run, items.size)
+  claim is_permutation(run, old run)
+  claim if succeeds { 0 <= result < run.size }
+  decreases (run.size, 0)
 
   groups = run.size / 5
   for group in 0..groups {
@@ -129,6 +151,9 @@ fn median_of_medians<T, E>(items: [T], edit run: [Int], before: fn(T, T) -> Bool
 fn select<T, E>(items: [T], edit sample: [Int], wanted: Int, before: fn(T, T) -> Bool fails E)
     fails E {
   require 0 <= wanted < sample.size
+  proved require are_positions(sample, items.size)
+  claim is_permutation(sample, old sample)
+  decreases (sample.size, 2)
 
   var from = 0, to = sample.size
   while to - from > short_run {
@@ -138,4 +163,8 @@ fn select<T, E>(items: [T], edit sample: [Int], wanted: Int, before: fn(T, T) ->
   }
 
   sort_short(items, edit sample[from..to], before)
+}
+
+pub spec fn are_positions(run: [Int], item_count: Int) -> Bool {
+  every position in run { 0 <= position < item_count }
 }
