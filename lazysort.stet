@@ -8,6 +8,7 @@ pub module
 
 must only panic explicitly
 
+import ./proofs/cuts
 import ./partition
 
 pub type LazySort<T> {
@@ -25,7 +26,7 @@ pub type LazySort<T> {
 
   // No item is lost or repeated, whatever a comparison does.
   claim is_permutation(@order, range_list(0, @items.size))
-  claim partition.are_positions(@order, @items.size)
+  claim cuts.are_positions(@order, @items.size)
 
 // The two middle items of the sorted order. For an odd count they're the same item.
 pub data Median<T> { lower: T, upper: T }
@@ -174,12 +175,16 @@ fn LazySort.settle<T, E>(edit self, rank: Int, before: fn(T, T) -> Bool fails E)
   while to < @settled.size and not @settled[to] { to += 1 }
 
   while to - from > partition.short_run {
+    spec was = @order
     pivot = from + partition.split(@items, edit @order[from..to], before)
+    proof cuts.reordering_keeps_positions(was, @order, from, to, @items.size)
     @settled[pivot] = true
     if pivot == rank { return }
     if pivot < rank { from = pivot + 1 } else { to = pivot }
   }
 
+  spec unsorted = @order
   partition.sort_short(@items, edit @order[from..to], before)
+  proof cuts.reordering_keeps_positions(unsorted, @order, from, to, @items.size)
   @settled[from..to].fill(true)
 }

@@ -1,6 +1,9 @@
 // The steps of a quickselect. The items never move. Each step rearranges a run of their positions.
 
 import arrays
+import ./proofs/cuts { are_positions, is_cut, is_in_place, is_rising }
+import ./proofs/medians { is_central, starts_with_medians }
+import ./proofs/ranks { is_valid_order, rank_of }
 
 // A run of up to this many is quicker to sort than to split.
 pub const short_run = 8
@@ -13,6 +16,11 @@ const long_run = 64
 inline fn precedes<T, E>(items: [T], a: Int, b: Int, before: fn(T, T) -> Bool fails E) -> Bool
     fails E {
   proved require 0 <= a < items.size, 0 <= b < items.size
+  claim if succeeds and is_valid_order(items, before) {
+    result == (rank_of(items, a, before) < rank_of(items, b, before))
+  }
+
+  proof ranks.ranks_compare(items, a, b, before)
 
   // The earlier item stays ahead unless the later one comes before it, so one comparison is enough.
   before(items[max(a, b)], items[min(a, b)]) != (a < b)
@@ -22,10 +30,29 @@ inline fn precedes<T, E>(items: [T], a: Int, b: Int, before: fn(T, T) -> Bool fa
 pub fn sort_short<T, E>(items: [T], edit run: [Int], before: fn(T, T) -> Bool fails E) fails E {
   proved require are_positions(run, items.size)
   claim is_permutation(run, old run)
+  claim if succeeds and is_valid_order(items, before) { is_rising(items, run, before) }
 
   for next in 1..run.size {
+    invariant are_positions(run, items.size)
+    invariant if is_valid_order(items, before) {
+      every j in 0..min(next, run.size) {
+        every i in 0..j {
+          rank_of(items, run[i], before) < rank_of(items, run[j], before)
+        }
+      }
+    }
+
     var at = next
     while at > 0 and precedes(items, run[at], run[at - 1], before) {
+      invariant are_positions(run, items.size)
+      invariant if is_valid_order(items, before) {
+        every j in 0..next + 1 {
+          every i in 0..j {
+            j == at or rank_of(items, run[i], before) < rank_of(items, run[j], before)
+          }
+        }
+      }
+
       run.swap(at - 1, at)
       at -= 1
     }
@@ -43,6 +70,8 @@ pub fn split<T, E>(items: [T], edit run: [Int], before: fn(T, T) -> Bool fails E
   proved require are_positions(run, items.size)
   claim is_permutation(run, old run)
   claim if succeeds { 0 <= result < run.size }
+  claim if succeeds { is_balanced(result, run.size) }
+  claim if succeeds and is_valid_order(items, before) { is_in_place(items, run, result, before) }
   decreases (run.size, 1)
 
   guess = split_around(items, edit run, sampled_pivot(items, run, before), before)
@@ -50,7 +79,13 @@ pub fn split<T, E>(items: [T], edit run: [Int], before: fn(T, T) -> Bool fails E
 
   // allow(deep-input): each level of this recursion has a fifth of the items of the last.
   pivot_at = median_of_medians(items, edit run, before)
+  spec unsplit = run
   sure = split_around(items, edit run, pivot_at, before)
+  prove if is_valid_order(items, before) { is_balanced(sure, run.size) } by {
+    medians.counts_around(items, run, sure, before)
+    medians.order_keeps_counts(items, run, unsplit, rank_of(items, run[sure], before), before)
+  }
+
   if is_balanced(sure, run.size) { return sure }
 
   // Only a `before` that contradicts itself gets here, as `<` does on floats with a NaN among them.
@@ -70,13 +105,27 @@ fn split_around<T, E>(
   require 0 <= pivot_at < run.size
   proved require are_positions(run, items.size)
   claim is_permutation(run, old run)
-  claim if succeeds { 0 <= result < run.size }
+  claim if succeeds {
+    0 <= result < run.size and run[result] == (old run)[pivot_at]
+  }
+
+  claim if succeeds and is_valid_order(items, before) { is_in_place(items, run, result, before) }
 
   last = run.size - 1
   pivot = run[pivot_at]
   run.swap(pivot_at, last)
   var ahead = 0
   for at in 0..last {
+    invariant are_positions(run, items.size) and run[last] == pivot and ahead <= at
+    invariant if is_valid_order(items, before) {
+      (every i in 0..ahead {
+        rank_of(items, run[i], before) < rank_of(items, pivot, before)
+      })
+        and every i in ahead..at {
+          rank_of(items, pivot, before) < rank_of(items, run[i], before)
+        }
+    }
+
     // Swapping every time avoids a branch that the processor would mispredict half of the time.
     is_ahead = precedes(items, run[at], pivot, before)
     run.swap(ahead, at)
@@ -84,6 +133,7 @@ fn split_around<T, E>(
   }
 
   run.swap(ahead, last)
+  proof cuts.in_place_means(items, run, ahead, before)
   ahead
 }
 
@@ -133,16 +183,46 @@ fn median_of_medians<T, E>(items: [T], edit run: [Int], before: fn(T, T) -> Bool
   proved require are_positions(run, items.size)
   claim is_permutation(run, old run)
   claim if succeeds { 0 <= result < run.size }
+  claim if succeeds and is_valid_order(items, before) {
+    is_central(items, run, run[result], before)
+  }
+
   decreases (run.size, 0)
 
   groups = run.size / 5
   for group in 0..groups {
+    invariant are_positions(run, items.size) and is_permutation(run, old run)
+    invariant if is_valid_order(items, before) {
+      every rank in 0..items.size { starts_with_medians(items, run, group, rank, before) }
+    }
+
     start = 5 * group
+    spec was = run
     sort_short(items, edit run[start..start + 5], before)
+    proof cuts.reordering_keeps_positions(was, run, start, start + 5, items.size)
+    prove if is_valid_order(items, before) {
+      every rank in 0..items.size {
+        starts_with_medians(items, run.swapped(group, start + 2), group + 1, rank, before)
+      }
+    } by {
+      prove every rank in 0..items.size {
+        starts_with_medians(items, run.swapped(group, start + 2), group + 1, rank, before)
+      } by {
+        medians.one_more_median(items, was, run, group, rank, before)
+      }
+    }
+
     run.swap(group, start + 2)
   }
 
+  spec grouped = run
   select(items, edit run[..groups], groups / 2, before)
+  proof cuts.reordering_keeps_positions(grouped, run, 0, groups, items.size)
+  proof if is_valid_order(items, before) {
+    ranks.rank_in_range(items, run[groups / 2], before)
+    medians.middle_median_is_central(items, grouped, run, before)
+  }
+
   groups / 2
 }
 
@@ -153,18 +233,28 @@ fn select<T, E>(items: [T], edit sample: [Int], wanted: Int, before: fn(T, T) ->
   require 0 <= wanted < sample.size
   proved require are_positions(sample, items.size)
   claim is_permutation(sample, old sample)
+  claim if succeeds and is_valid_order(items, before) { is_in_place(items, sample, wanted, before) }
   decreases (sample.size, 2)
 
   var from = 0, to = sample.size
+  proof cuts.ends_are_cuts(items, sample, before)
   while to - from > short_run {
+    invariant 0 <= from <= wanted < to <= sample.size
+    invariant are_positions(sample, items.size) and is_permutation(sample, old sample)
+    invariant if is_valid_order(items, before) {
+      is_cut(items, sample, from, before) and is_cut(items, sample, to, before)
+    }
+
+    spec was = sample
     pivot = from + split(items, edit sample[from..to], before)
+    proof cuts.reordering_keeps_positions(was, sample, from, to, items.size)
+    proof cuts.cuts_combine(items, was, sample, from, to, before)
     if pivot == wanted { return }
     if pivot < wanted { from = pivot + 1 } else { to = pivot }
   }
 
+  spec unsorted = sample
   sort_short(items, edit sample[from..to], before)
-}
-
-pub spec fn are_positions(run: [Int], item_count: Int) -> Bool {
-  every position in run { 0 <= position < item_count }
+  proof cuts.sorted_run_is_all_cuts(items, sample[from..to], before)
+  proof cuts.cuts_combine(items, unsorted, sample, from, to, before)
 }

@@ -1,0 +1,180 @@
+// What it means for a run of positions to be partly sorted, for the claims. None of this is
+// compiled.
+import ./ranks { is_valid_order, rank_of }
+
+// Whether these are all different, and each is the position of an item.
+pub spec fn are_positions(run: [Int], item_count: Int) -> Bool {
+  (every position in run { 0 <= position < item_count }) and run.all_distinct(position => position)
+}
+
+// Whether everything in `run[..at]` belongs ahead of everything in `run[at..]`.
+pub spec fn is_cut<T: Exact>(items: [T], run: [Int], at: Int, before: fn(T, T) -> Bool) -> Bool {
+  opaque
+  0 <= at <= run.size and every i in 0..at {
+    every j in at..run.size {
+      rank_of(items, run[i], before) < rank_of(items, run[j], before)
+    }
+  }
+}
+
+// Whether `run[at]` is where sorting the run would put it, with the right items on each side.
+pub spec fn is_in_place<T: Exact>(
+  items: [T],
+  run: [Int],
+  at: Int,
+  before: fn(T, T) -> Bool,
+) -> Bool {
+  is_cut(items, run, at, before) and is_cut(items, run, at + 1, before)
+}
+
+// Whether the only change from `was` to `now` is to the order of `from..to`.
+pub spec fn is_reordered(was: [Int], now: [Int], from: Int, to: Int) -> Bool {
+  0 <= from <= to <= was.size
+    and now.size == was.size
+    and (every i in 0..was.size { from <= i < to or now[i] == was[i] })
+    and is_permutation(now[from..to], was[from..to])
+}
+
+pub proof fn ends_are_cuts<T: Exact>(items: [T], run: [Int], before: fn(T, T) -> Bool) {
+  claim is_cut(items, run, 0, before) and is_cut(items, run, run.size, before)
+
+  unfold is_cut(items, run, 0, before)
+  unfold is_cut(items, run, run.size, before)
+}
+
+pub proof fn in_place_means<T: Exact>(items: [T], run: [Int], at: Int, before: fn(T, T) -> Bool) {
+  require 0 <= at < run.size
+  claim is_in_place(items, run, at, before)
+    == ((every i in 0..at {
+      rank_of(items, run[i], before) < rank_of(items, run[at], before)
+    })
+      and every i in at + 1..run.size {
+        rank_of(items, run[at], before) < rank_of(items, run[i], before)
+      })
+
+  unfold is_cut(items, run, at, before)
+  unfold is_cut(items, run, at + 1, before)
+}
+
+proof fn reordering_keeps_cut<T: Exact>(
+  items: [T],
+  was: [Int],
+  now: [Int],
+  from: Int,
+  to: Int,
+  at: Int,
+  before: fn(T, T) -> Bool,
+) {
+  require is_reordered(was, now, from, to), at <= from or at >= to, is_cut(items, was, at, before)
+  claim is_cut(items, now, at, before)
+
+  unfold is_cut(items, was, at, before)
+  unfold is_cut(items, now, at, before)
+  permutation_has_same_items(now[from..to], was[from..to])
+  prove every i in from..to {
+    any j in from..to { was[j] == now[i] }
+  } by {
+    prove now[from..to][i - from] == now[i]
+  }
+}
+
+proof fn inner_cut_is_cut<T: Exact>(
+  items: [T],
+  run: [Int],
+  from: Int,
+  to: Int,
+  at: Int,
+  before: fn(T, T) -> Bool,
+) {
+  require 0 <= from <= at <= to <= run.size,
+    is_cut(items, run, from, before),
+    is_cut(items, run, to, before)
+  require is_cut(items, run[from..to], at - from, before)
+  claim is_cut(items, run, at, before)
+
+  unfold is_cut(items, run, from, before)
+  unfold is_cut(items, run, to, before)
+  unfold is_cut(items, run[from..to], at - from, before)
+  unfold is_cut(items, run, at, before)
+  prove every i in from..to { run[from..to][i - from] == run[i] }
+}
+
+// Work between two cuts spoils no cut outside them, and each cut that it makes holds for the whole.
+pub proof fn cuts_combine<T: Exact>(
+  items: [T],
+  was: [Int],
+  now: [Int],
+  from: Int,
+  to: Int,
+  before: fn(T, T) -> Bool,
+) {
+  require is_reordered(was, now, from, to)
+  claim every at in 0..was.size + 1 {
+    if (at <= from or at >= to) and is_cut(items, was, at, before) {
+      is_cut(items, now, at, before)
+    }
+  }
+
+  claim every at in from..to + 1 {
+    if is_cut(items, was, from, before)
+        and is_cut(items, was, to, before)
+        and is_cut(items, now[from..to], at - from, before) {
+      is_cut(items, now, at, before)
+    }
+  }
+
+  prove every at in 0..was.size + 1 {
+    if (at <= from or at >= to) and is_cut(items, was, at, before) {
+      is_cut(items, now, at, before)
+    }
+  } by {
+    reordering_keeps_cut(items, was, now, from, to, at, before)
+  }
+
+  prove every at in from..to + 1 {
+    if is_cut(items, was, from, before)
+        and is_cut(items, was, to, before)
+        and is_cut(items, now[from..to], at - from, before) {
+      is_cut(items, now, at, before)
+    }
+  } by {
+    inner_cut_is_cut(items, now, from, to, at, before)
+  }
+}
+
+pub proof fn sorted_run_is_all_cuts<T: Exact>(items: [T], run: [Int], before: fn(T, T) -> Bool) {
+  claim if is_rising(items, run, before) {
+    every at in 0..run.size + 1 { is_cut(items, run, at, before) }
+  }
+}
+
+pub spec fn is_rising<T: Exact>(items: [T], run: [Int], before: fn(T, T) -> Bool) -> Bool {
+  every j in 0..run.size {
+    every i in 0..j {
+      rank_of(items, run[i], before) < rank_of(items, run[j], before)
+    }
+  }
+}
+
+pub proof fn reordering_is_permutation(was: [Int], now: [Int], from: Int, to: Int) {
+  require is_reordered(was, now, from, to)
+  claim is_permutation(now, was)
+
+  prove now == was[..from] + now[from..to] + was[to..]
+  prove was == was[..from] + was[from..to] + was[to..]
+}
+
+pub proof fn reordering_keeps_positions(
+  was: [Int],
+  now: [Int],
+  from: Int,
+  to: Int,
+  item_count: Int,
+) {
+  require is_reordered(was, now, from, to), are_positions(was, item_count)
+  claim is_permutation(now, was) and are_positions(now, item_count)
+
+  reordering_is_permutation(was, now, from, to)
+  permutation_distinct(now, was, position => position)
+  permutation_all(now, was, position => 0 <= position < item_count)
+}

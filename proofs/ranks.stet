@@ -1,0 +1,87 @@
+// What a stable sort is, for the claims. None of this is compiled.
+
+// Whether `before` is a strict weak order on these items, as any sort needs it to be.
+pub spec fn is_valid_order<T: Exact>(items: [T], before: fn(T, T) -> Bool) -> Bool {
+  opaque
+  is_strict_weak_order(items, before)
+}
+
+// Whether a stable sort puts the item at position a ahead of the one at b.
+pub spec fn is_ahead<T: Exact>(items: [T], a: Int, b: Int, before: fn(T, T) -> Bool) -> Bool {
+  0 <= a < items.size
+    and 0 <= b < items.size
+    and (before(items[a], items[b]) or (a < b and not before(items[b], items[a])))
+}
+
+// For each position, the index where a stable sort puts its item: the number that are ahead of it.
+pub spec fn rank_of<T: Exact>(items: [T], position: Int, before: fn(T, T) -> Bool) -> Int {
+  opaque
+  range_list(0, items.size).count(other => is_ahead(items, other, position, before))
+}
+
+proof fn count_grows(xs: [Int], f: fn(Int) -> Bool, g: fn(Int) -> Bool) {
+  require every x in xs {
+    if f(x) { g(x) }
+  }
+
+  claim xs.count(f) <= xs.count(g)
+  claim if (any x in xs { g(x) and not f(x) }) { xs.count(f) < xs.count(g) }
+}
+
+proof fn ahead_has_lower_rank<T: Exact>(items: [T], a: Int, b: Int, before: fn(T, T) -> Bool) {
+  require is_valid_order(items, before), is_ahead(items, a, b, before)
+  claim rank_of(items, a, before) < rank_of(items, b, before)
+
+  unfold is_valid_order(items, before)
+  unfold rank_of(items, a, before)
+  unfold rank_of(items, b, before)
+  prove every c in 0..items.size {
+    if is_ahead(items, c, a, before) { is_ahead(items, c, b, before) }
+  } by {
+    order_transitive(items, before, c, b, a)
+    order_transitive(items, before, a, c, b)
+    order_transitive(items, before, b, a, c)
+    order_transitive(items, before, c, a, b)
+    order_transitive(items, before, b, c, a)
+    order_transitive(items, before, a, b, c)
+  }
+
+  order_transitive(items, before, a, a, a)
+  prove range_list(0, items.size)[a] == a
+  count_grows(
+    range_list(0, items.size),
+    other => is_ahead(items, other, a, before),
+    other => is_ahead(items, other, b, before),
+  )
+}
+
+// Comparing two items is the same as comparing their ranks.
+pub proof fn ranks_compare<T: Exact>(items: [T], a: Int, b: Int, before: fn(T, T) -> Bool) {
+  require 0 <= a < items.size, 0 <= b < items.size
+  claim if is_valid_order(items, before) {
+    is_ahead(items, a, b, before) == (rank_of(items, a, before) < rank_of(items, b, before))
+      and (a == b) == (rank_of(items, a, before) == rank_of(items, b, before))
+      and not (before(items[a], items[b]) and before(items[b], items[a]))
+  }
+
+  if is_valid_order(items, before) {
+    unfold is_valid_order(items, before)
+    order_transitive(items, before, a, a, b)
+    if is_ahead(items, a, b, before) { ahead_has_lower_rank(items, a, b, before) }
+    if is_ahead(items, b, a, before) { ahead_has_lower_rank(items, b, a, before) }
+  }
+}
+
+pub proof fn rank_in_range<T: Exact>(items: [T], position: Int, before: fn(T, T) -> Bool) {
+  require is_valid_order(items, before), 0 <= position < items.size
+  claim 0 <= rank_of(items, position, before) < items.size
+
+  ranks_compare(items, position, position, before)
+  unfold rank_of(items, position, before)
+  prove range_list(0, items.size)[position] == position
+  count_grows(
+    range_list(0, items.size),
+    other => is_ahead(items, other, position, before),
+    _ => true,
+  )
+}
