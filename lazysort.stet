@@ -6,9 +6,8 @@
 
 pub module
 
-must only panic explicitly
-
-import ./proofs/cuts
+import ./proofs/cuts { is_cut, is_in_place }
+import ./proofs/ranks { is_valid_order, position_of, stable_sort }
 import ./partition
 
 pub type LazySort<T> {
@@ -33,6 +32,8 @@ pub data Median<T> { lower: T, upper: T }
 
 // Takes the items, and compares none of them yet.
 pub fn LazySort.new(take items: List<T>) -> LazySort<T> {
+  claim identical(result.items, items) and result.taken == 0 and result.is_unsorted()
+
   size = items.size
   LazySort {
     items,
@@ -47,6 +48,14 @@ pub fn LazySort.remaining(self) -> Size { @items.size - @taken }
 
 // Hands out the smallest item that hasn't been taken yet, or none if all of them have.
 pub fn LazySort.next<T: Copy, E>(edit self, before: fn(T, T) -> Bool fails E) -> T? fails E {
+  claim identical(@items, old @items)
+  claim @taken == if succeeds { min(old @taken + 1, @items.size) } else { old @taken }
+  claim if (old self).is_sorting_by(before) { @is_sorting_by(before) }
+  claim if succeeds { (result is not none) == (old @taken < @items.size) }
+  claim if succeeds and (old self).is_sorting_by(before) and result is some(item) {
+    identical(item, @sorted(before)[old @taken])
+  }
+
   item = try @nth(@taken, before)
   @taken += 1
   item
@@ -60,6 +69,12 @@ pub fn LazySort.next_items<T: Copy, E>(
   before: fn(T, T) -> Bool fails E,
 ) -> List<T> fails E {
   require count >= 0
+  claim identical(@items, old @items)
+  claim @taken == if succeeds { min(old @taken + count, @items.size) } else { old @taken }
+  claim if (old self).is_sorting_by(before) { @is_sorting_by(before) }
+  claim if succeeds and (old self).is_sorting_by(before) {
+    identical(result, @sorted(before)[old @taken..@taken])
+  }
 
   end = @taken + min(count, @remaining())
   found = @items_between(@taken, end, before)
@@ -72,6 +87,13 @@ pub fn LazySort.next_items<T: Copy, E>(
 // Returns the item that a stable sort would put at this index, or none if there's no such index.
 pub fn LazySort.nth<T: Copy, E>(edit self, rank: Int, before: fn(T, T) -> Bool fails E) -> T?
     fails E {
+  claim identical(@items, old @items) and @taken == old @taken
+  claim if (old self).is_sorting_by(before) { @is_sorting_by(before) }
+  claim if succeeds { (result is not none) == (0 <= rank < @items.size) }
+  claim if succeeds and (old self).is_sorting_by(before) and result is some(item) {
+    identical(item, @sorted(before)[rank])
+  }
+
   if not (0 <= rank < @items.size) { return none }
   @items[@position_at(rank, before)]
 }
@@ -83,6 +105,11 @@ pub fn LazySort.smallest<T: Copy, E>(
   before: fn(T, T) -> Bool fails E,
 ) -> List<T> fails E {
   require count >= 0
+  claim identical(@items, old @items) and @taken == old @taken
+  claim if (old self).is_sorting_by(before) { @is_sorting_by(before) }
+  claim if succeeds and (old self).is_sorting_by(before) {
+    identical(result, @sorted(before)[..min(count, @items.size)])
+  }
 
   @items_between(0, min(count, @items.size), before)
 }
@@ -134,6 +161,12 @@ pub fn LazySort.positions<T, E>(
   before: fn(T, T) -> Bool fails E,
 ) -> List<Int> fails E {
   require from >= 0, count >= 0
+  claim identical(@items, old @items) and @taken == old @taken
+  claim if (old self).is_sorting_by(before) { @is_sorting_by(before) }
+  claim if succeeds { result.size == max(0, min(count, @items.size - from)) }
+  claim if succeeds and (old self).is_sorting_by(before) {
+    every i, position in result { position == position_of(@items, from + i, before) }
+  }
 
   var found = List<Int>()
   for rank in from..from + min(count, @items.size - from) { found.push(@position_at(rank, before)) }
@@ -147,10 +180,25 @@ fn LazySort.items_between<T: Copy, E>(
   before: fn(T, T) -> Bool fails E,
 ) -> List<T> fails E {
   require 0 <= from <= to <= @items.size
+  claim identical(@items, old @items) and @taken == old @taken
+  claim if (old self).is_sorting_by(before) { @is_sorting_by(before) }
+  claim if succeeds { result.size == to - from }
+  claim if succeeds and (old self).is_sorting_by(before) {
+    identical(result, @sorted(before)[from..to])
+  }
 
   var found = List<T>()
   found.reserve(to - from)
-  for rank in from..to { found.push(@items[@position_at(rank, before)]) }
+  for rank in from..to {
+    invariant identical(@items, old @items) and @taken == old @taken and found.size == rank - from
+    invariant if (old self).is_sorting_by(before) {
+      @is_sorting_by(before)
+        and every i in 0..found.size { identical(found[i], @sorted(before)[from + i]) }
+    }
+
+    found.push(@items[@position_at(rank, before)])
+  }
+
   found
 }
 
@@ -158,26 +206,46 @@ fn LazySort.items_between<T: Copy, E>(
 fn LazySort.position_at<T, E>(edit self, rank: Int, before: fn(T, T) -> Bool fails E) -> Int
     fails E {
   require 0 <= rank < @items.size
+  claim never panics except ["deep recursion"]
   claim terminates
   claim if succeeds { 0 <= result < @items.size }
+  claim identical(@items, old @items) and @taken == old @taken
+  claim if (old self).is_sorting_by(before) { @is_sorting_by(before) }
+  claim if succeeds and (old self).is_sorting_by(before) {
+    result == position_of(@items, rank, before)
+  }
 
   if not @settled[rank] { @settle(rank, before) }
+  proof if @is_sorting_by(before) { cuts.in_place_is_final(@items, @order, rank, before) }
   @order[rank]
 }
 
 // A quickselect within the run that holds this rank, which remembers each pivot as settled.
 fn LazySort.settle<T, E>(edit self, rank: Int, before: fn(T, T) -> Bool fails E) fails E {
-  require 0 <= rank < @items.size
+  require 0 <= rank < @items.size, not @settled[rank]
+  claim identical(@items, old @items) and @taken == old @taken
+  claim if (old self).is_sorting_by(before) { @is_sorting_by(before) }
+  claim if succeeds { @settled[rank] }
 
   // Finding the run's ends costs less than the first split of it.
   var from = rank, to = rank + 1
   while from > 0 and not @settled[from - 1] { from -= 1 }
   while to < @settled.size and not @settled[to] { to += 1 }
 
+  proof cuts.ends_are_cuts(@items, @order, before)
   while to - from > partition.short_run {
+    invariant 0 <= from <= rank < to <= @items.size
+    invariant every at in from..to { not @settled[at] }
+    invariant if (old self).is_sorting_by(before) {
+      @is_sorting_by(before)
+        and is_cut(@items, @order, from, before)
+        and is_cut(@items, @order, to, before)
+    }
+
     spec was = @order
     pivot = from + partition.split(@items, edit @order[from..to], before)
     proof cuts.reordering_keeps_positions(was, @order, from, to, @items.size)
+    proof cuts.cuts_combine(@items, was, @order, from, to, before)
     @settled[pivot] = true
     if pivot == rank { return }
     if pivot < rank { from = pivot + 1 } else { to = pivot }
@@ -186,5 +254,24 @@ fn LazySort.settle<T, E>(edit self, rank: Int, before: fn(T, T) -> Bool fails E)
   spec unsorted = @order
   partition.sort_short(@items, edit @order[from..to], before)
   proof cuts.reordering_keeps_positions(unsorted, @order, from, to, @items.size)
+  proof cuts.sorted_run_is_all_cuts(@items, @order[from..to], before)
+  proof cuts.cuts_combine(@items, unsorted, @order, from, to, before)
   @settled[from..to].fill(true)
+}
+
+// The claims above are written in terms of these definitions, which are never compiled.
+
+// The items as a stable full sort leaves them.
+pub spec fn LazySort.sorted(self, before: fn(T, T) -> Bool) -> [T] { stable_sort(@items, before) }
+
+// Whether `before` is a valid order, and all of the sorting so far agrees with it.
+pub spec fn LazySort.is_sorting_by(self, before: fn(T, T) -> Bool) -> Bool {
+  is_valid_order(@items, before) and every rank, is_settled in @settled {
+    not is_settled or is_in_place(@items, @order, rank, before)
+  }
+}
+
+// Whether nothing has been sorted yet, so that `is_sorting_by` holds of any valid order.
+pub spec fn LazySort.is_unsorted(self) -> Bool {
+  every is_settled in @settled { not is_settled }
 }

@@ -178,3 +178,35 @@ pub proof fn reordering_keeps_positions(
   permutation_distinct(now, was, position => position)
   permutation_all(now, was, position => 0 <= position < item_count)
 }
+
+// In a run of all the positions, one that's in place is at the index of its rank.
+pub proof fn in_place_is_final<T: Exact>(
+  items: [T],
+  order: [Int],
+  at: Int,
+  before: fn(T, T) -> Bool,
+) {
+  require is_valid_order(items, before), are_positions(order, items.size), order.size == items.size
+  require 0 <= at < order.size, is_in_place(items, order, at, before)
+  claim order[at] == ranks.position_of(items, at, before)
+
+  rank = rank_of(items, order[at], before)
+  in_place_means(items, order, at, before)
+  prove every a in 0..items.size { 0 <= rank_of(items, a, before) < items.size } by {
+    ranks.rank_in_range(items, a, before)
+  }
+
+  prove every a in 0..items.size {
+    ranks.position_of(items, rank_of(items, a, before), before) == a
+  } by {
+    ranks.rank_finds_position(items, a, before)
+  }
+
+  pigeonhole_in_range(order[..at], position => rank_of(items, position, before), 0, rank)
+  pigeonhole_in_range(
+    order[at + 1..],
+    position => rank_of(items, position, before),
+    rank + 1,
+    items.size,
+  )
+}

@@ -85,3 +85,66 @@ pub proof fn rank_in_range<T: Exact>(items: [T], position: Int, before: fn(T, T)
     _ => true,
   )
 }
+
+// The position of the item that has this rank.
+pub spec fn position_of<T: Exact>(items: [T], rank: Int, before: fn(T, T) -> Bool) -> Int {
+  opaque
+
+  claim items.size == 0 or 0 <= result < items.size
+
+  range_list(0, items.size).find_where(position => rank_of(items, position, before) == rank) else 0
+}
+
+// The items as a stable full sort leaves them.
+pub spec fn stable_sort<T: Exact>(items: [T], before: fn(T, T) -> Bool) -> [T] {
+  opaque
+
+  claim result.size == items.size
+  claim every rank in 0..items.size {
+    identical(result[rank], items[position_of(items, rank, before)])
+  }
+
+  range_list(0, items.size)
+    .map(rank => if items.size == 0 { never } else { items[position_of(items, rank, before)] })
+}
+
+pub proof fn rank_finds_position<T: Exact>(items: [T], position: Int, before: fn(T, T) -> Bool) {
+  require is_valid_order(items, before), 0 <= position < items.size
+  claim position_of(items, rank_of(items, position, before), before) == position
+
+  rank = rank_of(items, position, before)
+  unfold position_of(items, rank, before)
+  prove range_list(0, items.size)[position] == position
+  ranks_compare(items, position, position_of(items, rank, before), before)
+}
+
+pub proof fn position_has_rank<T: Exact>(items: [T], rank: Int, before: fn(T, T) -> Bool) {
+  require is_valid_order(items, before), 0 <= rank < items.size
+  claim rank_of(items, position_of(items, rank, before), before) == rank
+
+  all = range_list(0, items.size)
+  prove every a in 0..items.size { 0 <= rank_of(items, a, before) < items.size } by {
+    rank_in_range(items, a, before)
+  }
+
+  prove every a in 0..items.size { position_of(items, rank_of(items, a, before), before) == a } by {
+    rank_finds_position(items, a, before)
+  }
+
+  pigeonhole_in_range(all, position => rank_of(items, position, before), 0, items.size)
+}
+
+// No item of a stable sort comes before an earlier one.
+pub proof fn stable_sort_is_in_order<T: Exact>(
+  items: [T],
+  i: Int,
+  j: Int,
+  before: fn(T, T) -> Bool,
+) {
+  require is_valid_order(items, before), 0 <= i <= j < items.size
+  claim not before(stable_sort(items, before)[j], stable_sort(items, before)[i])
+
+  position_has_rank(items, i, before)
+  position_has_rank(items, j, before)
+  ranks_compare(items, position_of(items, j, before), position_of(items, i, before), before)
+}
