@@ -117,6 +117,14 @@ pub fn LazySort.smallest<T: Copy, E>(
 // Returns the middle of the sorted order, or none if there are no items.
 pub fn LazySort.median<T: Copy, E>(edit self, before: fn(T, T) -> Bool fails E) -> Median<T>?
     fails E {
+  claim identical(@items, old @items) and @taken == old @taken
+  claim if (old self).is_sorting_by(before) { @is_sorting_by(before) }
+  claim if succeeds { (result is none) == @items.is_empty() }
+  claim if succeeds and (old self).is_sorting_by(before) and result is some(middle) {
+    identical(middle.lower, @sorted(before)[(@items.size - 1) / 2])
+      and identical(middle.upper, @sorted(before)[@items.size / 2])
+  }
+
   if @items.is_empty() { return none }
   lower = @position_at((@items.size - 1) / 2, before)
   upper = @position_at(@items.size / 2, before)
@@ -125,30 +133,65 @@ pub fn LazySort.median<T: Copy, E>(edit self, before: fn(T, T) -> Bool fails E) 
 
 // Returns every item that ties for least, in their original order.
 pub fn LazySort.least<T: Copy, E>(edit self, before: fn(T, T) -> Bool fails E) -> List<T> fails E {
+  claim identical(@items, old @items) and @taken == old @taken
+  claim if (old self).is_sorting_by(before) { @is_sorting_by(before) }
+  claim if succeeds and (old self).is_sorting_by(before) {
+    result.size <= @items.size
+      and identical(result, @sorted(before)[..result.size])
+      and every rank, item in @sorted(before) {
+        (rank < result.size) == not before(@sorted(before)[0], item)
+      }
+  }
+
   if @items.is_empty() { return [] }
   first = @position_at(0, before)
   var end = 1
   while end < @items.size {
+    invariant identical(@items, old @items) and @taken == old @taken and 1 <= end <= @items.size
+    invariant if (old self).is_sorting_by(before) {
+      @is_sorting_by(before)
+        and (end == 1 or not before(@sorted(before)[0], @sorted(before)[end - 1]))
+    }
+
     position = @position_at(end, before)
     if before(@items[first], @items[position]) { break }
     end += 1
   }
 
+  proof if (old self).is_sorting_by(before) { ranks.ties_for_least(@items, end, before) }
   @items_between(0, end, before)
 }
 
 // Returns every item that ties for greatest, in their original order.
 pub fn LazySort.greatest<T: Copy, E>(edit self, before: fn(T, T) -> Bool fails E) -> List<T>
     fails E {
+  claim identical(@items, old @items) and @taken == old @taken
+  claim if (old self).is_sorting_by(before) { @is_sorting_by(before) }
+  claim if succeeds and (old self).is_sorting_by(before) {
+    result.size <= @items.size
+      and identical(result, @sorted(before)[@items.size - result.size..])
+      and every rank, item in @sorted(before) {
+        (rank >= @items.size - result.size) == not before(item, @sorted(before)[@items.size - 1])
+      }
+  }
+
   if @items.is_empty() { return [] }
   var start = @items.size - 1
   last = @position_at(start, before)
   while start > 0 {
+    invariant identical(@items, old @items) and @taken == old @taken and 0 <= start < @items.size
+    invariant if (old self).is_sorting_by(before) {
+      @is_sorting_by(before)
+        and (start == @items.size - 1
+          or not before(@sorted(before)[start], @sorted(before)[@items.size - 1]))
+    }
+
     position = @position_at(start - 1, before)
     if before(@items[position], @items[last]) { break }
     start -= 1
   }
 
+  proof if (old self).is_sorting_by(before) { ranks.ties_for_greatest(@items, start, before) }
   @items_between(start, @items.size, before)
 }
 

@@ -148,3 +148,76 @@ pub proof fn stable_sort_is_in_order<T: Exact>(
   position_has_rank(items, j, before)
   ranks_compare(items, position_of(items, j, before), position_of(items, i, before), before)
 }
+
+// If one item of a stable sort comes before another, so does any earlier one before any later one.
+proof fn gap_widens<T: Exact>(
+  items: [T],
+  a: Int,
+  b: Int,
+  c: Int,
+  d: Int,
+  before: fn(T, T) -> Bool,
+) {
+  spec sorted = stable_sort(items, before)
+
+  require is_valid_order(items, before), 0 <= a <= b <= c <= d < items.size
+
+  claim if before(sorted[b], sorted[c]) { b < c and before(sorted[a], sorted[d]) }
+
+  unfold is_valid_order(items, before)
+  stable_sort_is_in_order(items, a, b, before)
+  stable_sort_is_in_order(items, b, b, before)
+  stable_sort_is_in_order(items, c, d, before)
+  order_transitive(
+    items,
+    before,
+    position_of(items, b, before),
+    position_of(items, a, before),
+    position_of(items, c, before),
+  )
+  order_transitive(
+    items,
+    before,
+    position_of(items, a, before),
+    position_of(items, d, before),
+    position_of(items, c, before),
+  )
+}
+
+// The ties for least end at the first item that doesn't tie.
+pub proof fn ties_for_least<T: Exact>(items: [T], end: Int, before: fn(T, T) -> Bool) {
+  spec sorted = stable_sort(items, before)
+
+  require is_valid_order(items, before), 1 <= end <= items.size
+  require end == 1 or not before(sorted[0], sorted[end - 1])
+  require end == items.size or before(sorted[0], sorted[end])
+
+  claim every rank in 0..items.size { (rank < end) == not before(sorted[0], sorted[rank]) }
+
+  prove every rank in 0..end { not before(sorted[0], sorted[rank]) } by {
+    gap_widens(items, 0, 0, rank, end - 1, before)
+  }
+
+  prove every rank in end..items.size { before(sorted[0], sorted[rank]) } by {
+    gap_widens(items, 0, 0, end, rank, before)
+  }
+}
+
+pub proof fn ties_for_greatest<T: Exact>(items: [T], start: Int, before: fn(T, T) -> Bool) {
+  spec sorted = stable_sort(items, before)
+  spec last = items.size - 1
+
+  require is_valid_order(items, before), 0 <= start <= last
+  require start == last or not before(sorted[start], sorted[last])
+  require start == 0 or before(sorted[start - 1], sorted[last])
+
+  claim every rank in 0..items.size { (rank >= start) == not before(sorted[rank], sorted[last]) }
+
+  prove every rank in start..items.size { not before(sorted[rank], sorted[last]) } by {
+    gap_widens(items, start, rank, last, last, before)
+  }
+
+  prove every rank in 0..start { before(sorted[rank], sorted[last]) } by {
+    gap_widens(items, rank, start - 1, last, last, before)
+  }
+}
