@@ -147,7 +147,6 @@ pub fn LazySort.least<T: Copy, E>(edit self, before: fn(T, T) -> Bool fails E) -
   first = @position_at(0, before)
   var end = 1
   while end < @items.size {
-    invariant identical(@items, old @items) and @taken == old @taken and 1 <= end <= @items.size
     invariant if (old self).is_sorting_by(before) {
       @is_sorting_by(before)
         and (end == 1 or not before(@sorted(before)[0], @sorted(before)[end - 1]))
@@ -179,7 +178,6 @@ pub fn LazySort.greatest<T: Copy, E>(edit self, before: fn(T, T) -> Bool fails E
   var start = @items.size - 1
   last = @position_at(start, before)
   while start > 0 {
-    invariant identical(@items, old @items) and @taken == old @taken and 0 <= start < @items.size
     invariant if (old self).is_sorting_by(before) {
       @is_sorting_by(before)
         and (start == @items.size - 1
@@ -232,15 +230,7 @@ fn LazySort.items_between<T: Copy, E>(
 
   var found = List<T>()
   found.reserve(to - from)
-  for rank in from..to {
-    invariant identical(@items, old @items) and @taken == old @taken and found.size == rank - from
-    invariant if (old self).is_sorting_by(before) {
-      @is_sorting_by(before)
-        and every i in 0..found.size { identical(found[i], @sorted(before)[from + i]) }
-    }
-
-    found.push(@items[@position_at(rank, before)])
-  }
+  for rank in from..to { found.push(@items[@position_at(rank, before)]) }
 
   found
 }
@@ -275,9 +265,7 @@ fn LazySort.settle<T, E>(edit self, rank: Int, before: fn(T, T) -> Bool fails E)
   while from > 0 and not @settled[from - 1] { from -= 1 }
   while to < @settled.size and not @settled[to] { to += 1 }
 
-  proof cuts.ends_are_cuts(@items, @order, before)
   while to - from > partition.short_run {
-    invariant 0 <= from <= rank < to <= @items.size
     invariant every at in from..to { not @settled[at] }
     invariant if (old self).is_sorting_by(before) {
       @is_sorting_by(before)

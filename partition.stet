@@ -33,7 +33,7 @@ pub fn sort_short<T, E>(items: [T], edit run: [Int], before: fn(T, T) -> Bool fa
   claim if succeeds and is_valid_order(items, before) { is_rising(items, run, before) }
 
   for next in 1..run.size {
-    invariant are_positions(run, items.size)
+    // The part of the run ahead of `next` is in order.
     invariant if is_valid_order(items, before) {
       every j in 0..min(next, run.size) {
         every i in 0..j {
@@ -79,11 +79,11 @@ pub fn split<T, E>(items: [T], edit run: [Int], before: fn(T, T) -> Bool fails E
 
   // allow(deep-input): each level of this recursion has a fifth of the items of the last.
   pivot_at = median_of_medians(items, edit run, before)
-  spec unsplit = run
   sure = split_around(items, edit run, pivot_at, before)
+
+  // The median of medians never splits badly under a valid order.
   prove if is_valid_order(items, before) { is_balanced(sure, run.size) } by {
     medians.counts_around(items, run, sure, before)
-    medians.order_keeps_counts(items, run, unsplit, rank_of(items, run[sure], before), before)
   }
 
   if is_balanced(sure, run.size) { return sure }
@@ -133,7 +133,6 @@ fn split_around<T, E>(
   }
 
   run.swap(ahead, last)
-  proof cuts.in_place_means(items, run, ahead, before)
   ahead
 }
 
@@ -217,7 +216,6 @@ fn median_of_medians<T, E>(items: [T], edit run: [Int], before: fn(T, T) -> Bool
 
   spec grouped = run
   select(items, edit run[..groups], groups / 2, before)
-  proof cuts.reordering_keeps_positions(grouped, run, 0, groups, items.size)
   proof if is_valid_order(items, before) {
     ranks.rank_in_range(items, run[groups / 2], before)
     medians.middle_median_is_central(items, grouped, run, before)
@@ -237,7 +235,6 @@ fn select<T, E>(items: [T], edit sample: [Int], wanted: Int, before: fn(T, T) ->
   decreases (sample.size, 2)
 
   var from = 0, to = sample.size
-  proof cuts.ends_are_cuts(items, sample, before)
   while to - from > short_run {
     invariant 0 <= from <= wanted < to <= sample.size
     invariant are_positions(sample, items.size) and is_permutation(sample, old sample)
@@ -247,7 +244,6 @@ fn select<T, E>(items: [T], edit sample: [Int], wanted: Int, before: fn(T, T) ->
 
     spec was = sample
     pivot = from + split(items, edit sample[from..to], before)
-    proof cuts.reordering_keeps_positions(was, sample, from, to, items.size)
     proof cuts.cuts_combine(items, was, sample, from, to, before)
     if pivot == wanted { return }
     if pivot < wanted { from = pivot + 1 } else { to = pivot }

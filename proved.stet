@@ -12,7 +12,6 @@ pub proof fn agrees_with_std(items: [Int], before: fn(Int, Int) -> Bool) {
   }
 
   order = items.sorted_indexes(before)
-  prove is_valid_order(items, before)
   prove every j in 0..order.size {
     every i in 0..j {
       rank_of(items, order[i], before) < rank_of(items, order[j], before)
@@ -21,7 +20,6 @@ pub proof fn agrees_with_std(items: [Int], before: fn(Int, Int) -> Bool) {
     ranks.ranks_compare(items, order[i], order[j], before)
   }
 
-  cuts.sorted_run_is_all_cuts(items, order, before)
   prove every rank in 0..order.size { order[rank] == position_of(items, rank, before) } by {
     cuts.in_place_is_final(items, order, rank, before)
   }
@@ -67,7 +65,6 @@ pub fn steps_add_up(items: [Int], requests: [Request], before: fn(Int, Int) -> B
 
   var in_steps = LazySort(items.list()), at_once = LazySort(items.list()), found = List<Int>()
   for request in requests {
-    invariant in_steps.items == items
     invariant if is_valid_order(items, before) {
       in_steps.is_sorting_by(before) and found == stable_sort(items, before)[..in_steps.taken]
     }

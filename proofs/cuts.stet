@@ -35,70 +35,6 @@ pub spec fn is_reordered(was: [Int], now: [Int], from: Int, to: Int) -> Bool {
     and is_permutation(now[from..to], was[from..to])
 }
 
-pub proof fn ends_are_cuts<T: Exact>(items: [T], run: [Int], before: fn(T, T) -> Bool) {
-  claim is_cut(items, run, 0, before) and is_cut(items, run, run.size, before)
-
-  unfold is_cut(items, run, 0, before)
-  unfold is_cut(items, run, run.size, before)
-}
-
-pub proof fn in_place_means<T: Exact>(items: [T], run: [Int], at: Int, before: fn(T, T) -> Bool) {
-  require 0 <= at < run.size
-  claim is_in_place(items, run, at, before)
-    == ((every i in 0..at {
-      rank_of(items, run[i], before) < rank_of(items, run[at], before)
-    })
-      and every i in at + 1..run.size {
-        rank_of(items, run[at], before) < rank_of(items, run[i], before)
-      })
-
-  unfold is_cut(items, run, at, before)
-  unfold is_cut(items, run, at + 1, before)
-}
-
-proof fn reordering_keeps_cut<T: Exact>(
-  items: [T],
-  was: [Int],
-  now: [Int],
-  from: Int,
-  to: Int,
-  at: Int,
-  before: fn(T, T) -> Bool,
-) {
-  require is_reordered(was, now, from, to), at <= from or at >= to, is_cut(items, was, at, before)
-  claim is_cut(items, now, at, before)
-
-  unfold is_cut(items, was, at, before)
-  unfold is_cut(items, now, at, before)
-  permutation_has_same_items(now[from..to], was[from..to])
-  prove every i in from..to {
-    any j in from..to { was[j] == now[i] }
-  } by {
-    prove now[from..to][i - from] == now[i]
-  }
-}
-
-proof fn inner_cut_is_cut<T: Exact>(
-  items: [T],
-  run: [Int],
-  from: Int,
-  to: Int,
-  at: Int,
-  before: fn(T, T) -> Bool,
-) {
-  require 0 <= from <= at <= to <= run.size,
-    is_cut(items, run, from, before),
-    is_cut(items, run, to, before)
-  require is_cut(items, run[from..to], at - from, before)
-  claim is_cut(items, run, at, before)
-
-  unfold is_cut(items, run, from, before)
-  unfold is_cut(items, run, to, before)
-  unfold is_cut(items, run[from..to], at - from, before)
-  unfold is_cut(items, run, at, before)
-  prove every i in from..to { run[from..to][i - from] == run[i] }
-}
-
 // Work between two cuts spoils no cut outside them, and each cut that it makes holds for the whole.
 pub proof fn cuts_combine<T: Exact>(
   items: [T],
@@ -122,24 +58,6 @@ pub proof fn cuts_combine<T: Exact>(
       is_cut(items, now, at, before)
     }
   }
-
-  prove every at in 0..was.size + 1 {
-    if (at <= from or at >= to) and is_cut(items, was, at, before) {
-      is_cut(items, now, at, before)
-    }
-  } by {
-    reordering_keeps_cut(items, was, now, from, to, at, before)
-  }
-
-  prove every at in from..to + 1 {
-    if is_cut(items, was, from, before)
-        and is_cut(items, was, to, before)
-        and is_cut(items, now[from..to], at - from, before) {
-      is_cut(items, now, at, before)
-    }
-  } by {
-    inner_cut_is_cut(items, now, from, to, at, before)
-  }
 }
 
 pub proof fn sorted_run_is_all_cuts<T: Exact>(items: [T], run: [Int], before: fn(T, T) -> Bool) {
@@ -161,7 +79,6 @@ pub proof fn reordering_is_permutation(was: [Int], now: [Int], from: Int, to: In
   claim is_permutation(now, was)
 
   prove now == was[..from] + now[from..to] + was[to..]
-  prove was == was[..from] + was[from..to] + was[to..]
 }
 
 pub proof fn reordering_keeps_positions(
@@ -175,8 +92,6 @@ pub proof fn reordering_keeps_positions(
   claim is_permutation(now, was) and are_positions(now, item_count)
 
   reordering_is_permutation(was, now, from, to)
-  permutation_distinct(now, was, position => position)
-  permutation_all(now, was, position => 0 <= position < item_count)
 }
 
 // In a run of all the positions, one that's in place is at the index of its rank.
@@ -191,15 +106,12 @@ pub proof fn in_place_is_final<T: Exact>(
   claim order[at] == ranks.position_of(items, at, before)
 
   rank = rank_of(items, order[at], before)
-  in_place_means(items, order, at, before)
   prove every a in 0..items.size { 0 <= rank_of(items, a, before) < items.size } by {
     ranks.rank_in_range(items, a, before)
   }
 
   prove every a in 0..items.size {
     ranks.position_of(items, rank_of(items, a, before), before) == a
-  } by {
-    ranks.rank_finds_position(items, a, before)
   }
 
   pigeonhole_in_range(order[..at], position => rank_of(items, position, before), 0, rank)

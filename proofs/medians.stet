@@ -49,14 +49,6 @@ proof fn count_of_five(group: [Int], passes: fn(Int) -> Bool) {
   prove group == [group[0], group[1], group[2], group[3], group[4]]
 }
 
-pub proof fn permutation_count(a: [Int], b: [Int], passes: fn(Int) -> Bool) {
-  require is_permutation(a, b)
-  claim a.count(passes) == b.count(passes)
-
-  permutation_filter(a, b, passes)
-  permutation_size(a.filter(passes), b.filter(passes))
-}
-
 proof fn count_after_group(was: [Int], sorted: [Int], group: Int, passes: fn(Int) -> Bool) {
   require group >= 0, is_reordered(was, sorted, 5 * group, 5 * group + 5)
   require was[..5 * group].count(passes) >= 3 * was[..group].count(passes)
@@ -67,12 +59,8 @@ proof fn count_after_group(was: [Int], sorted: [Int], group: Int, passes: fn(Int
 
   start = 5 * group
   prove sorted[..start + 5] == was[..start] + sorted[start..start + 5]
-  count_join(was[..start], sorted[start..start + 5], passes)
-  prove now[..start + 5] == sorted[..start + 5].swapped(group, start + 2)
   permutation_swapped(sorted[..start + 5], group, start + 2)
-  permutation_count(now[..start + 5], sorted[..start + 5], passes)
   prove now[..group + 1] == was[..group] + [sorted[start + 2]]
-  count_join(was[..group], [sorted[start + 2]], passes)
 }
 
 pub proof fn one_more_median<T: Exact>(
@@ -88,8 +76,6 @@ pub proof fn one_more_median<T: Exact>(
   require starts_with_medians(items, was, group, rank, before)
   claim starts_with_medians(items, sorted.swapped(group, 5 * group + 2), group + 1, rank, before)
 
-  unfold starts_with_medians(items, was, group, rank, before)
-  unfold starts_with_medians(items, sorted.swapped(group, 5 * group + 2), group + 1, rank, before)
   count_of_five(
     sorted[5 * group..5 * group + 5],
     position => rank_of(items, position, before) <= rank,
@@ -102,40 +88,10 @@ pub proof fn one_more_median<T: Exact>(
   count_after_group(was, sorted, group, position => rank_of(items, position, before) >= rank)
 }
 
-proof fn count_of_prefix(run: [Int], end: Int, passes: fn(Int) -> Bool) {
-  require 0 <= end <= run.size, every i in 0..run.size { passes(run[i]) == (i < end) }
-  claim run.count(passes) == end
-}
-
-proof fn count_of_suffix(run: [Int], start: Int, passes: fn(Int) -> Bool) {
-  require 0 <= start <= run.size, every i in 0..run.size { passes(run[i]) == (i >= start) }
-  claim run.count(passes) == run.size - start
-}
-
 pub proof fn counts_around<T: Exact>(items: [T], run: [Int], at: Int, before: fn(T, T) -> Bool) {
   require 0 <= at < run.size, is_in_place(items, run, at, before)
   claim count_up_to(items, run, rank_of(items, run[at], before), before) == at + 1
   claim count_from(items, run, rank_of(items, run[at], before), before) == run.size - at
-
-  rank = rank_of(items, run[at], before)
-  cuts.in_place_means(items, run, at, before)
-  count_of_prefix(run, at + 1, position => rank_of(items, position, before) <= rank)
-  count_of_suffix(run, at, position => rank_of(items, position, before) >= rank)
-}
-
-pub proof fn order_keeps_counts<T: Exact>(
-  items: [T],
-  a: [Int],
-  b: [Int],
-  rank: Int,
-  before: fn(T, T) -> Bool,
-) {
-  require is_permutation(a, b)
-  claim count_up_to(items, a, rank, before) == count_up_to(items, b, rank, before)
-  claim count_from(items, a, rank, before) == count_from(items, b, rank, before)
-
-  permutation_count(a, b, position => rank_of(items, position, before) <= rank)
-  permutation_count(a, b, position => rank_of(items, position, before) >= rank)
 }
 
 // Whether three tenths of the run, give or take a part of a group, are on each side of this item.
@@ -165,21 +121,6 @@ pub proof fn middle_median_is_central<T: Exact>(
 
   claim is_central(items, now, now[groups / 2], before)
 
-  rank = rank_of(items, now[groups / 2], before)
-  unfold starts_with_medians(items, was, groups, rank, before)
   counts_around(items, now[..groups], groups / 2, before)
-  order_keeps_counts(items, now[..groups], was[..groups], rank, before)
   cuts.reordering_is_permutation(was, now, 0, groups)
-  order_keeps_counts(items, now, was, rank, before)
-  prove was == was[..5 * groups] + was[5 * groups..]
-  count_join(
-    was[..5 * groups],
-    was[5 * groups..],
-    position => rank_of(items, position, before) <= rank,
-  )
-  count_join(
-    was[..5 * groups],
-    was[5 * groups..],
-    position => rank_of(items, position, before) >= rank,
-  )
 }

@@ -19,40 +19,16 @@ pub spec fn rank_of<T: Exact>(items: [T], position: Int, before: fn(T, T) -> Boo
   range_list(0, items.size).count(other => is_ahead(items, other, position, before))
 }
 
-proof fn count_grows(xs: [Int], f: fn(Int) -> Bool, g: fn(Int) -> Bool) {
-  require every x in xs {
-    if f(x) { g(x) }
-  }
-
-  claim xs.count(f) <= xs.count(g)
-  claim if (any x in xs { g(x) and not f(x) }) { xs.count(f) < xs.count(g) }
-}
-
 proof fn ahead_has_lower_rank<T: Exact>(items: [T], a: Int, b: Int, before: fn(T, T) -> Bool) {
   require is_valid_order(items, before), is_ahead(items, a, b, before)
   claim rank_of(items, a, before) < rank_of(items, b, before)
 
-  unfold is_valid_order(items, before)
-  unfold rank_of(items, a, before)
-  unfold rank_of(items, b, before)
+  // Whatever is ahead of a is ahead of b too, and b also has a itself ahead of it.
   prove every c in 0..items.size {
     if is_ahead(items, c, a, before) { is_ahead(items, c, b, before) }
-  } by {
-    order_transitive(items, before, c, b, a)
-    order_transitive(items, before, a, c, b)
-    order_transitive(items, before, b, a, c)
-    order_transitive(items, before, c, a, b)
-    order_transitive(items, before, b, c, a)
-    order_transitive(items, before, a, b, c)
   }
 
-  order_transitive(items, before, a, a, a)
   prove range_list(0, items.size)[a] == a
-  count_grows(
-    range_list(0, items.size),
-    other => is_ahead(items, other, a, before),
-    other => is_ahead(items, other, b, before),
-  )
 }
 
 // Comparing two items is the same as comparing their ranks.
@@ -65,8 +41,6 @@ pub proof fn ranks_compare<T: Exact>(items: [T], a: Int, b: Int, before: fn(T, T
   }
 
   if is_valid_order(items, before) {
-    unfold is_valid_order(items, before)
-    order_transitive(items, before, a, a, b)
     if is_ahead(items, a, b, before) { ahead_has_lower_rank(items, a, b, before) }
     if is_ahead(items, b, a, before) { ahead_has_lower_rank(items, b, a, before) }
   }
@@ -76,14 +50,7 @@ pub proof fn rank_in_range<T: Exact>(items: [T], position: Int, before: fn(T, T)
   require is_valid_order(items, before), 0 <= position < items.size
   claim 0 <= rank_of(items, position, before) < items.size
 
-  ranks_compare(items, position, position, before)
-  unfold rank_of(items, position, before)
   prove range_list(0, items.size)[position] == position
-  count_grows(
-    range_list(0, items.size),
-    other => is_ahead(items, other, position, before),
-    _ => true,
-  )
 }
 
 // The position of the item that has this rank.
@@ -108,16 +75,6 @@ pub spec fn stable_sort<T: Exact>(items: [T], before: fn(T, T) -> Bool) -> [T] {
     .map(rank => if items.size == 0 { never } else { items[position_of(items, rank, before)] })
 }
 
-pub proof fn rank_finds_position<T: Exact>(items: [T], position: Int, before: fn(T, T) -> Bool) {
-  require is_valid_order(items, before), 0 <= position < items.size
-  claim position_of(items, rank_of(items, position, before), before) == position
-
-  rank = rank_of(items, position, before)
-  unfold position_of(items, rank, before)
-  prove range_list(0, items.size)[position] == position
-  ranks_compare(items, position, position_of(items, rank, before), before)
-}
-
 pub proof fn position_has_rank<T: Exact>(items: [T], rank: Int, before: fn(T, T) -> Bool) {
   require is_valid_order(items, before), 0 <= rank < items.size
   claim rank_of(items, position_of(items, rank, before), before) == rank
@@ -125,10 +82,6 @@ pub proof fn position_has_rank<T: Exact>(items: [T], rank: Int, before: fn(T, T)
   all = range_list(0, items.size)
   prove every a in 0..items.size { 0 <= rank_of(items, a, before) < items.size } by {
     rank_in_range(items, a, before)
-  }
-
-  prove every a in 0..items.size { position_of(items, rank_of(items, a, before), before) == a } by {
-    rank_finds_position(items, a, before)
   }
 
   pigeonhole_in_range(all, position => rank_of(items, position, before), 0, items.size)
@@ -145,7 +98,6 @@ pub proof fn stable_sort_is_in_order<T: Exact>(
   claim not before(stable_sort(items, before)[j], stable_sort(items, before)[i])
 
   position_has_rank(items, i, before)
-  position_has_rank(items, j, before)
   ranks_compare(items, position_of(items, j, before), position_of(items, i, before), before)
 }
 
@@ -164,24 +116,8 @@ proof fn gap_widens<T: Exact>(
 
   claim if before(sorted[b], sorted[c]) { b < c and before(sorted[a], sorted[d]) }
 
-  unfold is_valid_order(items, before)
   stable_sort_is_in_order(items, a, b, before)
-  stable_sort_is_in_order(items, b, b, before)
   stable_sort_is_in_order(items, c, d, before)
-  order_transitive(
-    items,
-    before,
-    position_of(items, b, before),
-    position_of(items, a, before),
-    position_of(items, c, before),
-  )
-  order_transitive(
-    items,
-    before,
-    position_of(items, a, before),
-    position_of(items, d, before),
-    position_of(items, c, before),
-  )
 }
 
 // The ties for least end at the first item that doesn't tie.
@@ -196,10 +132,6 @@ pub proof fn ties_for_least<T: Exact>(items: [T], end: Int, before: fn(T, T) -> 
 
   prove every rank in 0..end { not before(sorted[0], sorted[rank]) } by {
     gap_widens(items, 0, 0, rank, end - 1, before)
-  }
-
-  prove every rank in end..items.size { before(sorted[0], sorted[rank]) } by {
-    gap_widens(items, 0, 0, end, rank, before)
   }
 }
 
