@@ -70,7 +70,7 @@ pub fn split<T, E>(items: [T], edit run: [Int], before: fn(T, T) -> Bool fails E
   proved require are_positions(run, items.size)
   claim is_permutation(run, old run)
   claim if succeeds { 0 <= result < run.size }
-  claim if succeeds { is_balanced(result, run.size) }
+  claim if succeeds { min(result, run.size - 1 - result) >= run.size / 8 }
   claim if succeeds and is_valid_order(items, before) { is_in_place(items, run, result, before) }
   decreases (run.size, 1)
 
