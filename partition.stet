@@ -1,6 +1,5 @@
 // The steps of a quickselect. The items never move. Each step rearranges a run of their positions.
 
-import arrays
 import ./proofs/cuts { are_positions, is_cut, is_in_place, is_rising }
 import ./proofs/medians { is_central, starts_with_medians }
 import ./proofs/ranks { is_valid_order, rank_of }
@@ -150,7 +149,8 @@ fn sampled_pivot<T, E>(items: [T], run: [Int], before: fn(T, T) -> Bool fails E)
   // One sample comes from each ninth of the run, each at a different offset. Evenly spaced ones
   // would all hit the same part of a pattern that repeats, such as sorted batches of equal size.
   ninth = run.size / 9
-  at = arrays.map([0, 1, 2, 3, 4, 5, 6, 7, 8], i => i * ninth + i * i * ninth / 81)
+  var at = [0; 9]
+  for i in 0..9 { at[i] = i * ninth + i * i * ninth / 81 }
   left = middle_of(items, run, at[0], at[3], at[6], before)
   center = middle_of(items, run, at[1], at[4], at[7], before)
   right = middle_of(items, run, at[2], at[5], at[8], before)
