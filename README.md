@@ -46,7 +46,7 @@ The first k of n items take O(n + k log k) time, however you divide them among c
 
 It's an incremental quickselect. Each pivot's place is remembered, so a request only works on the unsorted run that holds its answer. A pivot that leaves less than an eighth of its run on one side is replaced by the median of medians, which keeps those bounds on hostile input.
 
-A first page or a median usually takes two or three comparisons for each item. On two million shuffled records, that was 40 to 80 ms where `sort_with` took 140 ms. Reading all of them took 640 ms, so if you know that you'll need everything, use `sort_with`.
+A first page or a median usually takes two or three comparisons for each item. On two million shuffled records, that was 40 to 80 ms where `sort_with` took 140 ms. Reading all of them took 350 to 640 ms. So use `sort_with` if you know that you'll need everything, or if the items are usually in order already, where it's faster even than a first page.
 
 ## What's proved
 For a comparison that's a valid order on the items:
