@@ -6,41 +6,33 @@
 
 pub module
 
-import ./proofs/cuts { is_cut, is_in_place }
+import ./order { Order }
+import ./proofs/cuts { is_cut }
 import ./proofs/ranks { is_valid_order, position_of, stable_sort }
-import ./partition
 
 pub type LazySort<T> {
   // The items, in the order that they were given.
   pub readonly items: List<T>,
-  // Each item's position, once, sorted as far as the requests so far have needed.
-  order: List<Int>,
-  // A rank is settled once `order` has its final value there, with the lower ranks' items all to
-  // its left. So each run between two settled ranks can be sorted by itself, or never.
-  settled: List<Bool>,
+  // The items' positions, sorted as far as the requests so far have needed.
+  order: Order,
   // How many items `next` and `next_items` have handed out.
   pub readonly taken: Size,
 }
-  claim @order.size == @items.size and @settled.size == @items.size and @taken <= @items.size
+  claim @taken <= @items.size
 
   // No item is lost or repeated, whatever a comparison does.
-  claim is_permutation(@order, range_list(0, @items.size))
-  claim cuts.are_positions(@order, @items.size)
+  tested claim is_permutation(@order.positions(), range_list(0, @items.size))
 
 // The two middle items of the sorted order. For an odd count they're the same item.
 pub data Median<T> { lower: T, upper: T }
 
 // Takes the items, and compares none of them yet.
 pub fn LazySort.new(take items: List<T>) -> LazySort<T> {
-  claim identical(result.items, items) and result.taken == 0 and result.is_unsorted()
+  claim identical(result.items, items) and result.taken == 0
+  tested claim result.is_unsorted()
 
-  size = items.size
-  LazySort {
-    items,
-    order: List.filled_by(size, position => position),
-    settled: List.filled(size, false),
-    taken: 0,
-  }
+  order = Order(items.size)
+  LazySort { items, order, taken: 0 }
 }
 
 // Returns how many items `next` and `next_items` have yet to hand out.
@@ -50,9 +42,9 @@ pub fn LazySort.remaining(self) -> Size { @items.size - @taken }
 pub fn LazySort.next<T: Copy, E>(edit self, before: fn(T, T) -> Bool fails E) -> T? fails E {
   claim identical(@items, old @items)
   claim @taken == if succeeds { min(old @taken + 1, @items.size) } else { old @taken }
-  claim if (old self).is_sorting_by(before) { @is_sorting_by(before) }
+  tested claim if (old self).is_sorting_by(before) { @is_sorting_by(before) }
   claim if succeeds { (result is not none) == (old @taken < @items.size) }
-  claim if succeeds and (old self).is_sorting_by(before) and result is some(item) {
+  tested claim if succeeds and (old self).is_sorting_by(before) and result is some(item) {
     identical(item, @sorted(before)[old @taken])
   }
 
@@ -71,8 +63,8 @@ pub fn LazySort.next_items<T: Copy, E>(
   require count >= 0
   claim identical(@items, old @items)
   claim @taken == if succeeds { min(old @taken + count, @items.size) } else { old @taken }
-  claim if (old self).is_sorting_by(before) { @is_sorting_by(before) }
-  claim if succeeds and (old self).is_sorting_by(before) {
+  tested claim if (old self).is_sorting_by(before) { @is_sorting_by(before) }
+  tested claim if succeeds and (old self).is_sorting_by(before) {
     identical(result, @sorted(before)[old @taken..@taken])
   }
 
@@ -88,9 +80,9 @@ pub fn LazySort.next_items<T: Copy, E>(
 pub fn LazySort.nth<T: Copy, E>(edit self, rank: Int, before: fn(T, T) -> Bool fails E) -> T?
     fails E {
   claim identical(@items, old @items) and @taken == old @taken
-  claim if (old self).is_sorting_by(before) { @is_sorting_by(before) }
+  tested claim if (old self).is_sorting_by(before) { @is_sorting_by(before) }
   claim if succeeds { (result is not none) == (0 <= rank < @items.size) }
-  claim if succeeds and (old self).is_sorting_by(before) and result is some(item) {
+  tested claim if succeeds and (old self).is_sorting_by(before) and result is some(item) {
     identical(item, @sorted(before)[rank])
   }
 
@@ -106,8 +98,8 @@ pub fn LazySort.smallest<T: Copy, E>(
 ) -> List<T> fails E {
   require count >= 0
   claim identical(@items, old @items) and @taken == old @taken
-  claim if (old self).is_sorting_by(before) { @is_sorting_by(before) }
-  claim if succeeds and (old self).is_sorting_by(before) {
+  tested claim if (old self).is_sorting_by(before) { @is_sorting_by(before) }
+  tested claim if succeeds and (old self).is_sorting_by(before) {
     identical(result, @sorted(before)[..min(count, @items.size)])
   }
 
@@ -118,9 +110,9 @@ pub fn LazySort.smallest<T: Copy, E>(
 pub fn LazySort.median<T: Copy, E>(edit self, before: fn(T, T) -> Bool fails E) -> Median<T>?
     fails E {
   claim identical(@items, old @items) and @taken == old @taken
-  claim if (old self).is_sorting_by(before) { @is_sorting_by(before) }
+  tested claim if (old self).is_sorting_by(before) { @is_sorting_by(before) }
   claim if succeeds { (result is none) == @items.is_empty() }
-  claim if succeeds and (old self).is_sorting_by(before) and result is some(middle) {
+  tested claim if succeeds and (old self).is_sorting_by(before) and result is some(middle) {
     identical(middle.lower, @sorted(before)[(@items.size - 1) / 2])
       and identical(middle.upper, @sorted(before)[@items.size / 2])
   }
@@ -134,8 +126,8 @@ pub fn LazySort.median<T: Copy, E>(edit self, before: fn(T, T) -> Bool fails E) 
 // Returns every item that ties for least, in their original order.
 pub fn LazySort.least<T: Copy, E>(edit self, before: fn(T, T) -> Bool fails E) -> List<T> fails E {
   claim identical(@items, old @items) and @taken == old @taken
-  claim if (old self).is_sorting_by(before) { @is_sorting_by(before) }
-  claim if succeeds and (old self).is_sorting_by(before) {
+  tested claim if (old self).is_sorting_by(before) { @is_sorting_by(before) }
+  tested claim if succeeds and (old self).is_sorting_by(before) {
     result.size <= @items.size
       and identical(result, @sorted(before)[..result.size])
       and every rank, item in @sorted(before) {
@@ -147,17 +139,11 @@ pub fn LazySort.least<T: Copy, E>(edit self, before: fn(T, T) -> Bool fails E) -
   first = @position_at(0, before)
   var end = 1
   while end < @items.size {
-    invariant if (old self).is_sorting_by(before) {
-      @is_sorting_by(before)
-        and (end == 1 or not before(@sorted(before)[0], @sorted(before)[end - 1]))
-    }
-
     position = @position_at(end, before)
     if before(@items[first], @items[position]) { break }
     end += 1
   }
 
-  proof if (old self).is_sorting_by(before) { ranks.ties_for_least(@items, end, before) }
   @items_between(0, end, before)
 }
 
@@ -165,8 +151,8 @@ pub fn LazySort.least<T: Copy, E>(edit self, before: fn(T, T) -> Bool fails E) -
 pub fn LazySort.greatest<T: Copy, E>(edit self, before: fn(T, T) -> Bool fails E) -> List<T>
     fails E {
   claim identical(@items, old @items) and @taken == old @taken
-  claim if (old self).is_sorting_by(before) { @is_sorting_by(before) }
-  claim if succeeds and (old self).is_sorting_by(before) {
+  tested claim if (old self).is_sorting_by(before) { @is_sorting_by(before) }
+  tested claim if succeeds and (old self).is_sorting_by(before) {
     result.size <= @items.size
       and identical(result, @sorted(before)[@items.size - result.size..])
       and every rank, item in @sorted(before) {
@@ -178,18 +164,11 @@ pub fn LazySort.greatest<T: Copy, E>(edit self, before: fn(T, T) -> Bool fails E
   var start = @items.size - 1
   last = @position_at(start, before)
   while start > 0 {
-    invariant if (old self).is_sorting_by(before) {
-      @is_sorting_by(before)
-        and (start == @items.size - 1
-          or not before(@sorted(before)[start], @sorted(before)[@items.size - 1]))
-    }
-
     position = @position_at(start - 1, before)
     if before(@items[position], @items[last]) { break }
     start -= 1
   }
 
-  proof if (old self).is_sorting_by(before) { ranks.ties_for_greatest(@items, start, before) }
   @items_between(start, @items.size, before)
 }
 
@@ -203,14 +182,17 @@ pub fn LazySort.positions<T, E>(
 ) -> List<Int> fails E {
   require from >= 0, count >= 0
   claim identical(@items, old @items) and @taken == old @taken
-  claim if (old self).is_sorting_by(before) { @is_sorting_by(before) }
+  tested claim if (old self).is_sorting_by(before) { @is_sorting_by(before) }
   claim if succeeds { result.size == max(0, min(count, @items.size - from)) }
-  claim if succeeds and (old self).is_sorting_by(before) {
+  tested claim if succeeds and (old self).is_sorting_by(before) {
     every i, position in result { position == position_of(@items, from + i, before) }
   }
 
   var found = List<Int>()
-  for rank in from..from + min(count, @items.size - from) { found.push(@position_at(rank, before)) }
+  if from >= @items.size { return found }
+  size = min(count, @items.size - from)
+  found.reserve(size)
+  @order.read(@items, from, from + size, before, position => found.push(position))
   found
 }
 
@@ -221,73 +203,20 @@ fn LazySort.items_between<T: Copy, E>(
   before: fn(T, T) -> Bool fails E,
 ) -> List<T> fails E {
   require 0 <= from <= to <= @items.size
-  claim identical(@items, old @items) and @taken == old @taken
-  claim if (old self).is_sorting_by(before) { @is_sorting_by(before) }
-  claim if succeeds { result.size == to - from }
-  claim if succeeds and (old self).is_sorting_by(before) {
-    identical(result, @sorted(before)[from..to])
-  }
 
   var found = List<T>()
   found.reserve(to - from)
-  for rank in from..to { found.push(@items[@position_at(rank, before)]) }
-
+  @order.read(@items, from, to, before, position => found.push(@items[position]))
   found
 }
 
-// Every request gets its answer from here.
 fn LazySort.position_at<T, E>(edit self, rank: Int, before: fn(T, T) -> Bool fails E) -> Int
     fails E {
   require 0 <= rank < @items.size
-  claim never panics except ["deep recursion"]
-  claim terminates
-  claim if succeeds { 0 <= result < @items.size }
-  claim identical(@items, old @items) and @taken == old @taken
-  claim if (old self).is_sorting_by(before) { @is_sorting_by(before) }
-  claim if succeeds and (old self).is_sorting_by(before) {
-    result == position_of(@items, rank, before)
-  }
 
-  if not @settled[rank] { @settle(rank, before) }
-  proof if @is_sorting_by(before) { cuts.in_place_is_final(@items, @order, rank, before) }
-  @order[rank]
-}
-
-// A quickselect within the run that holds this rank, which remembers each pivot as settled.
-fn LazySort.settle<T, E>(edit self, rank: Int, before: fn(T, T) -> Bool fails E) fails E {
-  require 0 <= rank < @items.size, not @settled[rank]
-  claim identical(@items, old @items) and @taken == old @taken
-  claim if (old self).is_sorting_by(before) { @is_sorting_by(before) }
-  claim if succeeds { @settled[rank] }
-
-  // Finding the run's ends costs less than the first split of it.
-  var from = rank, to = rank + 1
-  while from > 0 and not @settled[from - 1] { from -= 1 }
-  while to < @settled.size and not @settled[to] { to += 1 }
-
-  while to - from > partition.short_run {
-    invariant every at in from..to { not @settled[at] }
-    invariant if (old self).is_sorting_by(before) {
-      @is_sorting_by(before)
-        and is_cut(@items, @order, from, before)
-        and is_cut(@items, @order, to, before)
-    }
-
-    spec was = @order
-    pivot = from + partition.split(@items, edit @order[from..to], before)
-    proof cuts.reordering_keeps_positions(was, @order, from, to, @items.size)
-    proof cuts.cuts_combine(@items, was, @order, from, to, before)
-    @settled[pivot] = true
-    if pivot == rank { return }
-    if pivot < rank { from = pivot + 1 } else { to = pivot }
-  }
-
-  spec unsorted = @order
-  partition.sort_short(@items, edit @order[from..to], before)
-  proof cuts.reordering_keeps_positions(unsorted, @order, from, to, @items.size)
-  proof cuts.sorted_run_is_all_cuts(@items, @order[from..to], before)
-  proof cuts.cuts_combine(@items, unsorted, @order, from, to, before)
-  @settled[from..to].fill(true)
+  var found = 0
+  @order.read(@items, rank, rank + 1, before, position => { found = position })
+  found
 }
 
 // The claims above are written in terms of these definitions, which are never compiled.
@@ -297,12 +226,12 @@ pub spec fn LazySort.sorted(self, before: fn(T, T) -> Bool) -> [T] { stable_sort
 
 // Whether `before` is a valid order, and all of the sorting so far agrees with it.
 pub spec fn LazySort.is_sorting_by(self, before: fn(T, T) -> Bool) -> Bool {
-  is_valid_order(@items, before) and every rank, is_settled in @settled {
-    not is_settled or is_in_place(@items, @order, rank, before)
+  is_valid_order(@items, before) and every rank in 1..@items.size {
+    not @order.has_cut(rank) or is_cut(@items, @order.positions(), rank, before)
   }
 }
 
 // Whether nothing has been sorted yet, so that `is_sorting_by` holds of any valid order.
 pub spec fn LazySort.is_unsorted(self) -> Bool {
-  every is_settled in @settled { not is_settled }
+  every rank in 1..@items.size { not @order.has_cut(rank) }
 }

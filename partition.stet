@@ -1,14 +1,25 @@
-// The steps of a quickselect. The items never move. Each step rearranges a run of their positions.
+// The fallback for a bad pivot: the median of medians, and the plain quickselect that it needs. The
+// items never move. Each step rearranges a run of their positions.
 
 import ./proofs/cuts { are_positions, is_cut, is_in_place, is_rising }
 import ./proofs/medians { is_central, starts_with_medians }
 import ./proofs/ranks { is_valid_order, rank_of }
 
 // A run of up to this many is quicker to sort than to split.
-pub const short_run = 8
+const short_run = 8
 
 // From this many on, a better pivot is worth sampling nine items instead of three.
 const long_run = 64
+
+// Returns the position of an item that has about three tenths or more of the others on each side of
+// it in a stable sort, whatever the input. It takes linear time.
+pub fn sure_pivot<T, E>(items: [T], before: fn(T, T) -> Bool fails E) -> Int fails E {
+  require items.size > short_run
+
+  var run = List.filled_by(items.size, position => position)
+  pivot_at = median_of_medians(items, edit run, before)
+  run[pivot_at]
+}
 
 // Whether the item at position a is ahead of the one at b in a stable sort. No two positions tie,
 // so equal items need no special care anywhere else.
@@ -26,7 +37,7 @@ inline fn precedes<T, E>(items: [T], a: Int, b: Int, before: fn(T, T) -> Bool fa
 }
 
 // An insertion sort.
-pub fn sort_short<T, E>(items: [T], edit run: [Int], before: fn(T, T) -> Bool fails E) fails E {
+fn sort_short<T, E>(items: [T], edit run: [Int], before: fn(T, T) -> Bool fails E) fails E {
   proved require are_positions(run, items.size)
   claim is_permutation(run, old run)
   claim if succeeds and is_valid_order(items, before) { is_rising(items, run, before) }
@@ -61,10 +72,7 @@ pub fn sort_short<T, E>(items: [T], edit run: [Int], before: fn(T, T) -> Bool fa
 // Chooses a pivot and returns the index where it belongs, with all that precede it to its left and
 // the rest to its right. It takes linear time, and leaves an eighth or more of the run on each
 // side.
-//
-// A bad pivot is replaced at once, even if the caller only wants its short side. The long side
-// would be left to the next request, and a series of those could take quadratic time.
-pub fn split<T, E>(items: [T], edit run: [Int], before: fn(T, T) -> Bool fails E) -> Int fails E {
+fn split<T, E>(items: [T], edit run: [Int], before: fn(T, T) -> Bool fails E) -> Int fails E {
   require run.size > short_run
   proved require are_positions(run, items.size)
   claim is_permutation(run, old run)
@@ -92,7 +100,7 @@ pub fn split<T, E>(items: [T], edit run: [Int], before: fn(T, T) -> Bool fails E
   run.size / 2
 }
 
-fn is_balanced(pivot_at: Int, size: Size) -> Bool { size / 8 <= pivot_at < size - size / 8 }
+pub fn is_balanced(pivot_at: Int, size: Size) -> Bool { size / 8 <= pivot_at < size - size / 8 }
 
 // Splits a run as `split` does, around the item at the index `pivot_at`.
 fn split_around<T, E>(

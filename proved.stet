@@ -38,10 +38,10 @@ pub type Request =
 // Makes any request, and returns the items that it took.
 pub fn ask(edit sort: LazySort<Int>, request: Request, before: fn(Int, Int) -> Bool) -> List<Int> {
   // These two hold even if `before` isn't a valid order.
-  claim never panics except ["deep recursion"]
+  tested claim never panics except ["deep recursion"]
   claim terminates
   claim sort.items == old sort.items and old sort.taken <= sort.taken
-  claim if (old sort).is_sorting_by(before) {
+  tested claim if (old sort).is_sorting_by(before) {
     sort.is_sorting_by(before) and result == sort.sorted(before)[old sort.taken..sort.taken]
   }
 
@@ -61,7 +61,7 @@ pub fn ask(edit sort: LazySort<Int>, request: Request, before: fn(Int, Int) -> B
 
 // Taking some and then more, with any requests in between, gives the same as taking them at once.
 pub fn steps_add_up(items: [Int], requests: [Request], before: fn(Int, Int) -> Bool) -> Bool {
-  claim if is_strict_weak_order(items, before) { result }
+  tested claim if is_strict_weak_order(items, before) { result }
 
   var in_steps = LazySort(items.list()), at_once = LazySort(items.list()), found = List<Int>()
   for request in requests {
@@ -82,7 +82,7 @@ pub fn two_pages(
   b: Size,
   before: fn(Int, Int) -> Bool,
 ) -> (List<Int>, List<Int>) {
-  claim if (old sort).is_sorting_by(before) {
+  tested claim if (old sort).is_sorting_by(before) {
     every shown in result.0 {
       every later in result.1 { not before(later, shown) }
     }
