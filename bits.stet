@@ -44,3 +44,23 @@ pub inline fn last_up_to(set: [u64], n: Int) -> Int {
 
   64 * word + 63 - members.leading_zeros()
 }
+
+// Those bits of a word that stand for lower numbers than n.
+pub inline fn word_below(word: Int, n: Int) -> u64 {
+  if word < n >> 6 { u64.max_value() } else if word == n >> 6 { below(n) } else { 0 }
+}
+
+// The set of all of `0..size`.
+pub fn all_below(size: Size) -> List<u64> {
+  var set = List.filled(words_for(size), u64.max_value())
+  if size % 64 != 0 { set[size >> 6] = below(size) }
+  set
+}
+
+pub simd fn count(set: [u64]) -> Int { set.sum(members => members.count_ones()) }
+
+pub simd fn remove_all(edit set: [u64], others: [u64]) {
+  require others.size == set.size
+
+  for word in 0..set.size { set[word] &= ~others[word] }
+}

@@ -39,9 +39,29 @@ pub spec fn is_cut_into_runs<P: Position>(order: [P], cuts: [u64]) -> Bool {
     }
 }
 
-// Makes a single run of the positions below `size`.
-pub fn Listing.new(size: Size) -> Listing<P> {
-  Listing { order: List.filled_by(size, position => P.from_index(position)), cuts: ends_of(size) }
+// Makes a single run of a set's `size` members.
+pub simd fn Listing.of(members: [u64], size: Size) -> Listing<P> {
+  require size == bits.count(members)
+
+  // Most words have few members. Writing two from each, whether or not it has them, saves a branch
+  // that would often be mispredicted, and the junk is written over.
+  var order = List.filled(size + 2, P.from_index(0)), found = 0
+  for word in 0..members.size {
+    var left = members[word], at = found
+    found += left.count_ones()
+    loop {
+      for _ in 0..2 {
+        order[at] = P.from_index(64 * word + (left.trailing_zeros() & 63))
+        left &= left -% 1
+        at += 1
+      }
+
+      if left == 0 { break }
+    }
+  }
+
+  order.truncate(size)
+  Listing { order, cuts: ends_of(size) }
 }
 
 // The cuts of a list that's all one run.
@@ -67,6 +87,19 @@ pub inline fn Listing.read<P: Position, T, E>(
 
   // In a loop of their own, the visits wait for memory together and not one after another.
   for position in @order[from..to] { visit(position.index()) }
+}
+
+// Makes a new Listing's first split without trusting a sample, for input that has just defeated
+// one.
+pub fn Listing.split_warily<P: Position, T, E>(
+  edit self,
+  items: [T],
+  before: fn(T, T) -> Bool fails E,
+) fails E {
+  require @order.size > block_size
+
+  outcome = split_long(items, edit @order, none, before)
+  bits.add(edit @cuts, outcome.ahead)
 }
 
 pub spec fn Listing.positions(self) -> [Int] { @order.map(position => position.index()) }
@@ -95,7 +128,7 @@ pub simd fn settle<T, P: Position, E>(
   while to - from > short_run {
     edit run = order[from..to]
     outcome = if run.size > block_size {
-      split_long(items, edit run, before)
+      split_long(items, edit run, sampled_pivot(items, run, before), before)
     } else {
       split_block(items, edit run, before)
     }
@@ -106,9 +139,12 @@ pub simd fn settle<T, P: Position, E>(
       return
     }
 
-    cut = from + outcome.ahead
-    bits.add(edit cuts, cut)
-    (from, to) = (if cut <= rank { cut } else { from }, if cut <= rank { to } else { cut })
+    low = from + outcome.ahead
+    high = to - outcome.behind
+    bits.add(edit cuts, low)
+    bits.add(edit cuts, high)
+    (from, to) = (if rank < low { from } else { high }, if rank < low { low } else { to })
+    if low <= rank < high { return }
   }
 
   sort_short(items, edit order[from..to], before)
@@ -154,8 +190,9 @@ pub inline fn sort_short<T, P: Position, E>(
   for at in 0..run.size { run[Int((ranks >> (4 * at)) & 15)] = positions[at] }
 }
 
-// How many of a run's items a split has put ahead of the rest, which is never none or all.
-data Split { ahead: Int, has_moved: Bool }
+// The sizes of a split's two sides, which are both shorter than its run. Any item that's left
+// between them is the pivot, which is settled.
+data Split { ahead: Int, behind: Int, has_moved: Bool }
 
 // A run this short isn't checked for balance, since even its worst pivots cost little.
 inline fn split_block<T, P: Position, E>(
@@ -165,40 +202,44 @@ inline fn split_block<T, P: Position, E>(
 ) -> Split fails E {
   require short_run < run.size <= block_size
 
-  quarter = run.size / 4
-  pivot_at = middle_of(items, run, quarter, 2 * quarter, 3 * quarter, before)
-  var marks = mark_ahead(items, run, pivot_at, items[run[pivot_at].index()], before)
+  pivot_at = sampled_pivot(items, run, before)
+  pivot = run[pivot_at]
+  var marks = mark_ahead(items, run, pivot_at, items[pivot.index()], before)
   count = marks.count_ones()
-
-  // Only a `before` that contradicts itself leaves nothing ahead of the middle of three.
-  if count == 0 { return Split { ahead: run.size / 2, has_moved: true } }
-  if marks == bits.below(count) { return Split { ahead: count, has_moved: false } }
-
-  var positions = [P.from_index(0); block_size]
-  positions[..run.size].copy_from(run)
-  var ahead = 0, behind = count
-  for position in positions[..run.size] {
-    is_ahead = Int(marks & 1)
-    run[if is_ahead == 1 { ahead } else { behind }] = position
-    ahead += is_ahead
-    behind += 1 - is_ahead
-    marks >>= 1
+  outcome = Split {
+    ahead: count,
+    behind: run.size - count - 1,
+    has_moved: marks != bits.below(pivot_at),
   }
 
-  Split { ahead: count, has_moved: true }
+  var positions = [pivot; block_size]
+  positions[..run.size].copy_from(run)
+  var ahead = 0, behind = count + 1
+  for step in 0..run.size - 1 {
+    at = step + Int(step >= pivot_at)
+    is_ahead = Int((marks >> at) & 1)
+    run[if is_ahead == 1 { ahead } else { behind }] = positions[at]
+    ahead += is_ahead
+    behind += 1 - is_ahead
+  }
+
+  run[count] = pivot
+  outcome
 }
 
-// Takes linear time, and leaves an eighth or more of the run on each side.
+// Takes linear time, and leaves an eighth or more of the run on each side. `guess` is the index of
+// the pivot to try first.
 //
 // A bad pivot is replaced at once, even if the caller only wants its short side. The long side
 // would be left to the next request, and a series of those could take quadratic time.
 simd fn split_long<T, P: Position, E>(
   items: [T],
   edit run: [P],
+  guess: Int?,
   before: fn(T, T) -> Bool fails E,
 ) -> Split fails E {
-  var marks = List.filled(bits.words_for(run.size), u64(0))
-  var count = mark_run(items, run, sampled_pivot(items, run, before), edit marks, before)
+  var marks = List.filled(bits.words_for(run.size), u64(0)), count = 0
+  if guess is some(pivot_at) { count = mark_run(items, run, pivot_at, edit marks, before) }
   if not is_balanced(count, run.size) {
     pivot_at = sure_pivot(run, (a, b) => before(items[a.index()], items[b.index()]))
     count = mark_run(items, run, pivot_at, edit marks, before)
@@ -206,11 +247,13 @@ simd fn split_long<T, P: Position, E>(
 
   // Only a `before` that contradicts itself gets here, as `<` does on floats with a NaN among them.
   // There's no right order to find then, and a cut in the middle still makes good progress.
-  if not is_balanced(count, run.size) { return Split { ahead: run.size / 2, has_moved: true } }
+  if not is_balanced(count, run.size) {
+    return Split { ahead: run.size / 2, behind: run.size - run.size / 2, has_moved: true }
+  }
 
   has_moved = bits.first_from(marks, 0) > 0 or bits.last_up_to(marks, run.size - 1) >= count
   if has_moved { move_ahead(edit run, marks, count) }
-  Split { ahead: count, has_moved }
+  Split { ahead: count, behind: run.size - count, has_moved }
 }
 
 // Marks the items that a stable sort puts ahead of the one at `pivot_at`, and returns their number.
@@ -306,8 +349,16 @@ inline fn pack<P: Position>(row: [P; 8], marked: u8, edit out: [P]) {
 }
 
 // Returns the index of an item that's usually near the middle of the run's order.
-fn sampled_pivot<T, P: Position, E>(items: [T], run: [P], before: fn(T, T) -> Bool fails E) -> Int
-    fails E {
+inline fn sampled_pivot<T, P: Position, E>(
+  items: [T],
+  run: [P],
+  before: fn(T, T) -> Bool fails E,
+) -> Int fails E {
+  quarter = run.size / 4
+  if run.size < 40 {
+    return middle_of(items, run, quarter, 2 * quarter, 3 * quarter, before)
+  }
+
   if run.size < 512 { return middle_of_nine(items, run, 0, run.size, before) }
   var picks = [0; 3]
   third = run.size / 3

@@ -2,7 +2,7 @@ import ./tests/helpers { Card, Shape, is_lower }
 
 fn check_any_rank_first<P: Position>(cards: [Card], first: Int) {
   sorted = cards.sorted_indexes(is_lower)
-  var listing = Listing<P>.new(cards.size)
+  var listing = Listing<P>.of(bits.all_below(cards.size), cards.size)
   listing.read(cards, first, first + 1, is_lower, position => { expect position == sorted[first] })
 
   var found = List<Int>()

@@ -1,6 +1,6 @@
-// Times a mix of searches, measurements and names, as a caller would write it. Making the lists
-// isn't timed. The checksums go to standard output and the times to standard error, so
-// `stet profile OLD NEW` can compare two builds' answers.
+// Times a mix of searches, measurements and names, as a caller would write it. Making and freeing
+// the long lists isn't timed. The checksums go to standard output and the times to standard error,
+// so `stet profile OLD NEW` can compare two builds' answers.
 //
 // It takes a number of rounds, and then the names of the parts to run, or else runs the whole mix.
 import lazysort { LazySort }
@@ -12,6 +12,9 @@ type Tally { checksum: u64 = 0, time: Duration = 0ms }
 fn Tally.add(edit self, n: u64) { @checksum = @checksum *% 1_000_003 +% n }
 
 fn Tally.add_time_since(edit self, start: MonotonicTime) { @time += Clock.monotonic() - start }
+
+// A sort is freed after its last use, so this keeps that out of the time.
+fn Tally.add_leftovers<T>(edit self, take sort: LazySort<T>) { @add(u64(sort.remaining())) }
 
 data Hit { title: Text, score: Int }
 
@@ -39,6 +42,7 @@ fn read_pages(edit tally: Tally, take hits: List<Hit>, pages: Int) {
   }
 
   tally.add_time_since(start)
+  tally.add_leftovers(results)
 }
 
 const hit_count = 1_000_000
@@ -67,6 +71,7 @@ fn summarize(edit tally: Tally, take measurements: List<F64>) {
   }
 
   tally.add_time_since(start)
+  tally.add_leftovers(sort)
 }
 
 // The batches are made a thousand at a time, since one is too quick to time.
@@ -96,6 +101,7 @@ fn first_names(edit tally: Tally, edit rng: Rng) {
   var sort = LazySort(names)
   for name in sort.smallest(100, (a, b) => a < b) { tally.add(u64(name.size)) }
   tally.add_time_since(start)
+  tally.add_leftovers(sort)
 }
 
 type Part = few_pages | many_pages | all_pages | distinct | rounded | batches | names

@@ -1,0 +1,107 @@
+// Splits a run that's still a large part of all the items. Such a run is a set with a bit for each
+// position, so splitting it is one pass straight through the items, and moves nothing.
+
+import ./bits
+import ./blocks
+import ./listed
+
+// With fewer samples than this, a pivot can't be aimed.
+const min_samples = 16
+
+// A piece that's cut off an end is about this fraction of its run, even if only one item is wanted.
+// That adds little to the pass, and often saves the reader another.
+const end_share = 64
+
+// Returns the positions of one or two pivots, lower first, that probably leave this rank of the run
+// in a small piece (Floyd and Rivest, 1975). It returns none of them if the run is too short.
+pub fn pivots_around<T, E>(
+  items: [T],
+  members: [u64],
+  size: Int,
+  rank: Int,
+  before: fn(T, T) -> Bool fails E,
+) -> List<Int> fails E {
+  // A sample of about size^0.6 balances its own cost against that of sorting the piece.
+  var sample = sample_of(members, size, 1 << ((3 * size.bit_width() + 2) / 5))
+  if sample.size < min_samples { return [] }
+
+  // The rank's place in the sample is seldom off by more than two standard deviations.
+  expected = Int(i128(rank) * sample.size / size)
+  margin = 2 + (4 * expected * (sample.size - expected) / sample.size).isqrt()
+  low = min(expected, sample.size - sample.size / end_share) - margin
+  high = max(expected, sample.size / end_share) + margin
+
+  // A second pivot isn't worth its comparisons if the piece would still be large.
+  is_narrow = high - low <= sample.size / 4
+  places: List<Int> = if is_narrow { [low, high] } else { [(sample.size / 2).clamp(low, high)] }
+  var cuts = listed.ends_of(sample.size), pivots = List<Int>()
+  for at in places {
+    if 0 < at < sample.size {
+      listed.settle(items, edit sample, edit cuts, at, before)
+      pivots.push(sample[at])
+    }
+  }
+
+  pivots
+}
+
+// Returns about `count` of a set's `size` members, rising. The gaps between them are uneven, so
+// that they don't all hit the same part of a pattern that repeats.
+fn sample_of(members: [u64], size: Int, count: Int) -> List<Int> {
+  stride = max(1, size / count)
+  var sample = List.filled(64 * members.size / stride + 1, 0), found = 0
+  for step in 0..64 * members.size / stride {
+    // Multiples of the golden ratio are spread evenly, and never repeat.
+    position = step * stride + Int((u64(step) *% 0x9e37_79b9_7f4a_7c15).mul_high(u64(stride)))
+    sample[found] = position
+    found += Int(bits.has(members, position))
+  }
+
+  sample.truncate(found)
+  sample
+}
+
+// For each pivot, returns the members that a stable sort puts ahead of it and not ahead of the one
+// before it.
+pub simd fn pieces_ahead<T, E>(
+  items: [T],
+  members: [u64],
+  pivots: [Int],
+  before: fn(T, T) -> Bool fails E,
+) -> List<List<u64>> fails E {
+  var pieces = List.filled_by(pivots.size, _ => List.filled(members.size, u64(0)))
+  for word in 0..members.size {
+    var ahead = members[word]
+    for at in reverse 0..pivots.size {
+      ahead = ahead_in_word(items, word, ahead, pivots[at], before)
+      pieces[at][word] = ahead
+    }
+  }
+
+  for at in reverse 1..pieces.size { bits.remove_all(edit pieces[at], pieces[at - 1]) }
+  pieces
+}
+
+inline fn ahead_in_word<T, E>(
+  items: [T],
+  word: Int,
+  members: u64,
+  pivot_at: Int,
+  before: fn(T, T) -> Bool fails E,
+) -> u64 fails E {
+  pivot = items[pivot_at]
+  earlier = members & bits.word_below(word, pivot_at)
+  later = members & ~bits.word_below(word, pivot_at + 1)
+
+  // An earlier item is ahead even if it ties.
+  var ahead: u64 = 0
+  if earlier != 0 {
+    ahead = earlier ^ blocks.passing(items, word, earlier, item => before(pivot, item))
+  }
+
+  if later != 0 {
+    ahead |= blocks.passing(items, word, later, item => before(item, pivot))
+  }
+
+  ahead
+}

@@ -1,0 +1,34 @@
+import ./tests/helpers { Card, Shape, is_lower }
+
+// Asks for these ranks, and then for all of them.
+fn check_ranks<P: Position>(cards: [Card], ranks: [u16]) {
+  sorted = cards.sorted_indexes(is_lower)
+  var runs = Runs<P>.new(cards.size)
+  for number in ranks {
+    rank = Int(number) % cards.size
+    runs.read(cards, rank, rank + 1, is_lower, position => { expect position == sorted[rank] })
+  }
+
+  var found = List<Int>()
+  runs.read(cards, 0, cards.size, is_lower, position => found.push(position))
+  expect found == sorted
+}
+
+test "any ranks agree with a full sort, for positions of either width" (
+  shape: Shape,
+  size: u8,
+  seed: u8,
+  ranks: List<u16>,
+) {
+  cards = shape.cards(1 + 7 * Int(size), seed)
+  check_ranks<u32>(cards, ranks)
+  check_ranks<Int>(cards, ranks)
+}
+
+test "one rank lists only a small part of a long list" {
+  cards = each(Shape.all).cards(20_000)
+  rank = each(0, 10_000, 19_999)
+  var runs = Runs<u32>.new(cards.size)
+  runs.read(cards, rank, rank + 1, is_lower, _ => {})
+  expect runs.runs.sum(run => if run.form is :listed(_) { run.size } else { 0 }) < cards.size / 4
+}
