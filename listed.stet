@@ -64,6 +64,34 @@ pub simd fn Listing.of(members: [u64], size: Size) -> Listing<P> {
   Listing { order, cuts: ends_of(size) }
 }
 
+// Makes a run for each bucket. `buckets` has the number of each member's, in order.
+pub simd fn Listing.of_buckets(members: [u64], buckets: [u8]) -> Listing<P> {
+  require buckets.size == bits.count(members)
+
+  var next = [0; 256]
+  for bucket in buckets { next[bucket] += 1 }
+
+  var cuts = ends_of(buckets.size), start = 0
+  for edit slot in next {
+    bits.add(edit cuts, start)
+    start += replace(edit slot, start)
+  }
+
+  var order = List.filled(buckets.size, P.from_index(0)), found = 0
+  for word in 0..members.size {
+    var left = members[word]
+    for bucket in buckets[found..found + left.count_ones()] {
+      order[next[bucket]] = P.from_index(64 * word + left.trailing_zeros())
+      next[bucket] += 1
+      left &= left -% 1
+    }
+
+    found += members[word].count_ones()
+  }
+
+  Listing { order, cuts }
+}
+
 // The cuts of a list that's all one run.
 pub fn ends_of(size: Size) -> List<u64> {
   var cuts = List.filled(bits.words_for(size + 1), u64(0))

@@ -47,7 +47,7 @@ pub fn pivots_around<T, E>(
 
 // Returns about `count` of a set's `size` members, rising. The gaps between them are uneven, so
 // that they don't all hit the same part of a pattern that repeats.
-fn sample_of(members: [u64], size: Int, count: Int) -> List<Int> {
+pub fn sample_of(members: [u64], size: Int, count: Int) -> List<Int> {
   stride = max(1, size / count)
   var sample = List.filled(64 * members.size / stride + 1, 0), found = 0
   for step in 0..64 * members.size / stride {

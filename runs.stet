@@ -2,6 +2,7 @@
 // listed once a request has narrowed it down, so a first page or a median lists very little.
 
 import ./bits
+import ./buckets
 import ./listed { Listing, Position }
 import ./marked
 import ./partition { is_balanced }
@@ -71,6 +72,11 @@ fn Runs.narrow<P: Position, T, E>(
     :aim => true
     :aim_inside => is_balanced(rank, size)
     :list_warily => false
+  }
+
+  if plan is :aim_inside and not can_aim and buckets.levels_for(size) is some(levels) {
+    @runs[at].form = :listed(buckets.list(items, members, size, levels, before))
+    return
   }
 
   pivots = if can_aim and size >= max(min_marked, items.size / marked_share) {

@@ -32,3 +32,9 @@ test "one rank lists only a small part of a long list" {
   runs.read(cards, rank, rank + 1, is_lower, _ => {})
   expect runs.runs.sum(run => if run.form is :listed(_) { run.size } else { 0 }) < cards.size / 4
 }
+
+test "a list that's long enough for buckets is read to the end in order" {
+  cards = each(Shape.all).cards(18_000)
+  expect buckets.levels_for(cards.size - cards.size / 16) is not none
+  check_ranks<u32>(cards, [])
+}
