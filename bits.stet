@@ -64,3 +64,9 @@ pub simd fn remove_all(edit set: [u64], others: [u64]) {
 
   for word in 0..set.size { set[word] &= ~others[word] }
 }
+
+pub fn without(set: [u64], others: [u64]) -> List<u64> {
+  var rest = copy set
+  remove_all(edit rest, others)
+  rest
+}

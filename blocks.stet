@@ -37,7 +37,8 @@ inline fn passing_in_row<T, E, lanes>(row: [T], members: u64, passes: fn(T) -> B
   found
 }
 
-inline fn passing_singly<T, E>(row: [T], members: u64, passes: fn(T) -> Bool fails E) -> u64
+// Does the same for a row that starts at `row[0]`, and is quicker if there are few members.
+pub inline fn passing_singly<T, E>(row: [T], members: u64, passes: fn(T) -> Bool fails E) -> u64
     fails E {
   var found: u64 = 0, left = members
   while left != 0 {

@@ -136,6 +136,10 @@ pub fn LazySort.least<T: Copy, E>(edit self, before: fn(T, T) -> Bool fails E) -
   }
 
   if @items.is_empty() { return [] }
+  if @order.count_ties(@items, :least, before) is some(count) {
+    return @items_between(0, count, before)
+  }
+
   first = @position_at(0, before)
   var end = 1
   while end < @items.size {
@@ -161,6 +165,10 @@ pub fn LazySort.greatest<T: Copy, E>(edit self, before: fn(T, T) -> Bool fails E
   }
 
   if @items.is_empty() { return [] }
+  if @order.count_ties(@items, :greatest, before) is some(count) {
+    return @items_between(@items.size - count, @items.size, before)
+  }
+
   var start = @items.size - 1
   last = @position_at(start, before)
   while start > 0 {
@@ -226,12 +234,20 @@ pub spec fn LazySort.sorted(self, before: fn(T, T) -> Bool) -> [T] { stable_sort
 
 // Whether `before` is a valid order, and all of the sorting so far agrees with it.
 pub spec fn LazySort.is_sorting_by(self, before: fn(T, T) -> Bool) -> Bool {
-  is_valid_order(@items, before) and every rank in 1..@items.size {
-    not @order.has_cut(rank) or is_cut(@items, @order.positions(), rank, before)
-  }
+  is_valid_order(@items, before)
+    and (every rank in 1..@items.size {
+      not @order.has_cut(rank) or is_cut(@items, @order.positions(), rank, before)
+    })
+    and (@order.known_ties(:least) is none
+      or @order.known_ties(:least) == @items.count(item => not before(@sorted(before)[0], item)))
+    and (@order.known_ties(:greatest) is none
+      or @order.known_ties(:greatest)
+        == @items.count(item => not before(item, @sorted(before)[@items.size - 1])))
 }
 
 // Whether nothing has been sorted yet, so that `is_sorting_by` holds of any valid order.
 pub spec fn LazySort.is_unsorted(self) -> Bool {
-  every rank in 1..@items.size { not @order.has_cut(rank) }
+  (every rank in 1..@items.size { not @order.has_cut(rank) })
+    and @order.known_ties(:least) is none
+    and @order.known_ties(:greatest) is none
 }

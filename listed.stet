@@ -124,11 +124,13 @@ pub fn Listing.split_warily<P: Position, T, E>(
   items: [T],
   before: fn(T, T) -> Bool fails E,
 ) fails E {
-  require @order.size > block_size
-
+  if @order.size <= block_size { return }
   outcome = split_long(items, edit @order, none, before)
   bits.add(edit @cuts, outcome.ahead)
 }
+
+// Records that the items are in order as they're listed.
+pub fn Listing.settle_all(edit self) { bits.add_range(edit @cuts, 0, @order.size) }
 
 pub spec fn Listing.positions(self) -> [Int] { @order.map(position => position.index()) }
 

@@ -105,3 +105,49 @@ inline fn ahead_in_word<T, E>(
 
   ahead
 }
+
+// Returns the members that tie for least. There has to be a member.
+pub simd fn least_ties<T, E>(
+  items: [T],
+  members: [u64],
+  size: Int,
+  before: fn(T, T) -> Bool fails E,
+) -> List<u64> fails E {
+  // Starting from the least of a sample, even falling items seldom give a new least.
+  var least = bits.first_from(members, 0)
+  for position in sample_of(members, size, end_share) {
+    if before(items[position], items[least]) { least = position }
+  }
+
+  var ties = List.filled(members.size, u64(0)), stale_words = 0
+  for word in 0..members.size {
+    bound = items[least]
+    var close =
+      members[word] ^ blocks.passing(items, word, members[word], item => before(bound, item))
+    block = items[64 * word..]
+    lesser = blocks.passing_singly(block, close, item => before(item, bound))
+    if lesser != 0 {
+      least = 64 * word + least_in(block, lesser, before)
+      close = lesser ^ blocks.passing_singly(block, lesser, item => before(items[least], item))
+      stale_words = word
+    }
+
+    ties[word] = close
+  }
+
+  ties[..stale_words].fill(0)
+
+  // It's there already, unless `before` contradicts itself.
+  bits.add(edit ties, least)
+  ties
+}
+
+fn least_in<T, E>(block: [T], members: u64, before: fn(T, T) -> Bool fails E) -> Int fails E {
+  var least = members.trailing_zeros(), left = members & (members - 1)
+  while left != 0 {
+    if before(block[left.trailing_zeros()], block[least]) { least = left.trailing_zeros() }
+    left &= left - 1
+  }
+
+  least
+}

@@ -1,6 +1,6 @@
 // What a sort knows so far about the order of its items, in the form that suits their number.
 
-import ./runs { Runs }
+import ./runs { End, Runs }
 
 pub type Order = narrow(Runs<u32>) | wide(Runs<Int>)
 
@@ -23,6 +23,19 @@ pub inline fn Order.read<T, E>(
   }
 }
 
+// Returns how many items tie for an end, if there's a quicker way than reading ranks to find out.
+pub fn Order.count_ties<T, E>(
+  edit self,
+  items: [T],
+  end: End,
+  before: fn(T, T) -> Bool fails E,
+) -> Size? fails E {
+  match edit self {
+    :narrow(runs) => runs.count_ties(items, end, before)
+    :wide(runs) => runs.count_ties(items, end, before)
+  }
+}
+
 // All of the positions, a run at a time.
 pub spec fn Order.positions(self) -> [Int] {
   match self {
@@ -36,5 +49,13 @@ pub spec fn Order.has_cut(self, rank: Int) -> Bool {
   match self {
     :narrow(runs) => runs.has_cut(rank)
     :wide(runs) => runs.has_cut(rank)
+  }
+}
+
+// What `count_ties` has remembered.
+pub spec fn Order.known_ties(self, end: End) -> Int? {
+  match self {
+    :narrow(runs) => runs.known_ties(end)
+    :wide(runs) => runs.known_ties(end)
   }
 }

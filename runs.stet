@@ -8,10 +8,16 @@ import ./marked
 import ./partition { is_balanced }
 
 // The runs are in the order of their ranks, and cover all of them.
-pub type Runs<P: Position> { runs: List<Run<P>> }
+pub type Runs<P: Position> {
+  runs: List<Run<P>>,
+  // How many items tie for each end, if `count_ties` has found out.
+  tie_counts: [Size?; 2] = [none, none],
+}
   tested claim every at, run in @runs {
     run.start == @runs[..at].sum(earlier => earlier.size) and run.size == run.positions().size
   }
+
+pub type End = least | greatest
 
 type Run<P: Position> { start: Size, size: Size, form: Form<P> }
 
@@ -29,6 +35,10 @@ const marked_share = 8
 
 // Nor is a shorter run than this worth sampling.
 const min_marked = 256
+
+fn is_worth_a_pass(size: Size, item_count: Size) -> Bool {
+  size >= max(min_marked, item_count / marked_share)
+}
 
 pub fn Runs.new(size: Size) -> Runs<P> {
   if size == 0 { return Runs { runs: [] } }
@@ -79,7 +89,7 @@ fn Runs.narrow<P: Position, T, E>(
     return
   }
 
-  pivots = if can_aim and size >= max(min_marked, items.size / marked_share) {
+  pivots = if can_aim and is_worth_a_pass(size, items.size) {
     marked.pivots_around(items, members, size, rank, before)
   } else {
     List<Int>()
@@ -102,6 +112,41 @@ fn Runs.narrow<P: Position, T, E>(
       :aim_inside
     }
   })
+}
+
+// Returns how many items tie for an end, and settles them, if one pass over that end's run is
+// enough. Otherwise the caller has to read ranks until one doesn't tie.
+pub fn Runs.count_ties<P: Position, T, E>(
+  edit self,
+  items: [T],
+  end: End,
+  before: fn(T, T) -> Bool fails E,
+) -> Size? fails E {
+  require not @runs.is_empty()
+
+  if @tie_counts[Int(end)] is some(known) { return known }
+  at = if end is :least { 0 } else { @runs.size - 1 }
+  size = @runs[at].size
+  :marked(members, plan) = @runs[at].form else return none
+  if not is_worth_a_pass(size, items.size) { return none }
+
+  ties = match end {
+    :least => marked.least_ties(items, members, size, before)
+    :greatest => marked.least_ties(items, members, size, (a, b) => before(b, a))
+  }
+
+  count = bits.count(ties)
+  var listing = Listing<P>.of(ties, count)
+  listing.settle_all()
+
+  ahead = if end is :least { ties } else { bits.without(members, ties) }
+  @replace(at, [ahead], (_, _) => plan)
+  @runs[if end is :least { 0 } else { @runs.size - 1 }].form = :listed(listing)
+
+  // If they fill their run, there may be more in the next.
+  if count == size and size < items.size { return none }
+  if count == items.size { @tie_counts = [count, count] } else { @tie_counts[Int(end)] = count }
+  count
 }
 
 // Replaces a marked run by these pieces of it, in order, and then by the rest of it. `plan_for`
@@ -145,3 +190,5 @@ pub spec fn Runs.has_cut(self, rank: Int) -> Bool {
         and listing.has_cut(rank - run.start))
   }
 }
+
+pub spec fn Runs.known_ties(self, end: End) -> Int? { @tie_counts[Int(end)] }

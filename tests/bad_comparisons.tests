@@ -38,3 +38,13 @@ test "a comparison that lies about every pivot still takes n log n time" {
 
   expect comparisons <= 8 * size * size.bit_width()
 }
+
+test "a comparison that answers at random loses nothing from a long list" (
+  extra: u8,
+  seed: u8,
+  eagerness: u8,
+) {
+  set_time_limit(120s)
+  var rng = random.new(seed)
+  check_each_comes_out_once(256 + 8 * Int(extra), (_, _) => rng.below(255) < eagerness)
+}

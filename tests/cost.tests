@@ -127,3 +127,16 @@ test "a median leaves less than half of the items for the first page to look at"
 
   expect upper_half_compared == 0
 }
+
+test "the least and the greatest each take about one pass, however many tie, and only once" {
+  cards = each(Shape.all).cards(4000)
+  var sort = LazySort(cards), first = 0, again = 0
+  ties = (
+    sort.least((a, b) => counted(edit first, a, b)),
+    sort.greatest((a, b) => counted(edit first, a, b)),
+  )
+  expect first <= 2 * cards.size + cards.size / 4 + ties.0.size + ties.1.size
+  expect sort.least((a, b) => counted(edit again, a, b)) == ties.0
+  expect sort.greatest((a, b) => counted(edit again, a, b)) == ties.1
+  expect again == 0
+}

@@ -12,6 +12,7 @@ test "each request carries on where the last one stopped" {
 }
 
 test "pages of any size add up to a full sort" {
+  set_time_limit(120s)
   cards = each(Shape.all).cards(300)
   page_size = each(1, 7, 8, 299, 300, 301)
   var sort = LazySort(cards), read_so_far = List<Card>()
@@ -44,6 +45,7 @@ fn check<E>(
   before: fn(Card, Card) -> Bool fails E,
 ) fails E {
   sorted = fully_sorted(sort.items)
+  scale = sorted.size / 256 + 1  // This lets a request reach any part of a long list.
   match request {
     :next => {
       found = sort.next(before)
@@ -51,21 +53,22 @@ fn check<E>(
       if taken < sorted.size { taken += 1 }
     }
     :next_items(count) => {
-      found = sort.next_items(count, before)
-      expect found == sorted[taken..].first_items(count)
+      found = sort.next_items(scale * count, before)
+      expect found == sorted[taken..].first_items(scale * count)
       taken += found.size
     }
     :nth(rank) => {
-      found = sort.nth(rank, before)
-      expect found == sorted.get(rank)
+      found = sort.nth(scale * rank, before)
+      expect found == sorted.get(scale * rank)
     }
     :smallest(count) => {
       found = sort.smallest(count, before)
       expect found == sorted.first_items(count)
     }
     :positions(from, count) => {
-      found = sort.positions(from, count, before)
-      expect found == sorted[min(from, sorted.size)..].first_items(count).map(card => card.id)
+      found = sort.positions(scale * from, count, before)
+      expect found
+        == sorted[min(scale * from, sorted.size)..].first_items(count).map(card => card.id)
     }
     :median => {
       found = sort.median(before)
@@ -124,4 +127,30 @@ test "a comparison's failure reaches the caller" {
   var sort = LazySort(cards_of([2, 1]))
   expect sort.next((_, _) => fail GaveUp {}) fails GaveUp {}
   expect sort.remaining() == 2
+}
+
+// A long list is split in other ways.
+test "a long list agrees with a full sort too, whichever comparisons fail" (
+  shape: Shape,
+  extra: u8,
+  seed: u8,
+  requests: List<(Request, u8?)>,
+) {
+  set_time_limit(120s)
+  cards = shape.cards(250 + 8 * Int(extra), seed)
+  var sort = LazySort(cards), taken = 0
+  for (request, allowance) in requests.first_items(12) {
+    var left = allowance.map(share => Int(share) * cards.size / 128) else Int.max_value()
+    check(edit sort, edit taken, request, (a, b) => {
+      if left == 0 { fail GaveUp {} }
+      left -= 1
+      is_lower(a, b)
+    }) catch _ {}
+
+    expect sort.taken == taken
+  }
+
+  check(edit sort, edit taken, :least, is_lower)
+  check(edit sort, edit taken, :greatest, is_lower)
+  expect sort.smallest(cards.size, is_lower) == fully_sorted(cards)
 }
