@@ -16,6 +16,11 @@ pub trait Position: Plain {
   from_index(index: Int) -> Self
 }
 
+pub u8 is Position {
+  fn index(self) -> Int { Int(self) }
+  fn from_index(index: Int) -> u8 { u8(index) }
+}
+
 pub u32 is Position {
   fn index(self) -> Int { Int(self) }
   fn from_index(index: Int) -> u32 { u32(index) }
@@ -213,11 +218,16 @@ pub inline fn sort_short<T, P: Position, E>(
     ranks +%= passed +% (u64.wrap(later - passed.count_ones()) <<% (4 * later))
   }
 
-  // Only a `before` that contradicts itself gives two items one rank. Any order will do then.
   var used: u64 = 0
-  for at in 0..run.size { used |= u64(1) << Int((ranks >> (4 * at)) & 15) }
-  if used != bits.below(run.size) { return }
-  for at in 0..run.size { run[Int((ranks >> (4 * at)) & 15)] = positions[at] }
+  for at in 0..run.size {
+    rank = Int(ranks & 15)
+    ranks >>= 4
+    used |= bits.bit(rank)
+    run[rank] = positions[at]
+  }
+
+  // Only a `before` that contradicts itself gives two items one rank. Any order will do then.
+  if used != bits.below(run.size) { run.copy_from(positions[..run.size]) }
 }
 
 // The sizes of a split's two sides, which are both shorter than its run. Any item that's left
@@ -429,9 +439,15 @@ inline fn middle_of<T, P: Position, E>(
   c: Int,
   before: fn(T, T) -> Bool fails E,
 ) -> Int fails E {
-  b_passes_a = before(items[run[b].index()], items[run[a].index()])
-  c_passes_a = before(items[run[c].index()], items[run[a].index()])
-  c_passes_b = before(items[run[c].index()], items[run[b].index()])
+  middle_by(a, b, c, (i, j) => before(items[run[i].index()], items[run[j].index()]))
+}
+
+// Returns the middle one of three in a stable sort, without a branch.
+pub inline fn middle_by<E>(a: Int, b: Int, c: Int, before: fn(Int, Int) -> Bool fails E) -> Int
+    fails E {
+  b_passes_a = before(b, a)
+  c_passes_a = before(c, a)
+  c_passes_b = before(c, b)
   b_or_c = if b_passes_a == c_passes_b { b } else { c }
   if b_passes_a == c_passes_a { b_or_c } else { a }
 }

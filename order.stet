@@ -1,10 +1,12 @@
 // What a sort knows so far about the order of its items, in the form that suits their number.
 
 import ./runs { End, Runs }
+import ./small { Small }
 
-pub type Order = narrow(Runs<u32>) | wide(Runs<Int>)
+pub type Order = small(Small) | narrow(Runs<u32>) | wide(Runs<Int>)
 
 pub fn Order.new(size: Size) -> Order {
+  if size <= small.max_size { return :small(Small(size)) }
   if size <= u32.max_value() { :narrow(Runs(size)) } else { :wide(Runs(size)) }
 }
 
@@ -18,6 +20,7 @@ pub inline fn Order.read<T, E>(
   visit: fn(Int),
 ) fails E {
   match edit self {
+    :small(short) => short.read(items, from, to, before, visit)
     :narrow(runs) => runs.read(items, from, to, before, visit)
     :wide(runs) => runs.read(items, from, to, before, visit)
   }
@@ -31,6 +34,7 @@ pub fn Order.count_ties<T, E>(
   before: fn(T, T) -> Bool fails E,
 ) -> Size? fails E {
   match edit self {
+    :small(_) => none
     :narrow(runs) => runs.count_ties(items, end, before)
     :wide(runs) => runs.count_ties(items, end, before)
   }
@@ -39,6 +43,7 @@ pub fn Order.count_ties<T, E>(
 // All of the positions, a run at a time.
 pub spec fn Order.positions(self) -> [Int] {
   match self {
+    :small(short) => short.positions()
     :narrow(runs) => runs.positions()
     :wide(runs) => runs.positions()
   }
@@ -47,6 +52,7 @@ pub spec fn Order.positions(self) -> [Int] {
 // Whether a run starts at this rank.
 pub spec fn Order.has_cut(self, rank: Int) -> Bool {
   match self {
+    :small(short) => short.has_cut(rank)
     :narrow(runs) => runs.has_cut(rank)
     :wide(runs) => runs.has_cut(rank)
   }
@@ -55,6 +61,7 @@ pub spec fn Order.has_cut(self, rank: Int) -> Bool {
 // What `count_ties` has remembered.
 pub spec fn Order.known_ties(self, end: End) -> Int? {
   match self {
+    :small(_) => none
     :narrow(runs) => runs.known_ties(end)
     :wide(runs) => runs.known_ties(end)
   }

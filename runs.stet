@@ -41,7 +41,8 @@ fn is_worth_a_pass(size: Size, item_count: Size) -> Bool {
 }
 
 pub fn Runs.new(size: Size) -> Runs<P> {
-  if size == 0 { return Runs { runs: [] } }
+  require size > 0
+
   Runs { runs: [Run { start: 0, size, form: :marked(bits.all_below(size), :aim) }] }
 }
 

@@ -24,7 +24,9 @@ test "any list's smallest are the start of a full sort" (values: List<Int>, coun
 
 // The sizes are on both sides of each point where the algorithm changes its method.
 test "each rank is right when it's the first to be asked for" {
-  cards = each(Shape.all).cards(each(0, 1, 2, 8, 9, 10, 63, 64, 65, 150))
+  set_time_limit(120s)
+  cards =
+    each(Shape.all).cards(each(0, 1, 2, 8, 9, 10, 12, 13, 15, 16, 17, 63, 64, 65, 150, 256, 257))
   for rank, expected in fully_sorted(cards) {
     var sort = LazySort(cards)
     expect sort.nth(rank, is_lower) == expected
