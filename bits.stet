@@ -10,6 +10,11 @@ pub inline fn below(n: Int) -> u64 { bit(n) - 1 }
 
 pub inline fn has(set: [u64], n: Int) -> Bool { (set[n >> 6] & bit(n)) != 0 }
 
+// The same for claims, where it has an answer for any n.
+pub spec fn is_member(set: [u64], n: Int) -> Bool {
+  0 <= n < 64 * set.size and (set[n / 64] & bit(n)) != 0
+}
+
 pub inline fn add(edit set: [u64], n: Int) { set[n >> 6] |= bit(n) }
 
 // Adds all of `from..to`.

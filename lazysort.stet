@@ -20,9 +20,6 @@ pub type LazySort<T> {
 }
   claim @taken <= @items.size
 
-  // No item is lost or repeated, whatever a comparison does.
-  tested claim is_permutation(@order.positions(), range_list(0, @items.size))
-
 // The two middle items of the sorted order. For an odd count they're the same item.
 pub data Median<T> { lower: T, upper: T }
 
@@ -232,9 +229,16 @@ fn LazySort.position_at<T, E>(edit self, rank: Int, before: fn(T, T) -> Bool fai
 // The items as a stable full sort leaves them.
 pub spec fn LazySort.sorted(self, before: fn(T, T) -> Bool) -> [T] { stable_sort(@items, before) }
 
+// Whether the order is well formed, and has each item's position once.
+internal spec fn LazySort.is_intact(self) -> Bool {
+  @order.is_well_formed(@items.size)
+    and is_permutation(@order.positions(), range_list(0, @items.size))
+}
+
 // Whether `before` is a valid order, and all of the sorting so far agrees with it.
 pub spec fn LazySort.is_sorting_by(self, before: fn(T, T) -> Bool) -> Bool {
   is_valid_order(@items, before)
+    and @is_intact()
     and (every rank in 1..@items.size {
       not @order.has_cut(rank) or is_cut(@items, @order.positions(), rank, before)
     })
@@ -247,7 +251,8 @@ pub spec fn LazySort.is_sorting_by(self, before: fn(T, T) -> Bool) -> Bool {
 
 // Whether nothing has been sorted yet, so that `is_sorting_by` holds of any valid order.
 pub spec fn LazySort.is_unsorted(self) -> Bool {
-  (every rank in 1..@items.size { not @order.has_cut(rank) })
+  @is_intact()
+    and (every rank in 1..@items.size { not @order.has_cut(rank) })
     and @order.known_ties(:least) is none
     and @order.known_ties(:greatest) is none
 }

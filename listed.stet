@@ -32,17 +32,6 @@ pub Int is Position {
 }
 
 pub type Listing<P: Position> { order: List<P>, cuts: List<u64> }
-  tested claim is_cut_into_runs(@order, @cuts)
-
-// Whether there's a cut at each end, and the positions rise from each cut to the next.
-pub spec fn is_cut_into_runs<P: Position>(order: [P], cuts: [u64]) -> Bool {
-  64 * cuts.size > order.size
-    and bits.has(cuts, 0)
-    and bits.has(cuts, order.size)
-    and every at in 1..order.size {
-      bits.has(cuts, at) or order[at - 1].index() < order[at].index()
-    }
-}
 
 // Makes a single run of a set's `size` members.
 pub simd fn Listing.of(members: [u64], size: Size) -> Listing<P> {
@@ -137,9 +126,18 @@ pub fn Listing.split_warily<P: Position, T, E>(
 // Records that the items are in order as they're listed.
 pub fn Listing.settle_all(edit self) { bits.add_range(edit @cuts, 0, @order.size) }
 
+pub spec fn Listing.is_well_formed(self) -> Bool { is_cut_into_runs(@positions(), @cuts) }
+
+// Whether there's a cut at each end, and the positions rise from each cut to the next.
+pub spec fn is_cut_into_runs(order: [Int], cuts: [u64]) -> Bool {
+  bits.is_member(cuts, 0)
+    and bits.is_member(cuts, order.size)
+    and every at in 1..order.size { bits.is_member(cuts, at) or order[at - 1] < order[at] }
+}
+
 pub spec fn Listing.positions(self) -> [Int] { @order.map(position => position.index()) }
 
-pub spec fn Listing.has_cut(self, at: Int) -> Bool { bits.has(@cuts, at) }
+pub spec fn Listing.has_cut(self, at: Int) -> Bool { bits.is_member(@cuts, at) }
 
 pub inline fn is_settled(cuts: [u64], rank: Int) -> Bool {
   bits.has(cuts, rank) & bits.has(cuts, rank + 1)
@@ -281,7 +279,8 @@ simd fn split_long<T, P: Position, E>(
   var marks = List.filled(bits.words_for(run.size), u64(0)), count = 0
   if guess is some(pivot_at) { count = mark_run(items, run, pivot_at, edit marks, before) }
   if not is_balanced(count, run.size) {
-    pivot_at = sure_pivot(run, (a, b) => before(items[a.index()], items[b.index()]))
+    pivot = sure_pivot(items, run.map(position => position.index()), before)
+    pivot_at = run.partition_point(position => position.index() < pivot)
     count = mark_run(items, run, pivot_at, edit marks, before)
   }
 

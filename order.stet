@@ -40,6 +40,14 @@ pub fn Order.count_ties<T, E>(
   }
 }
 
+pub spec fn Order.is_well_formed(self, item_count: Int) -> Bool {
+  match self {
+    :small(short) => short.is_well_formed()
+    :narrow(runs) => runs.is_well_formed(item_count)
+    :wide(runs) => runs.is_well_formed(item_count)
+  }
+}
+
 // All of the positions, a run at a time.
 pub spec fn Order.positions(self) -> [Int] {
   match self {

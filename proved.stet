@@ -1,7 +1,7 @@
-// Laws that span several calls. This file is only here for its proofs, and users can't import it.
+// Laws that span several calls. This file is only here for its claims, and users can't import it.
 import ./lazysort { LazySort }
 import ./proofs/cuts
-import ./proofs/ranks { is_valid_order, position_of, rank_of, stable_sort }
+import ./proofs/ranks { position_of, rank_of, stable_sort }
 
 // The stable sort that the claims speak of is the one that std makes.
 pub proof fn agrees_with_std(items: [Int], before: fn(Int, Int) -> Bool) {
@@ -37,9 +37,8 @@ pub type Request =
 
 // Makes any request, and returns the items that it took.
 pub fn ask(edit sort: LazySort<Int>, request: Request, before: fn(Int, Int) -> Bool) -> List<Int> {
-  // These two hold even if `before` isn't a valid order.
-  tested claim never panics except ["deep recursion"]
-  claim terminates
+  // No item is lost or repeated, even if `before` isn't a valid order.
+  tested claim if (old sort).is_intact() { sort.is_intact() }
   claim sort.items == old sort.items and old sort.taken <= sort.taken
   tested claim if (old sort).is_sorting_by(before) {
     sort.is_sorting_by(before) and result == sort.sorted(before)[old sort.taken..sort.taken]
@@ -63,14 +62,11 @@ pub fn ask(edit sort: LazySort<Int>, request: Request, before: fn(Int, Int) -> B
 pub fn steps_add_up(items: [Int], requests: [Request], before: fn(Int, Int) -> Bool) -> Bool {
   tested claim if is_strict_weak_order(items, before) { result }
 
-  var in_steps = LazySort(items.list()), at_once = LazySort(items.list()), found = List<Int>()
-  for request in requests {
-    invariant if is_valid_order(items, before) {
-      in_steps.is_sorting_by(before) and found == stable_sort(items, before)[..in_steps.taken]
-    }
+  // This holds even if `before` isn't a valid order.
+  tested claim never panics except ["deep recursion"]
 
-    found.append(ask(edit in_steps, request, before))
-  }
+  var in_steps = LazySort(items.list()), at_once = LazySort(items.list()), found = List<Int>()
+  for request in requests { found.append(ask(edit in_steps, request, before)) }
 
   found == at_once.next_items(found.size, before)
 }
@@ -90,17 +86,5 @@ pub fn two_pages(
 
   first = sort.next_items(a, before)
   second = sort.next_items(b, before)
-  prove if (old sort).is_sorting_by(before) {
-    every j in 0..sort.items.size {
-      every i in 0..j { not before(sort.sorted(before)[j], sort.sorted(before)[i]) }
-    }
-  } by {
-    prove every j in 0..sort.items.size {
-      every i in 0..j { not before(sort.sorted(before)[j], sort.sorted(before)[i]) }
-    } by {
-      ranks.stable_sort_is_in_order(sort.items, i, j, before)
-    }
-  }
-
   (first, second)
 }

@@ -11,6 +11,14 @@ test "steps add up" (shape: Shape, size: u8, requests: List<Request>) {
   expect steps_add_up(some_items(shape, size), requests, is_lower_tenth)
 }
 
+test "any requests end without a panic, even if the comparison isn't an order" (
+  shape: Shape,
+  size: u8,
+  requests: List<Request>,
+) {
+  _ = steps_add_up(some_items(shape, size), requests, (a, b) => (a + 2 * b) % 3 == 0)
+}
+
 test "a later page has nothing that belongs on an earlier one" (shape: Shape, size: u8, a: u8) {
   var sort = LazySort(some_items(shape, size))
   (first, second) = two_pages(edit sort, a % 8, 8, is_lower_tenth)

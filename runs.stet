@@ -13,9 +13,6 @@ pub type Runs<P: Position> {
   // How many items tie for each end, if `count_ties` has found out.
   tie_counts: [Size?; 2] = [none, none],
 }
-  tested claim every at, run in @runs {
-    run.start == @runs[..at].sum(earlier => earlier.size) and run.size == run.positions().size
-  }
 
 pub type End = least | greatest
 
@@ -174,11 +171,22 @@ fn Runs.replace(edit self, at: Int, take pieces: List<List<u64>>, plan_for: fn(I
   }
 }
 
+pub spec fn Runs.is_well_formed(self, item_count: Int) -> Bool {
+  every at, run in @runs {
+    run.start == @runs[..at].sum(earlier => earlier.size)
+      and 0 < run.size == run.positions().size
+      and match run.form {
+        :marked(members, _) => members.size == (item_count + 63) / 64
+        :listed(listing) => listing.is_well_formed()
+      }
+  }
+}
+
 pub spec fn Runs.positions(self) -> [Int] { @runs.flat_map(run => run.positions()) }
 
 spec fn Run.positions(self) -> [Int] {
   match @form {
-    :marked(members, _) => range_list(0, 64 * members.size).filter(n => bits.has(members, n))
+    :marked(members, _) => range_list(0, 64 * members.size).filter(n => bits.is_member(members, n))
     :listed(listing) => listing.positions()
   }
 }

@@ -15,12 +15,6 @@ const max_bad_splits = 3
 
 // `order` and `cuts` are as in a Listing, except that `order` is blank for the runs in `unlisted`.
 pub type Small { order: [u8; max_size], cuts: [u64; max_size / 64 + 1], unlisted: List<Run> }
-  tested claim bits.has(@cuts, 0) and every run in @unlisted {
-    0 <= run.start < run.end <= max_size
-      and run.members.count() == run.end - run.start
-      and bits.has(@cuts, run.start)
-      and bits.has(@cuts, run.end)
-  }
 
 // The items whose ranks are in `start..end`.
 type Run { start: Int, end: Int, members: Members }
@@ -78,6 +72,7 @@ simd fn Small.list_around<T, E>(edit self, items: [T], rank: Int, before: fn(T, 
     ahead = run.members.passing(items, item => before(item, pivot))
     cut = run.start + ahead.count()
     if cut == run.start { break }
+    if cut == run.end { break }  // Only a `before` that puts the pivot ahead of itself does this.
     bad_splits += Int(8 * min(cut - run.start, run.end - cut) < run.end - run.start)
     bits.add(edit @cuts, cut)
 
@@ -184,16 +179,25 @@ inline fn Members.list_into(self, edit positions: [u8]) {
   }
 }
 
+pub spec fn Small.is_well_formed(self) -> Bool {
+  listed.is_cut_into_runs(@positions(), @cuts) and every run in @unlisted {
+    0 <= run.start < run.end <= max_size
+      and run.members.count() == run.end - run.start
+      and bits.is_member(@cuts, run.start)
+      and bits.is_member(@cuts, run.end)
+  }
+}
+
 // All of the positions, a run at a time.
 pub spec fn Small.positions(self) -> [Int] {
-  size = range_list(0, max_size + 1).find_last_where(at => bits.has(@cuts, at)) else 0
+  size = range_list(0, max_size + 1).find_last_where(at => bits.is_member(@cuts, at)) else 0
   range_list(0, size).map(rank => @position_for(rank))
 }
 
 spec fn Small.position_for(self, rank: Int) -> Int {
   run = @unlisted.first_where(run => run.start <= rank < run.end) else return Int(@order[rank])
   words = [run.members.a, run.members.b, run.members.c, run.members.d]
-  range_list(0, max_size).filter(n => bits.has(words, n)).get(rank - run.start) else max_size
+  range_list(0, max_size).filter(n => bits.is_member(words, n)).get(rank - run.start) else max_size
 }
 
-pub spec fn Small.has_cut(self, rank: Int) -> Bool { bits.has(@cuts, rank) }
+pub spec fn Small.has_cut(self, rank: Int) -> Bool { bits.is_member(@cuts, rank) }

@@ -60,13 +60,14 @@ fn search(edit tally: Tally, edit rng: Rng, readers: Int, pages: fn(Int) -> Int)
   }
 }
 
-fn is_less(a: F64, b: F64) -> Bool { a < b }
-
 fn summarize(edit tally: Tally, take measurements: List<F64>) {
   start = Clock.monotonic()
   var sort = LazySort(measurements)
-  if sort.median(is_less) is some(middle) { tally.add((middle.lower + middle.upper).bits()) }
-  for ties in [sort.least(is_less), sort.greatest(is_less)] {
+  if sort.median((a, b) => a < b) is some(middle) {
+    tally.add((middle.lower + middle.upper).bits())
+  }
+
+  for ties in [sort.least((a, b) => a < b), sort.greatest((a, b) => a < b)] {
     tally.add(ties[0].bits() +% u64(ties.size))
   }
 
@@ -81,7 +82,9 @@ fn batch_medians(edit tally: Tally, edit rng: Rng) {
     start = Clock.monotonic()
     for batch in take batches {
       var sort = LazySort(batch)
-      if sort.median(is_less) is some(middle) { tally.add((middle.lower + middle.upper).bits()) }
+      if sort.median((a, b) => a < b) is some(middle) {
+        tally.add((middle.lower + middle.upper).bits())
+      }
     }
 
     tally.add_time_since(start)

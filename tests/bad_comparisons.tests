@@ -48,3 +48,8 @@ test "a comparison that answers at random loses nothing from a long list" (
   var rng = random.new(seed)
   check_each_comes_out_once(256 + 8 * Int(extra), (_, _) => rng.below(255) < eagerness)
 }
+
+test "a comparison that always says yes, or always no, loses nothing" {
+  answer = each(true, false)
+  check_each_comes_out_once(each(1, 16, 100, 300), (_, _) => answer)
+}
