@@ -9,12 +9,17 @@ import ./listed
 
 pub const max_size = 256
 
-// After this many in one request, the run is listed, since a listed run's splits are sure to be
-// good.
+// After this many, runs are listed without more splits, since a listed run's splits are sure to be
+// good. The count spans requests, or a reader who goes on could be given bad ones all the way.
 const max_bad_splits = 3
 
 // `order` and `cuts` are as in a Listing, except that `order` is blank for the runs in `unlisted`.
-pub type Small { order: [u8; max_size], cuts: [u64; max_size / 64 + 1], unlisted: List<Run> }
+pub type Small {
+  order: [u8; max_size],
+  cuts: [u64; max_size / 64 + 1],
+  unlisted: List<Run>,
+  bad_splits: Int = 0,
+}
 
 // The items whose ranks are in `start..end`.
 type Run { start: Int, end: Int, members: Members }
@@ -59,13 +64,13 @@ simd fn Small.list_around<T, E>(edit self, items: [T], rank: Int, before: fn(T, 
     fails E {
   simd512.enable()
   at = @unlisted.find_last_where(run => (run.start <= rank) & (rank < run.end)) else return
-  var run = @unlisted[at], bad_splits = 0
+  var run = @unlisted[at]
 
   // A split costs the same however few the members are. That only pays on the way to the first
   // rank.
   is_first = run.end - run.start == items.size
   shortest = if is_first { listed.short_run } else { max(listed.short_run, items.size / 2) }
-  while run.end - run.start > shortest and bad_splits < max_bad_splits {
+  while run.end - run.start > shortest and @bad_splits < max_bad_splits {
     // The pivot and its ties all go behind the cut, so no tie needs breaking. If that leaves
     // nothing ahead, the listed run's splits will break them.
     pivot = items[middle_of_three(items, run.members, before)]
@@ -73,7 +78,7 @@ simd fn Small.list_around<T, E>(edit self, items: [T], rank: Int, before: fn(T, 
     cut = run.start + ahead.count()
     if cut == run.start { break }
     if cut == run.end { break }  // Only a `before` that puts the pivot ahead of itself does this.
-    bad_splits += Int(8 * min(cut - run.start, run.end - cut) < run.end - run.start)
+    @bad_splits += Int(8 * min(cut - run.start, run.end - cut) < run.end - run.start)
     bits.add(edit @cuts, cut)
 
     // Either side is as likely to be wanted, so it's chosen without a branch.

@@ -64,6 +64,16 @@ test "hostile input: the first k take linear time plus k log k, even one at a ti
   expect found == sorted[..count]
 }
 
+// A short list allows itself three bad splits, and a long one may waste a pass on buckets.
+test "hostile input: the other methods add at most four comparisons an item to that" {
+  set_time_limit(120s)
+  size = each(100, 256, 20_000)
+  count = each(1, size / 10, size)
+  var adversary = Adversary(size, each(Direction.all)), sort = LazySort(positions(size))
+  _ = sort.next_items(count, (a, b) => adversary.before(a, b))
+  expect adversary.comparisons <= (7 + 4) * size + k_log_k(count)
+}
+
 test "hostile input: a median takes linear time" {
   size = each(hostile_size / 8, hostile_size)
   var adversary = Adversary(size, each(Direction.all)), sort = LazySort(positions(size))
