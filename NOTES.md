@@ -3,7 +3,7 @@
 ## Open questions
 None. SPEC.md leaves two choices to the builder:
 - An even count's median is both middle items, since items of any type can't be averaged.
-- A pivot that splits its run badly is replaced by the median of medians.
+- A pivot that splits a long run badly is replaced by the median of medians.
 
 ## Rules that must always hold
 1. The first k items that I get are exactly the first k of a stable full sort.
@@ -12,3 +12,6 @@ None. SPEC.md leaves two choices to the builder:
 4. I never lose an item or get one twice, even if my comparison fails or isn't a valid order.
 5. The first k cost me linear time plus k log k, and a median linear time, even on input that was made to be slow.
 6. I don't pay again for sorting that an earlier request has done.
+
+## Other rules
+- My comparison may be given the same item on both sides, as any valid order allows.

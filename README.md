@@ -42,27 +42,35 @@ demo/main.stet pages through search results, and sums up a lab's measurements.
 - **If `before` isn't a valid order,** the order is unspecified, but each item is still handed out once. `<` isn't valid on floats that include a NaN, so filter those out first.
 
 ## Cost
-The first k of n items take O(n + k log k) time, however you divide them among calls. A median or any other single rank takes O(n). `least` and `greatest` cost as much as reading their ties and one more item. The sort needs 9 bytes for each item, besides the items.
+The first k of n items take O(n + k log k) time, however you divide them among calls. A median or any other single rank takes O(n). `least` and `greatest` take one pass over a long list, and otherwise cost as much as reading their ties and one more item.
 
-It's an incremental quickselect. Each pivot's place is remembered, so a request only works on the unsorted run that holds its answer. A pivot that leaves less than an eighth of its run on one side is replaced by the median of medians, which keeps those bounds on hostile input.
+Besides the items, a first page or a median of a long list needs under a byte for each, and reading them all needs about 5 (9 if there are over 2³² items). Any sort takes about 400 bytes to begin with.
 
-A first page or a median usually takes two or three comparisons for each item. On two million shuffled records, that was 40 to 80 ms where `sort_with` took 140 ms. Reading all of them took 350 to 640 ms. So use `sort_with` if you know that you'll need everything, or if the items are usually in order already, where it's faster even than a first page.
+It's an incremental quickselect. Each split is remembered, so a request only works on the unsorted run that holds its answer.
+- **A long list** starts as a bit for each item. Pivots from a sample cut out a small piece around the wanted rank, in one pass that uses vector instructions for plain numbers. A reader who goes past that piece has the rest divided among up to 256 buckets.
+- **A list of up to 256** is narrowed down in the same way, with its bits in registers.
+- **What's left** is split as a list of positions. In a run of over 64, a pivot that leaves less than an eighth on one side is replaced by the median of medians, which keeps the bounds on hostile input.
+
+On a long list, a first page takes about one comparison for each item, and a median about 1.6. On two million shuffled records, those took 1 ms and 10 ms where `sort_with` took 80 ms. Reading all of them took 130 ms, or 50 ms if they were in order already, where `sort_with` took 3 ms. So use `sort_with` if you know that you'll need everything. bench/main.stet times a larger mix.
+
+Three things are traded for that speed:
+- A costly comparison, such as that of Texts, gains little on lists of 20 to 10,000 items, and can take twice as long as a plain quickselect would.
+- A reader who stops soon after the first 1/64 of a long list has paid for all of the buckets, which can also take twice as long.
+- Each place where you call a request gets its own copy of the code. The example above builds to 1.3 MB, and its first optimized build takes about 25 s.
 
 ## What's proved
-For a comparison that's a valid order on the items:
-- Each call that compares returns exactly its part of a stable full sort, whichever calls came before it. That order is the one that std's `sorted_indexes` gives.
-- Taking some and then more gives the same as taking them all at once, with any other requests in between.
-- `least` and `greatest` have every item that ties for their end, and no other.
-- Every split puts its pivot in its final place, and leaves an eighth of its run on each side (rounded down).
+- No request changes the items.
+- Only `next` and `next_items` change `taken`, by the right amount, and not at all if `before` fails.
+- `next`, `nth` and `median` return none exactly when there's no such item, and `positions` returns the right number of them.
+- The median of medians has about three tenths of its run on each side, for a valid order. Passing it the right run, and splitting around it, are only tested.
+- The stable sort that the tested claims speak of is the one that std's `sorted_indexes` gives.
 
-For any comparison, valid or not:
-- The sort's own order always has each item exactly once, and the items never change.
-- Every request ends, and none panics unless it's given a negative `count` or `from`. That leaves out a panic in `before`, and running out of stack, where the recursion is about log₅ n deep.
-
-The proofs are checked for items of Int, with any comparison that has no effects. The claims about answers also assume that it can't fail.
+The proofs are checked for items of Int, with any comparison that has no effects, and cover the calls that return.
 
 ## What's only tested
+- **That every answer is its part of a stable full sort,** whichever calls came before it, and that taking some and then more gives the same as taking them all at once. Generated requests are compared with std's sorts. test/mixed.stet does that for numbers and Texts in an optimized build, and test/large.stet for two million records.
+- **That no item is lost or repeated, and that every request ends without a panic,** even if the comparison isn't a valid order.
+- **That answers are still right after a comparison has failed.**
 - **The time bounds.** Tests count comparisons on ordinary input, and against an adversary that tries to spoil each pivot.
 - **That later requests reuse earlier work,** also by counting comparisons.
-- **That answers are still right after a comparison has failed,** and that an invalid one hands out each item once.
-- **Other types of item,** against `sort_with`, up to two million of them (test/large.stet).
+- **The code for over 2³² items,** which tests only run on short lists.
