@@ -51,7 +51,7 @@ It's an incremental quickselect. Each split is remembered, so a request only wor
 - **A list of up to 256** is narrowed down in the same way, with its bits in registers.
 - **What's left** is split as a list of positions. In a run of over 64, a pivot that leaves less than an eighth on one side is replaced by the median of medians, which keeps the bounds on hostile input.
 
-On a long list, a first page takes about one comparison for each item, and a median about 1.6. On two million shuffled records, those took 1 ms and 10 ms where `sort_with` took 80 ms. Reading all of them took 130 ms, or 50 ms if they were in order already, where `sort_with` took 3 ms. So use `sort_with` if you know that you'll need everything. bench/main.stet times a larger mix.
+On a long list, a first page takes about one comparison for each item, and a median about 1.6. On two million shuffled records, those took 1 ms and 10 ms where `sort_with` took 80 ms. Reading all of them took 130 ms, or 50 ms if they were in order already, where `sort_with` took 3 ms. So use `sort_with` if you know that you'll need everything. `callers/run.sh bench` times a larger mix.
 
 Three things are traded for that speed:
 - A costly comparison, such as that of Texts, gains little on lists of 20 to 10,000 items, and can take twice as long as a plain quickselect would.
@@ -68,7 +68,7 @@ Three things are traded for that speed:
 The proofs are checked for items of Int, with any comparison that has no effects, and cover the calls that return.
 
 ## What's only tested
-- **That every answer is its part of a stable full sort,** whichever calls came before it, and that taking some and then more gives the same as taking them all at once. Generated requests are compared with std's sorts. test/mixed.stet does that for numbers and Texts in an optimized build, and test/large.stet for two million records.
+- **That every answer is its part of a stable full sort,** whichever calls came before it, and that taking some and then more gives the same as taking them all at once. Generated requests are compared with std's sorts. callers/mixed.stet does that for numbers and Texts in an optimized build, and callers/large.stet for two million records.
 - **That no item is lost or repeated, and that every request ends without a panic,** even if the comparison isn't a valid order.
 - **That answers are still right after a comparison has failed.**
 - **The time bounds.** Tests count comparisons on ordinary input, and against an adversary that tries to spoil each pivot.
