@@ -61,8 +61,7 @@ pub fn sample_of(members: [u64], size: Int, count: Int) -> List<Int> {
   sample
 }
 
-// For each pivot, returns the members that a stable sort puts ahead of it and not ahead of the one
-// before it.
+// For each pivot, returns the members that a stable sort puts ahead of it and of all later pivots.
 pub simd fn pieces_ahead<T, E>(
   items: [T],
   members: [u64],
@@ -78,7 +77,6 @@ pub simd fn pieces_ahead<T, E>(
     }
   }
 
-  for at in reverse 1..pieces.size { bits.remove_all(edit pieces[at], pieces[at - 1]) }
   pieces
 }
 

@@ -18,14 +18,10 @@ pub type End = least | greatest
 
 type Run<P: Position> { start: Size, size: Size, form: Form<P> }
 
-type Form<P: Position> = marked(List<u64>, Plan) | listed(Listing<P>)
-
-// How to work on a marked run, when a request reaches it. An aimed split costs a whole pass and may
-// leave nearly all of the run, so the time bounds depend on not making one after another.
-type Plan =
-  | aim          // Cut out a small piece around the rank.
-  | aim_inside   // The same, unless the rank is near an end, since one has just been cut off.
-  | list_warily  // An aimed split has just failed, which suggests hostile input.
+// An aimed split costs a whole pass and may leave nearly all of its run, so the time bounds depend
+// on not making one after another. A marked run's number is a size that it has to shrink below
+// before another is aimed near its ends.
+type Form<P: Position> = marked(List<u64>, Int) | listed(Listing<P>)
 
 // A run with less than this fraction of the items isn't worth a pass over all of them.
 const marked_share = 8
@@ -40,7 +36,7 @@ fn is_worth_a_pass(size: Size, item_count: Size) -> Bool {
 pub fn Runs.new(size: Size) -> Runs<P> {
   require size > 0
 
-  Runs { runs: [Run { start: 0, size, form: :marked(bits.all_below(size), :aim) }] }
+  Runs { runs: [Run { start: 0, size, form: :marked(bits.all_below(size), size + 1) }] }
 }
 
 // Passes `visit` the position of each rank in `from..to`, sorting only what that needs.
@@ -54,62 +50,92 @@ pub inline fn Runs.read<P: Position, T, E>(
 ) fails E {
   var rank = from
   while rank < to {
-    at = @runs.partition_point(run => run.start <= rank) - 1
+    at = @list_around(items, rank, before)
     start = @runs[at].start
     end = min(to, start + @runs[at].size)
     if edit @runs[at].form is :listed(listing) {
       listing.read(items, rank - start, end - start, before, visit)
-      rank = end
-    } else {
-      @narrow(items, at, rank - start, before)
     }
+
+    rank = end
   }
 }
 
-// Takes one step toward a rank, counted from the start of a marked run, by splitting or listing it.
-fn Runs.narrow<P: Position, T, E>(
+// Returns the index of the run that has this rank.
+inline fn Runs.find(self, rank: Int) -> Int { @runs[1..].partition_point(run => run.start <= rank) }
+
+// If this rank's run isn't listed yet, narrows it down and then lists it. Returns its index.
+fn Runs.list_around<P: Position, T, E>(
+  edit self,
+  items: [T],
+  rank: Int,
+  before: fn(T, T) -> Bool fails E,
+) -> Int fails E {
+  var at = @find(rank), size = @runs[at].size
+  loop {
+    decreases size
+
+    if not @aim(items, at, rank - @runs[at].start, before) {
+      @list(items, at, rank - @runs[at].start, before)
+      return at
+    }
+
+    at = @find(rank)
+    if @runs[at].size >= size - size / 8 { break }
+    size = @runs[at].size
+  }
+
+  // An aimed split has just failed, which suggests hostile input.
+  :marked(members, _) = @runs[at].form else return at
+  var listing = Listing<P>.of(members, @runs[at].size)
+  listing.split_warily(items, before)
+  @runs[at].form = :listed(listing)
+  at
+}
+
+// Tries to cut a small piece out of a marked run, around a rank that's counted from its start.
+// Returns false if that isn't worth doing.
+fn Runs.aim<P: Position, T, E>(
+  edit self,
+  items: [T],
+  at: Int,
+  rank: Int,
+  before: fn(T, T) -> Bool fails E,
+) -> Bool fails E {
+  :marked(members, limit) = @runs[at].form else return false
+  size = @runs[at].size
+  if is_read_on(rank, size, limit) or not is_worth_a_pass(size, items.size) { return false }
+  pivots = marked.pivots_around(items, members, size, rank, before)
+  if pivots.is_empty() { return false }
+
+  var pieces = marked.pieces_ahead(items, members, pivots, before)
+  while pieces.pop() is some(ahead) { @split(at, ahead, size - size / 8) }
+  true
+}
+
+// Whether a rank is near an end of a run that has only had small pieces cut off.
+fn is_read_on(rank: Int, size: Size, limit: Int) -> Bool {
+  size >= limit and not is_balanced(rank, size)
+}
+
+// Lists a run, if it's marked. A reader who is going on through it gets buckets.
+fn Runs.list<P: Position, T, E>(
   edit self,
   items: [T],
   at: Int,
   rank: Int,
   before: fn(T, T) -> Bool fails E,
 ) fails E {
-  :marked(members, plan) = @runs[at].form else return
+  :marked(members, limit) = @runs[at].form else return
   size = @runs[at].size
-  can_aim = match plan {
-    :aim => true
-    :aim_inside => is_balanced(rank, size)
-    :list_warily => false
-  }
-
-  if plan is :aim_inside and not can_aim and buckets.levels_for(size) is some(levels) {
-    @runs[at].form = :listed(buckets.list(items, members, size, levels, before))
-    return
-  }
-
-  pivots = if can_aim and is_worth_a_pass(size, items.size) {
-    marked.pivots_around(items, members, size, rank, before)
+  listing: Listing<P> = if is_read_on(rank, size, limit)
+      and buckets.levels_for(size) is some(levels) {
+    buckets.list(items, members, size, levels, before)
   } else {
-    List<Int>()
+    Listing<P>.of(members, size)
   }
 
-  if pivots.is_empty() {
-    var listing = Listing<P>.of(members, size)
-    if plan is :list_warily { listing.split_warily(items, before) }
-    @runs[at].form = :listed(listing)
-    return
-  }
-
-  pieces = marked.pieces_ahead(items, members, pivots, before)
-  @replace(at, pieces, (from, to) => {
-    if to - from < size - size / 8 {
-      :aim
-    } else if from <= rank < to {
-      :list_warily
-    } else {
-      :aim_inside
-    }
-  })
+  @runs[at].form = :listed(listing)
 }
 
 // Returns how many items tie for an end, and settles them, if one pass over that end's run is
@@ -125,7 +151,7 @@ pub fn Runs.count_ties<P: Position, T, E>(
   if @tie_counts[Int(end)] is some(known) { return known }
   at = if end is :least { 0 } else { @runs.size - 1 }
   size = @runs[at].size
-  :marked(members, plan) = @runs[at].form else return none
+  :marked(members, limit) = @runs[at].form else return none
   if not is_worth_a_pass(size, items.size) { return none }
 
   ties = match end {
@@ -138,7 +164,7 @@ pub fn Runs.count_ties<P: Position, T, E>(
   listing.settle_all()
 
   ahead = if end is :least { ties } else { bits.without(members, ties) }
-  @replace(at, [ahead], (_, _) => plan)
+  @split(at, ahead, limit)
   @runs[if end is :least { 0 } else { @runs.size - 1 }].form = :listed(listing)
 
   // If they fill their run, there may be more in the next.
@@ -147,27 +173,19 @@ pub fn Runs.count_ties<P: Position, T, E>(
   count
 }
 
-// Replaces a marked run by these pieces of it, in order, and then by the rest of it. `plan_for`
-// gets each new run's ranks, counted from the start of the old one.
-fn Runs.replace(edit self, at: Int, take pieces: List<List<u64>>, plan_for: fn(Int, Int) -> Plan) {
-  Run { start, size: _, form } = @runs.remove(at)
-  :marked(members, _) = take form else panic("only a marked run is replaced")
-  var rest = members
-  for piece in pieces { bits.remove_all(edit rest, piece) }
-  pieces.push(rest)
-
-  var from = 0, next = at
-  for piece in take pieces {
-    size = bits.count(piece)
-    if size == 0 { continue }
-    @runs.insert(next, Run {
-      start: start + from,
-      size,
-      form: :marked(piece, plan_for(from, from + size)),
-    })
-
-    from += size
-    next += 1
+// Gives some of a marked run's members a run of their own, ahead of the rest. If that's none of
+// them or all, it stays whole.
+fn Runs.split(edit self, at: Int, take ahead: List<u64>, limit: Int) {
+  count = bits.count(ahead)
+  edit run = @runs[at]
+  start = run.start
+  if edit run.form is :marked(members, own_limit) {
+    own_limit = limit
+    if count == 0 or count == run.size { return }
+    bits.remove_all(edit members, ahead)
+    run.start += count
+    run.size -= count
+    @runs.insert(at, Run { start, size: count, form: :marked(ahead, limit) })
   }
 }
 
