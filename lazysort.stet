@@ -193,12 +193,10 @@ pub fn LazySort.positions<T, E>(
     every i, position in result { position == position_of(@items, from + i, before) }
   }
 
-  var found = List<Int>()
-  if from >= @items.size { return found }
+  if from >= @items.size { return [] }
   size = min(count, @items.size - from)
-  found.reserve(size)
-  @order.read(@items, from, from + size, before, position => found.push(position))
-  found
+  @order.settle(@items, from, from + size, before)
+  List.filled_by(size, i => @order.position(from + i))
 }
 
 fn LazySort.items_between<T: Copy, E>(
@@ -209,19 +207,17 @@ fn LazySort.items_between<T: Copy, E>(
 ) -> List<T> fails E {
   require 0 <= from <= to <= @items.size
 
-  var found = List<T>()
-  found.reserve(to - from)
-  @order.read(@items, from, to, before, position => found.push(@items[position]))
-  found
+  // In a loop of their own, the copies wait for memory together and not one after another.
+  @order.settle(@items, from, to, before)
+  @order.items_between(@items, from, to)
 }
 
 fn LazySort.position_at<T, E>(edit self, rank: Int, before: fn(T, T) -> Bool fails E) -> Int
     fails E {
   require 0 <= rank < @items.size
 
-  var found = 0
-  @order.read(@items, rank, rank + 1, before, position => { found = position })
-  found
+  @order.settle(@items, rank, rank + 1, before)
+  @order.position(rank)
 }
 
 // The claims above are written in terms of these definitions, which are never compiled.

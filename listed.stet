@@ -94,22 +94,21 @@ pub fn ends_of(size: Size) -> List<u64> {
   cuts
 }
 
-// Passes `visit` the position of each rank in `from..to`, sorting only what that needs.
-pub inline fn Listing.read<P: Position, T, E>(
+// Finds the position of each rank in `from..to`, sorting only what that needs.
+pub fn Listing.settle<P: Position, T, E>(
   edit self,
   items: [T],
   from: Int,
   to: Int,
   before: fn(T, T) -> Bool fails E,
-  visit: fn(Int),
 ) fails E {
   for rank in from..to {
     if not is_settled(@cuts, rank) { settle(items, edit @order, edit @cuts, rank, before) }
   }
-
-  // In a loop of their own, the visits wait for memory together and not one after another.
-  for position in @order[from..to] { visit(position.index()) }
 }
+
+// Returns the position of a rank that's settled.
+pub inline fn Listing.position(self, rank: Int) -> Int { @order[rank].index() }
 
 // Makes a new Listing's first split without trusting a sample, for input that has just defeated
 // one.

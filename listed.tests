@@ -3,11 +3,11 @@ import ./tests/helpers { Card, Shape, is_lower }
 fn check_any_rank_first<P: Position>(cards: [Card], first: Int) {
   sorted = cards.sorted_indexes(is_lower)
   var listing = Listing<P>.of(bits.all_below(cards.size), cards.size)
-  listing.read(cards, first, first + 1, is_lower, position => { expect position == sorted[first] })
+  listing.settle(cards, first, first + 1, is_lower)
+  expect listing.position(first) == sorted[first]
 
-  var found = List<Int>()
-  listing.read(cards, 0, cards.size, is_lower, position => found.push(position))
-  expect found == sorted
+  listing.settle(cards, 0, cards.size, is_lower)
+  expect List.filled_by(cards.size, at => listing.position(at)) == sorted
 }
 
 test "positions of either width are sorted stably" (shape: Shape, size: u8, seed: u8, rank: u16) {

@@ -10,20 +10,41 @@ pub fn Order.new(size: Size) -> Order {
   if size <= u32.max_value() { :narrow(Runs(size)) } else { :wide(Runs(size)) }
 }
 
-// Passes `visit` the position of each rank in `from..to`, sorting only what that needs.
-pub inline fn Order.read<T, E>(
+// Finds the position of each rank in `from..to`, sorting only what that needs.
+pub fn Order.settle<T, E>(
   edit self,
   items: [T],
   from: Int,
   to: Int,
   before: fn(T, T) -> Bool fails E,
-  visit: fn(Int),
 ) fails E {
   match edit self {
-    :small(short) => short.read(items, from, to, before, visit)
-    :narrow(runs) => runs.read(items, from, to, before, visit)
-    :wide(runs) => runs.read(items, from, to, before, visit)
+    :small(short) => short.settle(items, from, to, before)
+    :narrow(runs) => runs.settle(items, from, to, before)
+    :wide(runs) => runs.settle(items, from, to, before)
   }
+}
+
+// Returns the position of a rank that's settled.
+pub inline fn Order.position(self, rank: Int) -> Int {
+  match self {
+    :small(short) => short.position(rank)
+    :narrow(runs) => runs.position(rank)
+    :wide(runs) => runs.position(rank)
+  }
+}
+
+// Returns the items of these ranks, which are settled.
+pub fn Order.items_between<T: Copy>(self, items: [T], from: Int, to: Int) -> List<T> {
+  var found = List<T>()
+  found.reserve(to - from)
+  match self {
+    :small(short) => for rank in from..to { found.push(items[short.position(rank)]) }
+    :narrow(runs) => runs.copy_items(items, from, to, edit found)
+    :wide(runs) => runs.copy_items(items, from, to, edit found)
+  }
+
+  found
 }
 
 // Returns how many items tie for an end, if there's a quicker way than reading ranks to find out.

@@ -39,14 +39,13 @@ pub fn Runs.new(size: Size) -> Runs<P> {
   Runs { runs: [Run { start: 0, size, form: :marked(bits.all_below(size), size + 1) }] }
 }
 
-// Passes `visit` the position of each rank in `from..to`, sorting only what that needs.
-pub inline fn Runs.read<P: Position, T, E>(
+// Finds the position of each rank in `from..to`, sorting only what that needs.
+pub fn Runs.settle<P: Position, T, E>(
   edit self,
   items: [T],
   from: Int,
   to: Int,
   before: fn(T, T) -> Bool fails E,
-  visit: fn(Int),
 ) fails E {
   var rank = from
   while rank < to {
@@ -54,10 +53,36 @@ pub inline fn Runs.read<P: Position, T, E>(
     start = @runs[at].start
     end = min(to, start + @runs[at].size)
     if edit @runs[at].form is :listed(listing) {
-      listing.read(items, rank - start, end - start, before, visit)
+      listing.settle(items, rank - start, end - start, before)
     }
 
     rank = end
+  }
+}
+
+// Returns the position of a rank that's settled.
+pub inline fn Runs.position(self, rank: Int) -> Int {
+  run = @runs[@find(rank)]
+  :listed(listing) = run.form else never
+  listing.position(rank - run.start)
+}
+
+// Adds the items of these ranks, which are settled, to `found`.
+pub fn Runs.copy_items<P: Position, T: Copy>(
+  self,
+  items: [T],
+  from: Int,
+  to: Int,
+  edit found: List<T>,
+) {
+  from items
+
+  for run in @runs {
+    if run.form is :listed(listing) {
+      for at in max(from - run.start, 0)..min(to - run.start, run.size) {
+        found.push(items[listing.position(at)])
+      }
+    }
   }
 }
 

@@ -6,12 +6,12 @@ fn check_ranks<P: Position>(cards: [Card], ranks: [u16]) {
   var runs = Runs<P>.new(cards.size)
   for number in ranks {
     rank = Int(number) % cards.size
-    runs.read(cards, rank, rank + 1, is_lower, position => { expect position == sorted[rank] })
+    runs.settle(cards, rank, rank + 1, is_lower)
+    expect runs.position(rank) == sorted[rank]
   }
 
-  var found = List<Int>()
-  runs.read(cards, 0, cards.size, is_lower, position => found.push(position))
-  expect found == sorted
+  runs.settle(cards, 0, cards.size, is_lower)
+  expect List.filled_by(cards.size, rank => runs.position(rank)) == sorted
 }
 
 test "any ranks agree with a full sort, for positions of either width" (
@@ -29,7 +29,7 @@ test "one rank lists only a small part of a long list" {
   cards = each(Shape.all).cards(20_000)
   rank = each(0, 10_000, 19_999)
   var runs = Runs<u32>.new(cards.size)
-  runs.read(cards, rank, rank + 1, is_lower, _ => {})
+  runs.settle(cards, rank, rank + 1, is_lower)
   expect runs.runs.sum(run => if run.form is :listed(_) { run.size } else { 0 }) < cards.size / 4
 }
 

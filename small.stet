@@ -40,24 +40,24 @@ pub inline fn Small.new(size: Size) -> Small {
   Small { order, cuts, unlisted }
 }
 
-// Passes `visit` the position of each rank in `from..to`, sorting only what that needs.
-pub inline fn Small.read<T, E>(
+// Finds the position of each rank in `from..to`, sorting only what that needs.
+pub fn Small.settle<T, E>(
   edit self,
   items: [T],
   from: Int,
   to: Int,
   before: fn(T, T) -> Bool fails E,
-  visit: fn(Int),
 ) fails E {
   for rank in from..to {
     if not listed.is_settled(@cuts, rank) {
       @list_around(items, rank, before)
       listed.settle(items, edit @order, edit @cuts, rank, before)
     }
-
-    visit(Int(@order[rank]))
   }
 }
+
+// Returns the position of a rank that's settled.
+pub inline fn Small.position(self, rank: Int) -> Int { Int(@order[rank]) }
 
 // If this rank's run isn't listed yet, narrows it down and then lists it.
 simd fn Small.list_around<T, E>(edit self, items: [T], rank: Int, before: fn(T, T) -> Bool fails E)

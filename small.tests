@@ -3,13 +3,14 @@ import ./tests/helpers { Card, Shape, cards_of, is_lower }
 // Asks for these ranks, and then for all of them.
 fn check_ranks(cards: [Card], ranks: [Int]) {
   sorted = cards.sorted_indexes(is_lower)
-  var small = Small(cards.size), found = List<Int>()
+  var small = Small(cards.size)
   for rank in ranks {
-    small.read(cards, rank, rank + 1, is_lower, position => { expect position == sorted[rank] })
+    small.settle(cards, rank, rank + 1, is_lower)
+    expect small.position(rank) == sorted[rank]
   }
 
-  small.read(cards, 0, cards.size, is_lower, position => found.push(position))
-  expect found == sorted
+  small.settle(cards, 0, cards.size, is_lower)
+  expect List.filled_by(cards.size, rank => small.position(rank)) == sorted
 }
 
 test "any ranks agree with a full sort" (shape: Shape, size: u8, seed: u8, ranks: List<u8>) {
