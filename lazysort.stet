@@ -7,6 +7,7 @@
 pub module
 
 import ./order { Order }
+import ./runs { End, Ties }
 import ./proofs/cuts { is_cut }
 import ./proofs/ranks { is_valid_order, position_of, stable_sort }
 
@@ -15,6 +16,8 @@ pub type LazySort<T> {
   pub readonly items: List<T>,
   // The items' positions, sorted as far as the requests so far have needed.
   order: Order,
+  // How many items tie for each end, once a request has found out.
+  tie_counts: [Size?; 2] = [none, none],
   // How many items `next` and `next_items` have handed out.
   pub readonly taken: Size,
 }
@@ -133,19 +136,8 @@ pub fn LazySort.least<T: Copy, E>(edit self, before: fn(T, T) -> Bool fails E) -
   }
 
   if @items.is_empty() { return [] }
-  if @order.count_ties(@items, :least, before) is some(count) {
-    return @items_between(0, count, before)
-  }
-
-  first = @position_at(0, before)
-  var end = 1
-  while end < @items.size {
-    position = @position_at(end, before)
-    if before(@items[first], @items[position]) { break }
-    end += 1
-  }
-
-  @items_between(0, end, before)
+  count = @count_ties(:least, before)
+  @items_between(0, count, before)
 }
 
 // Returns every item that ties for greatest, in their original order.
@@ -162,19 +154,8 @@ pub fn LazySort.greatest<T: Copy, E>(edit self, before: fn(T, T) -> Bool fails E
   }
 
   if @items.is_empty() { return [] }
-  if @order.count_ties(@items, :greatest, before) is some(count) {
-    return @items_between(@items.size - count, @items.size, before)
-  }
-
-  var start = @items.size - 1
-  last = @position_at(start, before)
-  while start > 0 {
-    position = @position_at(start - 1, before)
-    if before(@items[position], @items[last]) { break }
-    start -= 1
-  }
-
-  @items_between(start, @items.size, before)
+  count = @count_ties(:greatest, before)
+  @items_between(@items.size - count, @items.size, before)
 }
 
 // Returns the positions of `count` items in sorted order, starting at the rank `from`, or fewer if
@@ -197,6 +178,40 @@ pub fn LazySort.positions<T, E>(
   size = min(count, @items.size - from)
   @order.settle(@items, from, from + size, before)
   List.filled_by(size, i => @order.position(from + i))
+}
+
+// Goes in from an end until an item doesn't tie, a whole run at a time where that's possible.
+fn LazySort.count_ties<T, E>(edit self, end: End, before: fn(T, T) -> Bool fails E) -> Size
+    fails E {
+  require not @items.is_empty()
+
+  if @tie_counts[Int(end)] is some(known) { return known }
+  size = @items.size
+  var count: Size = 0, outermost = 0
+  while count < size {
+    rank = end.rank_at(count, size)
+    ties = @order.settle_ties(@items, rank, end, before) else Ties { count: 1, fills_run: true }
+    position = @position_at(rank, before)
+    if count == 0 {
+      outermost = position
+    } else if is_further_out(@items[outermost], @items[position], end, before) {
+      break
+    }
+
+    count += ties.count
+    if not ties.fills_run { break }
+  }
+
+  if count == size { @tie_counts = [count, count] } else { @tie_counts[Int(end)] = count }
+  count
+}
+
+inline fn is_further_out<T, E>(a: T, b: T, end: End, before: fn(T, T) -> Bool fails E) -> Bool
+    fails E {
+  match end {
+    :least => before(a, b)
+    :greatest => before(b, a)
+  }
 }
 
 fn LazySort.items_between<T: Copy, E>(
@@ -238,17 +253,16 @@ pub spec fn LazySort.is_sorting_by(self, before: fn(T, T) -> Bool) -> Bool {
     and (every rank in 1..@items.size {
       not @order.has_cut(rank) or is_cut(@items, @order.positions(), rank, before)
     })
-    and (@order.known_ties(:least) is none
-      or @order.known_ties(:least) == @items.count(item => not before(@sorted(before)[0], item)))
-    and (@order.known_ties(:greatest) is none
-      or @order.known_ties(:greatest)
-        == @items.count(item => not before(item, @sorted(before)[@items.size - 1])))
+    and (@tie_counts[0] is none
+      or @tie_counts[0] == @items.count(item => not before(@sorted(before)[0], item)))
+    and (@tie_counts[1] is none
+      or @tie_counts[1] == @items.count(item => not before(item, @sorted(before)[@items.size - 1])))
 }
 
 // Whether nothing has been sorted yet, so that `is_sorting_by` holds of any valid order.
 pub spec fn LazySort.is_unsorted(self) -> Bool {
   @is_intact()
     and (every rank in 1..@items.size { not @order.has_cut(rank) })
-    and @order.known_ties(:least) is none
-    and @order.known_ties(:greatest) is none
+    and @tie_counts[0] is none
+    and @tie_counts[1] is none
 }

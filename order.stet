@@ -1,6 +1,6 @@
 // What a sort knows so far about the order of its items, in the form that suits their number.
 
-import ./runs { End, Runs }
+import ./runs { End, Runs, Ties }
 import ./small { Small }
 
 pub type Order = small(Small) | narrow(Runs<u32>) | wide(Runs<Int>)
@@ -47,17 +47,18 @@ pub fn Order.items_between<T: Copy>(self, items: [T], from: Int, to: Int) -> Lis
   found
 }
 
-// Returns how many items tie for an end, if there's a quicker way than reading ranks to find out.
-pub fn Order.count_ties<T, E>(
+// Settles the ranks that tie with this one, going away from an end, if that takes just one pass.
+pub fn Order.settle_ties<T, E>(
   edit self,
   items: [T],
+  rank: Int,
   end: End,
   before: fn(T, T) -> Bool fails E,
-) -> Size? fails E {
+) -> Ties? fails E {
   match edit self {
     :small(_) => none
-    :narrow(runs) => runs.count_ties(items, end, before)
-    :wide(runs) => runs.count_ties(items, end, before)
+    :narrow(runs) => runs.settle_ties(items, rank, end, before)
+    :wide(runs) => runs.settle_ties(items, rank, end, before)
   }
 }
 
@@ -84,14 +85,5 @@ pub spec fn Order.has_cut(self, rank: Int) -> Bool {
     :small(short) => short.has_cut(rank)
     :narrow(runs) => runs.has_cut(rank)
     :wide(runs) => runs.has_cut(rank)
-  }
-}
-
-// What `count_ties` has remembered.
-pub spec fn Order.known_ties(self, end: End) -> Int? {
-  match self {
-    :small(_) => none
-    :narrow(runs) => runs.known_ties(end)
-    :wide(runs) => runs.known_ties(end)
   }
 }

@@ -8,13 +8,20 @@ import ./marked
 import ./partition { is_balanced }
 
 // The runs are in the order of their ranks, and cover all of them.
-pub type Runs<P: Position> {
-  runs: List<Run<P>>,
-  // How many items tie for each end, if `count_ties` has found out.
-  tie_counts: [Size?; 2] = [none, none],
-}
+pub type Runs<P: Position> { runs: List<Run<P>> }
 
 pub type End = least | greatest
+
+// Which of `size` ranks is this many in from the end.
+pub fn End.rank_at(self, depth: Size, size: Size) -> Int {
+  match self {
+    :least => depth
+    :greatest => size - 1 - depth
+  }
+}
+
+// Some ranks in a row whose items tie. If they fill their run, there may be more in the next.
+pub data Ties { count: Size, fills_run: Bool }
 
 type Run<P: Position> { start: Size, size: Size, form: Form<P> }
 
@@ -163,20 +170,19 @@ fn Runs.list<P: Position, T, E>(
   @runs[at].form = :listed(listing)
 }
 
-// Returns how many items tie for an end, and settles them, if one pass over that end's run is
-// enough. Otherwise the caller has to read ranks until one doesn't tie.
-pub fn Runs.count_ties<P: Position, T, E>(
+// Settles the ranks that tie with this one, going away from an end, if that takes just one pass:
+// if it's at that end of a long marked run.
+pub fn Runs.settle_ties<P: Position, T, E>(
   edit self,
   items: [T],
+  rank: Int,
   end: End,
   before: fn(T, T) -> Bool fails E,
-) -> Size? fails E {
-  require not @runs.is_empty()
-
-  if @tie_counts[Int(end)] is some(known) { return known }
-  at = if end is :least { 0 } else { @runs.size - 1 }
+) -> Ties? fails E {
+  at = @find(rank)
   size = @runs[at].size
   :marked(members, limit) = @runs[at].form else return none
+  if rank != @runs[at].start + end.rank_at(0, size) { return none }
   if not is_worth_a_pass(size, items.size) { return none }
 
   ties = match end {
@@ -190,12 +196,8 @@ pub fn Runs.count_ties<P: Position, T, E>(
 
   ahead = if end is :least { ties } else { bits.without(members, ties) }
   @split(at, ahead, limit)
-  @runs[if end is :least { 0 } else { @runs.size - 1 }].form = :listed(listing)
-
-  // If they fill their run, there may be more in the next.
-  if count == size and size < items.size { return none }
-  if count == items.size { @tie_counts = [count, count] } else { @tie_counts[Int(end)] = count }
-  count
+  @runs[if end is :greatest and count < size { at + 1 } else { at }].form = :listed(listing)
+  Ties { count, fills_run: count == size }
 }
 
 // Gives some of a marked run's members a run of their own, ahead of the rest. If that's none of
@@ -242,5 +244,3 @@ pub spec fn Runs.has_cut(self, rank: Int) -> Bool {
         and listing.has_cut(rank - run.start))
   }
 }
-
-pub spec fn Runs.known_ties(self, end: End) -> Int? { @tie_counts[Int(end)] }

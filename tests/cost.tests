@@ -150,3 +150,34 @@ test "the least and the greatest each take about one pass, however many tie, and
   expect sort.greatest((a, b) => counted(edit again, a, b)) == ties.1
   expect again == 0
 }
+
+// What a reader may have done to a list before asking for its ties.
+type Earlier = first_page | last_page | median
+
+test "the least and the greatest still take one pass after other requests" {
+  set_time_limit(120s)
+  cards = each(Shape.all_equal, :few_values, :scattered).cards(20_000)
+  var sort = LazySort(cards), comparisons = 0
+  match each(Earlier.all) {
+    :first_page => _ = sort.next_items(20, is_lower)
+    :last_page => _ = sort.positions(cards.size - 20, 20, is_lower)
+    :median => _ = sort.median(is_lower)
+  }
+
+  ties = match each(true, false) {
+    true => sort.least((a, b) => counted(edit comparisons, a, b))
+    false => sort.greatest((a, b) => counted(edit comparisons, a, b))
+  }
+
+  // A pass compares each tie twice.
+  expect comparisons <= cards.size + cards.size / 4 + ties.size
+}
+
+test "ties that had to be read one by one aren't counted again either" {
+  var sort = LazySort(each(Shape.all).cards(each(10, 200, 2000))), comparisons = 0
+  _ = sort.next_items(sort.remaining() / 2, is_lower)
+  ties = (sort.least(is_lower), sort.greatest(is_lower))
+  expect sort.least((a, b) => counted(edit comparisons, a, b)) == ties.0
+  expect sort.greatest((a, b) => counted(edit comparisons, a, b)) == ties.1
+  expect comparisons == 0
+}
