@@ -8,6 +8,7 @@
 // before it moves anything, so one that fails changes nothing.
 
 import ./bits
+import ./proofs/sets
 import ./partition { is_balanced, sure_pivot }
 
 // A position, stored in as few bytes as the number of items allows.
@@ -129,14 +130,14 @@ pub spec fn Listing.is_well_formed(self) -> Bool { is_cut_into_runs(@positions()
 
 // Whether there's a cut at each end, and the positions rise from each cut to the next.
 pub spec fn is_cut_into_runs(order: [Int], cuts: [u64]) -> Bool {
-  bits.is_member(cuts, 0)
-    and bits.is_member(cuts, order.size)
-    and every at in 1..order.size { bits.is_member(cuts, at) or order[at - 1] < order[at] }
+  sets.is_member(cuts, 0)
+    and sets.is_member(cuts, order.size)
+    and every at in 1..order.size { sets.is_member(cuts, at) or order[at - 1] < order[at] }
 }
 
 pub spec fn Listing.positions(self) -> [Int] { @order.map(position => position.index()) }
 
-pub spec fn Listing.has_cut(self, at: Int) -> Bool { bits.is_member(@cuts, at) }
+pub spec fn Listing.has_cut(self, at: Int) -> Bool { sets.is_member(@cuts, at) }
 
 pub inline fn is_settled(cuts: [u64], rank: Int) -> Bool {
   bits.has(cuts, rank) & bits.has(cuts, rank + 1)

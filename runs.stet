@@ -2,6 +2,7 @@
 // listed once a request has narrowed it down, so a first page or a median lists very little.
 
 import ./bits
+import ./proofs/sets
 import ./buckets
 import ./listed { Listing, Position }
 import ./marked
@@ -231,7 +232,7 @@ pub spec fn Runs.positions(self) -> [Int] { @runs.flat_map(run => run.positions(
 
 spec fn Run.positions(self) -> [Int] {
   match @form {
-    :marked(members, _) => range_list(0, 64 * members.size).filter(n => bits.is_member(members, n))
+    :marked(members, _) => range_list(0, 64 * members.size).filter(n => sets.is_member(members, n))
     :listed(listing) => listing.positions()
   }
 }

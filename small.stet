@@ -4,6 +4,7 @@
 
 import cpu/simd512
 import ./bits
+import ./proofs/sets
 import ./blocks
 import ./listed
 
@@ -188,21 +189,21 @@ pub spec fn Small.is_well_formed(self) -> Bool {
   listed.is_cut_into_runs(@positions(), @cuts) and every run in @unlisted {
     0 <= run.start < run.end <= max_size
       and run.members.count() == run.end - run.start
-      and bits.is_member(@cuts, run.start)
-      and bits.is_member(@cuts, run.end)
+      and sets.is_member(@cuts, run.start)
+      and sets.is_member(@cuts, run.end)
   }
 }
 
 // All of the positions, a run at a time.
 pub spec fn Small.positions(self) -> [Int] {
-  size = range_list(0, max_size + 1).find_last_where(at => bits.is_member(@cuts, at)) else 0
+  size = range_list(0, max_size + 1).find_last_where(at => sets.is_member(@cuts, at)) else 0
   range_list(0, size).map(rank => @position_for(rank))
 }
 
 spec fn Small.position_for(self, rank: Int) -> Int {
   run = @unlisted.first_where(run => run.start <= rank < run.end) else return Int(@order[rank])
   words = [run.members.a, run.members.b, run.members.c, run.members.d]
-  range_list(0, max_size).filter(n => bits.is_member(words, n)).get(rank - run.start) else max_size
+  range_list(0, max_size).filter(n => sets.is_member(words, n)).get(rank - run.start) else max_size
 }
 
-pub spec fn Small.has_cut(self, rank: Int) -> Bool { bits.is_member(@cuts, rank) }
+pub spec fn Small.has_cut(self, rank: Int) -> Bool { sets.is_member(@cuts, rank) }

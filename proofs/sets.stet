@@ -1,0 +1,268 @@
+// What a set of bits stands for, for the claims. None of this is compiled.
+
+pub spec fn is_member(set: [u64], n: Int) -> Bool {
+  opaque
+
+  claim if result { 0 <= n < 64 * set.size }
+
+  0 <= n < 64 * set.size and has_bit(set[n / 64], n % 64)
+}
+
+// Whether the set has just enough words for `0..size`, and no member outside that.
+pub spec fn is_within(set: [u64], size: Int) -> Bool {
+  set.size == (size + 63) / 64 and every n in size..64 * set.size { not is_member(set, n) }
+}
+
+pub spec fn is_subset(part: [u64], set: [u64]) -> Bool {
+  part.size == set.size and every n in 0..64 * part.size {
+    if is_member(part, n) { is_member(set, n) }
+  }
+}
+
+// Whether `rest` has the members of `set` that aren't in `part`, and no others.
+pub spec fn is_rest(rest: [u64], set: [u64], part: [u64]) -> Bool {
+  rest.size == set.size and every n in 0..64 * set.size {
+    is_member(rest, n) == (is_member(set, n) and not is_member(part, n))
+  }
+}
+
+// How many members are less than n.
+pub spec fn count_below(set: [u64], n: Int) -> Int {
+  opaque
+
+  decreases n
+
+  claim 0 <= result <= max(n, 0)
+
+  if n <= 0 { 0 } else { count_below(set, n - 1) + Int(is_member(set, n - 1)) }
+}
+
+pub spec fn size_of(set: [u64]) -> Int { count_below(set, 64 * set.size) }
+
+spec fn members_below(set: [u64], n: Int) -> [Int] {
+  decreases n
+
+  claim result.size == count_below(set, n)
+  claim every i in 0..result.size {
+    result[i] < n and is_member(set, result[i]) and count_below(set, result[i]) == i
+  }
+
+  if n <= 0 { return [] }
+  if is_member(set, n - 1) {
+    members_below(set, n - 1) + [n - 1]
+  } else {
+    members_below(set, n - 1)
+  }
+}
+
+// The members, rising.
+pub spec fn members_of(set: [u64]) -> [Int] {
+  opaque
+
+  claim result.size == size_of(set)
+  claim every i in 0..result.size {
+    is_member(set, result[i]) and count_below(set, result[i]) == i
+  }
+
+  members_below(set, 64 * set.size)
+}
+
+pub proof fn count_steps(set: [u64], n: Int) {
+  require n >= 0
+  claim count_below(set, n + 1) == count_below(set, n) + Int(is_member(set, n))
+
+  unfold count_below(set, n + 1)
+}
+
+pub proof fn count_grows(set: [u64], low: Int, high: Int) {
+  require 0 <= low <= high
+  claim 0 <= count_below(set, high) - count_below(set, low) <= high - low
+  claim if low < high and is_member(set, low) { count_below(set, low) < count_below(set, high) }
+  claim if low < high and not is_member(set, low) {
+    count_below(set, high) - count_below(set, low) < high - low
+  }
+
+  decreases high - low
+
+  if low < high {
+    count_grows(set, low + 1, high)
+    count_steps(set, low)
+  }
+}
+
+pub proof fn count_stays(set: [u64], low: Int, high: Int) {
+  require 0 <= low <= high, every n in low..high { not is_member(set, n) }
+  claim count_below(set, high) == count_below(set, low)
+  decreases high - low
+
+  if low < high {
+    count_stays(set, low + 1, high)
+    count_steps(set, low)
+  }
+}
+
+pub proof fn count_fills(set: [u64], high: Int) {
+  require 0 <= high, every n in 0..high { is_member(set, n) }
+  claim count_below(set, high) == high
+  decreases high
+
+  if high > 0 {
+    count_fills(set, high - 1)
+    count_steps(set, high - 1)
+  }
+}
+
+pub proof fn member_is_listed(set: [u64], n: Int) {
+  require is_member(set, n)
+  claim count_below(set, n) < size_of(set) and members_of(set)[count_below(set, n)] == n
+
+  count_grows(set, n, 64 * set.size)
+  other = members_of(set)[count_below(set, n)]
+  count_grows(set, min(n, other), max(n, other))
+}
+
+pub proof fn members_rise(set: [u64]) {
+  spec members = members_of(set)
+  claim every j in 0..members.size {
+    every i in 0..j { members[i] < members[j] }
+  } by {
+    if members[j] <= members[i] { count_grows(set, members[j], members[i]) }
+  }
+}
+
+pub proof fn size_is_within(set: [u64], size: Int) {
+  require size >= 0, is_within(set, size)
+  claim size_of(set) == count_below(set, size) <= size
+
+  count_stays(set, size, 64 * set.size)
+}
+
+proof fn counts_add_up(rest: [u64], set: [u64], part: [u64], n: Int) {
+  require is_subset(part, set), is_rest(rest, set, part)
+  claim count_below(part, n) + count_below(rest, n) == count_below(set, n)
+  decreases n
+
+  if n > 0 {
+    counts_add_up(rest, set, part, n - 1)
+    count_steps(rest, n - 1)
+    count_steps(set, n - 1)
+    count_steps(part, n - 1)
+  }
+}
+
+pub proof fn sizes_add_up(rest: [u64], set: [u64], part: [u64]) {
+  require is_subset(part, set), is_rest(rest, set, part)
+  claim size_of(part) + size_of(rest) == size_of(set)
+
+  counts_add_up(rest, set, part, 64 * set.size)
+}
+
+// The rest of this file ties sets to their words.
+
+pub proof fn word_has_members(set: [u64], word: Int) {
+  require 0 <= word < set.size
+  claim every k in 0..64 { has_bit(set[word], k) == is_member(set, 64 * word + k) }
+  claim every n in 64 * word..64 * word + 64 {
+    is_member(set, n) == has_bit(set[word], n - 64 * word)
+  }
+}
+
+// How many of a word's bits below bit k are set.
+pub spec fn ones_below(bits: u64, k: Int) -> Int {
+  opaque
+  if k <= 0 { 0 } else if k >= 64 { bits.count_ones() } else { (bits <<% (64 - k)).count_ones() }
+}
+
+pub proof fn ones_step(bits: u64, k: Int) {
+  require 0 <= k < 64
+  claim ones_below(bits, k + 1) == ones_below(bits, k) + Int(has_bit(bits, k)) by { cases k }
+}
+
+pub proof fn count_in_word(set: [u64], word: Int, k: Int) {
+  require 0 <= word < set.size, 0 <= k <= 64
+  claim count_below(set, 64 * word + k) == count_below(set, 64 * word) + ones_below(set[word], k)
+  decreases k
+
+  if k > 0 {
+    count_in_word(set, word, k - 1)
+    count_steps(set, 64 * word + k - 1)
+    ones_step(set[word], k - 1)
+    word_has_members(set, word)
+  }
+}
+
+pub proof fn count_of_word(set: [u64], word: Int) {
+  require 0 <= word < set.size
+  claim count_below(set, 64 * word + 64) == count_below(set, 64 * word) + set[word].count_ones()
+  claim count_below(set, 64 * word + 64) <= size_of(set)
+
+  count_in_word(set, word, 64)
+  count_grows(set, 64 * word + 64, 64 * set.size)
+}
+
+pub proof fn lowest_bit(bits: u64) {
+  require bits != 0
+  claim bits.trailing_zeros() < 64 and has_bit(bits, bits.trailing_zeros())
+  claim every k in 0..bits.trailing_zeros() { not has_bit(bits, k) }
+  claim every k in 0..64 {
+    has_bit(bits & (bits -% 1), k) == (has_bit(bits, k) and k != bits.trailing_zeros())
+  }
+
+  claim (bits & (bits -% 1)).count_ones() == bits.count_ones() - 1
+}
+
+pub proof fn highest_bit(bits: u64) {
+  require bits != 0
+  claim bits.leading_zeros() < 64 and has_bit(bits, 63 - bits.leading_zeros())
+  claim every k in 64 - bits.leading_zeros()..64 { not has_bit(bits, k) }
+}
+
+// Whether `left` is what remains of a word, in a loop that has been through the first `done` of the
+// set's members, lowest first.
+pub spec fn is_left(set: [u64], word: Int, left: u64, done: Int) -> Bool {
+  opaque
+
+  claim if result { done + left.count_ones() == count_below(set, 64 * word + 64) }
+
+  0 <= word < set.size
+    and done + left.count_ones() == count_below(set, 64 * word + 64)
+    and every k in left.trailing_zeros()..64 { has_bit(left, k) == has_bit(set[word], k) }
+}
+
+pub proof fn word_starts(set: [u64], word: Int) {
+  require 0 <= word < set.size
+  claim is_left(set, word, set[word], count_below(set, 64 * word))
+  claim count_below(set, 64 * word + 64) == count_below(set, 64 * word) + set[word].count_ones()
+  claim count_below(set, 64 * word + 64) <= size_of(set)
+
+  count_of_word(set, word)
+}
+
+proof fn ones_left(bits: u64, left: u64, k: Int) {
+  require left.trailing_zeros() <= k <= 64
+  require every j in left.trailing_zeros()..64 { has_bit(left, j) == has_bit(bits, j) }
+  claim ones_below(bits, k) == ones_below(bits, left.trailing_zeros()) + ones_below(left, k)
+  decreases k
+
+  if k > left.trailing_zeros() {
+    ones_left(bits, left, k - 1)
+    ones_step(bits, k - 1)
+    ones_step(left, k - 1)
+  } else {
+    prove ones_below(left, k) == 0
+  }
+}
+
+pub proof fn next_member(set: [u64], word: Int, left: u64, done: Int) {
+  require is_left(set, word, left, done), left != 0
+  claim 0 <= done < size_of(set) and members_of(set)[done] == 64 * word + left.trailing_zeros()
+  claim left.trailing_zeros() < 64 and is_left(set, word, left & (left -% 1), done + 1)
+
+  lowest_bit(left)
+  word_has_members(set, word)
+  ones_left(set[word], left, 64)
+  count_in_word(set, word, left.trailing_zeros())
+  count_in_word(set, word, 64)
+  member_is_listed(set, 64 * word + left.trailing_zeros())
+  prove (left & (left -% 1)).trailing_zeros() > left.trailing_zeros()
+}
