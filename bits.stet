@@ -1,14 +1,23 @@
 // Sets of small numbers, with a bit for each. Bit k of word w stands for the number 64 * w + k.
 
 import ./proofs/sets { count_below, is_member, is_rest, is_within, size_of }
+import ./proofs/words { is_set }
 
 pub inline fn words_for(size: Int) -> Int { (size + 63) >> 6 }
 
 // The bit that stands for n in its word.
-pub inline fn bit(n: Int) -> u64 { u64(1) << (n & 63) }
+pub inline fn bit(n: Int) -> u64 {
+  claim every k in 0..64 { is_set(result, k) == (k == (n & 63)) }
+
+  u64(1) << (n & 63)
+}
 
 // The bits that stand for lower numbers than n in its word.
-pub inline fn below(n: Int) -> u64 { bit(n) - 1 }
+pub inline fn below(n: Int) -> u64 {
+  claim every k in 0..64 { is_set(result, k) == (k < (n & 63)) }
+
+  bit(n) - 1
+}
 
 pub inline fn has(set: [u64], n: Int) -> Bool {
   proved require 0 <= n < 64 * set.size
@@ -33,7 +42,7 @@ pub inline fn add_range(edit set: [u64], from: Int, to: Int) {
 
   var fresh = ~below(from)
   for word in from >> 6..to >> 6 {
-    invariant every k in 0..64 { has_bit(fresh, k) == (64 * word + k >= from) }
+    invariant every k in 0..64 { is_set(fresh, k) == (64 * word + k >= from) }
     invariant every k in 0..64 * set.size {
       is_member(set, k) == (is_member(old set, k) or from <= k < 64 * word)
     }
@@ -55,7 +64,7 @@ pub inline fn first_from(set: [u64], n: Int) -> Int {
   while members == 0 {
     invariant n >> 6 <= word < set.size and every k in n..64 * word { not is_member(set, k) }
     invariant every k in 0..64 {
-      has_bit(members, k) == (has_bit(set[word], k) and 64 * word + k >= n)
+      is_set(members, k) == (is_set(set[word], k) and 64 * word + k >= n)
     }
 
     decreases set.size - word
@@ -66,7 +75,7 @@ pub inline fn first_from(set: [u64], n: Int) -> Int {
   }
 
   proof sets.word_has_members(set, word)
-  proof sets.lowest_bit(members)
+  proof words.lowest_bit(members)
   64 * word + members.trailing_zeros()
 }
 
@@ -81,7 +90,7 @@ pub inline fn last_up_to(set: [u64], n: Int) -> Int {
   while members == 0 {
     invariant 0 <= word <= n >> 6 and every k in 64 * word + 64..n + 1 { not is_member(set, k) }
     invariant every k in 0..64 {
-      has_bit(members, k) == (has_bit(set[word], k) and 64 * word + k <= n)
+      is_set(members, k) == (is_set(set[word], k) and 64 * word + k <= n)
     }
 
     decreases word
@@ -92,13 +101,13 @@ pub inline fn last_up_to(set: [u64], n: Int) -> Int {
   }
 
   proof sets.word_has_members(set, word)
-  proof sets.highest_bit(members)
+  proof words.highest_bit(members)
   64 * word + 63 - members.leading_zeros()
 }
 
 // Those bits of a word that stand for lower numbers than n.
 pub inline fn word_below(word: Int, n: Int) -> u64 {
-  claim every k in 0..64 { has_bit(result, k) == (64 * word + k < n) }
+  claim every k in 0..64 { is_set(result, k) == (64 * word + k < n) }
 
   if word < n >> 6 { u64.max_value() } else if word == n >> 6 { below(n) } else { 0 }
 }

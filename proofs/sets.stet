@@ -1,11 +1,12 @@
 // What a set of bits stands for, for the claims. None of this is compiled.
+import ./words { is_set, lowest_bit, ones_below, ones_left, ones_step }
 
 pub spec fn is_member(set: [u64], n: Int) -> Bool {
   opaque
 
   claim if result { 0 <= n < 64 * set.size }
 
-  0 <= n < 64 * set.size and has_bit(set[n / 64], n % 64)
+  0 <= n < 64 * set.size and is_set(set[n / 64], n % 64)
 }
 
 // Whether the set has just enough words for `0..size`, and no member outside that.
@@ -161,21 +162,10 @@ pub proof fn sizes_add_up(rest: [u64], set: [u64], part: [u64]) {
 
 pub proof fn word_has_members(set: [u64], word: Int) {
   require 0 <= word < set.size
-  claim every k in 0..64 { has_bit(set[word], k) == is_member(set, 64 * word + k) }
+  claim every k in 0..64 { is_set(set[word], k) == is_member(set, 64 * word + k) }
   claim every n in 64 * word..64 * word + 64 {
-    is_member(set, n) == has_bit(set[word], n - 64 * word)
+    is_member(set, n) == is_set(set[word], n - 64 * word)
   }
-}
-
-// How many of a word's bits below bit k are set.
-pub spec fn ones_below(bits: u64, k: Int) -> Int {
-  opaque
-  if k <= 0 { 0 } else if k >= 64 { bits.count_ones() } else { (bits <<% (64 - k)).count_ones() }
-}
-
-pub proof fn ones_step(bits: u64, k: Int) {
-  require 0 <= k < 64
-  claim ones_below(bits, k + 1) == ones_below(bits, k) + Int(has_bit(bits, k)) by { cases k }
 }
 
 pub proof fn count_in_word(set: [u64], word: Int, k: Int) {
@@ -200,23 +190,6 @@ pub proof fn count_of_word(set: [u64], word: Int) {
   count_grows(set, 64 * word + 64, 64 * set.size)
 }
 
-pub proof fn lowest_bit(bits: u64) {
-  require bits != 0
-  claim bits.trailing_zeros() < 64 and has_bit(bits, bits.trailing_zeros())
-  claim every k in 0..bits.trailing_zeros() { not has_bit(bits, k) }
-  claim every k in 0..64 {
-    has_bit(bits & (bits -% 1), k) == (has_bit(bits, k) and k != bits.trailing_zeros())
-  }
-
-  claim (bits & (bits -% 1)).count_ones() == bits.count_ones() - 1
-}
-
-pub proof fn highest_bit(bits: u64) {
-  require bits != 0
-  claim bits.leading_zeros() < 64 and has_bit(bits, 63 - bits.leading_zeros())
-  claim every k in 64 - bits.leading_zeros()..64 { not has_bit(bits, k) }
-}
-
 // Whether `left` is what remains of a word, in a loop that has been through the first `done` of the
 // set's members, lowest first.
 pub spec fn is_left(set: [u64], word: Int, left: u64, done: Int) -> Bool {
@@ -226,7 +199,7 @@ pub spec fn is_left(set: [u64], word: Int, left: u64, done: Int) -> Bool {
 
   0 <= word < set.size
     and done + left.count_ones() == count_below(set, 64 * word + 64)
-    and every k in left.trailing_zeros()..64 { has_bit(left, k) == has_bit(set[word], k) }
+    and every k in left.trailing_zeros()..64 { is_set(left, k) == is_set(set[word], k) }
 }
 
 pub proof fn word_starts(set: [u64], word: Int) {
@@ -236,21 +209,6 @@ pub proof fn word_starts(set: [u64], word: Int) {
   claim count_below(set, 64 * word + 64) <= size_of(set)
 
   count_of_word(set, word)
-}
-
-proof fn ones_left(bits: u64, left: u64, k: Int) {
-  require left.trailing_zeros() <= k <= 64
-  require every j in left.trailing_zeros()..64 { has_bit(left, j) == has_bit(bits, j) }
-  claim ones_below(bits, k) == ones_below(bits, left.trailing_zeros()) + ones_below(left, k)
-  decreases k
-
-  if k > left.trailing_zeros() {
-    ones_left(bits, left, k - 1)
-    ones_step(bits, k - 1)
-    ones_step(left, k - 1)
-  } else {
-    prove ones_below(left, k) == 0
-  }
 }
 
 pub proof fn next_member(set: [u64], word: Int, left: u64, done: Int) {
