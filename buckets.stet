@@ -3,7 +3,8 @@
 // Halving it again and again would make as many comparisons. But each halving would fetch the
 // items from memory anew, while a bucket's items stay in the cache until they've been sorted.
 
-import ./listed { Listing, Position }
+import ./listed { Listing }
+import ./positions { Position }
 import ./marked
 
 // With fewer than eight buckets, halving is as quick.

@@ -15,14 +15,3 @@ test "positions of either width are sorted stably" (shape: Shape, size: u8, seed
   check_any_rank_first<u32>(cards, Int(rank) % cards.size)
   check_any_rank_first<Int>(cards, Int(rank) % cards.size)
 }
-
-test "a run of any length is marked as a stable sort would split it" {
-  cards = Shape.few_values.cards(each(1, 63, 64, 65, 130))
-  run = List.filled_by(cards.size, position => position)
-  sorted = cards.sorted_indexes(is_lower)
-  for rank, pivot_at in sorted {
-    var marks = List.filled(bits.words_for(run.size), u64(0))
-    expect mark_run(cards, run, pivot_at, edit marks, is_lower) == rank
-    expect sorted[..rank].all(position => bits.has(marks, position))
-  }
-}

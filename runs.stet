@@ -4,7 +4,8 @@
 import ./bits
 import ./proofs/sets
 import ./buckets
-import ./listed { Listing, Position }
+import ./listed { Listing }
+import ./positions { Position }
 import ./marked
 import ./partition { is_balanced }
 

@@ -7,6 +7,8 @@ import ./bits
 import ./proofs/sets
 import ./blocks
 import ./listed
+import ./pivots
+import ./short { short_run }
 
 pub const max_size = 256
 
@@ -70,7 +72,7 @@ simd fn Small.list_around<T, E>(edit self, items: [T], rank: Int, before: fn(T, 
   // A split costs the same however few the members are. That only pays on the way to the first
   // rank.
   is_first = run.end - run.start == items.size
-  shortest = if is_first { listed.short_run } else { max(listed.short_run, items.size / 2) }
+  shortest = if is_first { short_run } else { max(short_run, items.size / 2) }
   while run.end - run.start > shortest and @bad_splits < max_bad_splits {
     // The pivot and its ties all go behind the cut, so no tie needs breaking. If that leaves
     // nothing ahead, the listed run's splits will break them.
@@ -121,7 +123,7 @@ inline fn middle_of_three<T, E>(
   first = members.first()
   last = members.last()
   halfway = members.without(all_below[(first + last) >> 1]).first()
-  listed.middle_by(first, halfway, last, (a, b) => before(items[a], items[b]))
+  pivots.middle_by(first, halfway, last, (a, b) => before(items[a], items[b]))
 }
 
 // A set of positions. As an array, it would be kept in a vector, which is slower to take apart.
