@@ -11,16 +11,21 @@ const short_run = 8
 // From this many on, a better pivot is worth sampling nine items instead of three.
 const long_run = 64
 
-// Returns one of these rising positions, whose item has about three tenths or more of the others on
+// Returns one of these positions, whose item has about three tenths or more of the others on
 // each side of it in a stable sort, whatever the input. It takes linear time.
 pub fn sure_pivot<T, E>(
   items: [T],
   take positions: List<Int>,
   before: fn(T, T) -> Bool fails E,
 ) -> Int fails E {
-  require positions.size > short_run, positions.is_sorted()
-  require every position in positions { 0 <= position < items.size }
-  require every at in 1..positions.size { positions[at - 1] != positions[at] }
+  require positions.size > short_run
+  proved require are_positions(positions, items.size)
+  claim never panics except ["deep recursion"]
+  claim terminates
+  claim if succeeds { positions.has(result) }
+  claim if succeeds and is_valid_order(items, before) {
+    is_central(items, positions, result, before)
+  }
 
   var run = positions
   pivot_at = median_of_medians(items, edit run, before)

@@ -1,6 +1,7 @@
 // Guesses a pivot for a listed run from a few samples. A bad guess only costs time.
 
 import ./positions { Position }
+import ./proofs/listings { are_items }
 
 // Returns the index of an item that's usually near the middle of the run's order.
 pub inline fn sampled_pivot<T, P: Position, E>(
@@ -8,6 +9,11 @@ pub inline fn sampled_pivot<T, P: Position, E>(
   run: [P],
   before: fn(T, T) -> Bool fails E,
 ) -> Int fails E {
+  require run.size > 0
+  proved require are_items(run, 0, run.size, items.size)
+  claim never panics
+  claim if succeeds { 0 <= result < run.size }
+
   quarter = run.size / 4
   if run.size < 40 {
     return middle_of(items, run, quarter, 2 * quarter, 3 * quarter, before)
@@ -33,6 +39,11 @@ fn middle_of_nine<T, P: Position, E>(
   size: Int,
   before: fn(T, T) -> Bool fails E,
 ) -> Int fails E {
+  require 0 <= from < from + size <= run.size
+  proved require are_items(run, 0, run.size, items.size)
+  claim never panics
+  claim if succeeds { 0 <= result < run.size }
+
   ninth = size / 9
   var at = [0; 9]
   for i in 0..9 { at[i] = from + i * ninth + i * i * ninth / 81 }
@@ -53,6 +64,10 @@ inline fn middle_of<T, P: Position, E>(
   c: Int,
   before: fn(T, T) -> Bool fails E,
 ) -> Int fails E {
+  require 0 <= a < run.size, 0 <= b < run.size, 0 <= c < run.size
+  proved require are_items(run, 0, run.size, items.size)
+  claim if succeeds { 0 <= result < run.size }
+
   middle_by(a, b, c, (i, j) => before(items[run[i].index()], items[run[j].index()]))
 }
 

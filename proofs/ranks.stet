@@ -153,3 +153,70 @@ pub proof fn ties_for_greatest<T: Exact>(items: [T], start: Int, before: fn(T, T
     gap_widens(items, rank, start - 1, last, last, before)
   }
 }
+
+// If two lists of positions share a range of ranks, and one is all ahead of the other, then it has
+// the lower ranks.
+pub proof fn sides_have_their_ranks<T: Exact>(
+  items: [T],
+  ahead: [Int],
+  behind: [Int],
+  start: Int,
+  before: fn(T, T) -> Bool,
+) {
+  spec cut = start + ahead.size
+
+  require is_valid_order(items, before), ahead.all_distinct(a => a), behind.all_distinct(b => b)
+  require every a in ahead {
+    0 <= a < items.size and start <= rank_of(items, a, before) < cut + behind.size
+  }
+
+  require every b in behind {
+    0 <= b < items.size and start <= rank_of(items, b, before) < cut + behind.size
+  }
+
+  require every a in ahead {
+    every b in behind { rank_of(items, a, before) < rank_of(items, b, before) }
+  }
+
+  claim every a in ahead { rank_of(items, a, before) < cut }
+  claim every b in behind { rank_of(items, b, before) >= cut }
+
+  ranks_differ(items, ahead, before)
+  ranks_differ(items, behind, before)
+  prove every a in ahead { rank_of(items, a, before) < cut } by {
+    pigeonhole_in_range(
+      behind,
+      b => rank_of(items, b, before),
+      rank_of(items, a, before) + 1,
+      cut + behind.size,
+    )
+  }
+
+  prove every b in behind { rank_of(items, b, before) >= cut } by {
+    pigeonhole_in_range(ahead, a => rank_of(items, a, before), start, rank_of(items, b, before))
+  }
+}
+
+pub proof fn ranks_differ<T: Exact>(items: [T], positions: [Int], before: fn(T, T) -> Bool) {
+  require is_valid_order(items, before), positions.all_distinct(position => position)
+  require every position in positions { 0 <= position < items.size }
+  claim positions.all_distinct(position => rank_of(items, position, before))
+
+  prove every j in 0..positions.size {
+    every i in 0..j {
+      rank_of(items, positions[i], before) != rank_of(items, positions[j], before)
+    }
+  } by {
+    ranks_compare(items, positions[i], positions[j], before)
+  }
+}
+
+pub proof fn rank_has_one_position<T: Exact>(items: [T], position: Int, before: fn(T, T) -> Bool) {
+  require is_valid_order(items, before), 0 <= position < items.size
+  claim position_of(items, rank_of(items, position, before), before) == position
+
+  rank = rank_of(items, position, before)
+  rank_in_range(items, position, before)
+  position_has_rank(items, rank, before)
+  ranks_compare(items, position, position_of(items, rank, before), before)
+}

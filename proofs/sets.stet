@@ -168,6 +168,66 @@ pub proof fn word_has_members(set: [u64], word: Int) {
   }
 }
 
+pub proof fn word_is_replaced(was: [u64], now: [u64], word: Int) {
+  require 0 <= word < was.size, now == was.with_item_at(word, now.get(word) else 0)
+  claim every n in 0..64 * was.size {
+    is_member(now, n)
+      == if 64 * word <= n < 64 * word + 64 {
+        is_set(now[word], n - 64 * word)
+      } else {
+        is_member(was, n)
+      }
+  }
+
+  claim count_below(now, 64 * word) == count_below(was, 64 * word)
+
+  prove every n in 0..64 * word { is_member(now, n) == is_member(was, n) }
+
+  same_counts(was, now, 64 * word)
+}
+
+proof fn same_counts(a: [u64], b: [u64], end: Int) {
+  require every n in 0..end { is_member(a, n) == is_member(b, n) }
+  claim count_below(a, end) == count_below(b, end)
+  decreases end
+
+  if end > 0 {
+    same_counts(a, b, end - 1)
+    count_steps(a, end - 1)
+    count_steps(b, end - 1)
+  }
+}
+
+// What one byte of a set says about the eight numbers from `8 * at` on.
+pub proof fn byte_of_set(set: [u64], at: Int, byte: u8) {
+  spec first = 8 * at
+
+  require 0 <= at < 8 * set.size, byte == u8.wrap(set[at >> 3] >> (8 * (at & 7)))
+
+  claim count_below(set, first + 8) == count_below(set, first) + byte.count_ones()
+  claim every n in first..first + 8 {
+    is_member(set, n) == is_set(byte, n - first)
+      and count_below(set, n) == count_below(set, first) + ones_below(byte, n - first)
+  }
+
+  claim every k in 0..8 {
+    is_set(~byte, k) != is_set(byte, k) and ones_below(~byte, k) == k - ones_below(byte, k)
+  }
+
+  words.ones_of_byte(byte)
+  words.byte_of_word(set[at >> 3], at & 7)
+  word_has_members(set, at >> 3)
+  prove every k in 0..8 { is_member(set, first + k) == is_set(byte, k) }
+  prove every k in 0..9 {
+    count_below(set, first + k) == count_below(set, first) + ones_below(byte, k)
+  } by {
+    if k > 0 {
+      count_steps(set, first + k - 1)
+      ones_step(byte, k - 1)
+    }
+  }
+}
+
 pub proof fn count_in_word(set: [u64], word: Int, k: Int) {
   require 0 <= word < set.size, 0 <= k <= 64
   claim count_below(set, 64 * word + k) == count_below(set, 64 * word) + ones_below(set[word], k)

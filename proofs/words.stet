@@ -106,3 +106,31 @@ pub proof fn ones_left(bits: u64, left: u64, k: Int) {
     prove ones_below(left, k) == 0
   }
 }
+
+pub proof fn low_bits_reversed(bits: u64, count: Int) {
+  require 0 < count <= 64
+  claim every k in 0..64 {
+    is_set(bits.reverse_bits() >> (64 - count), k) == is_set(bits, count - 1 - k)
+  }
+}
+
+pub proof fn ones_of_byte(byte: u8) {
+  claim ones_below(byte, 8) == byte.count_ones() and ones_below(byte, 0) == 0
+  claim every k in 0..8 {
+    is_set(~byte, k) != is_set(byte, k) and ones_below(~byte, k) == k - ones_below(byte, k)
+  }
+}
+
+pub proof fn byte_of_word(bits: u64, at: Int) {
+  require 0 <= at < 8
+  claim every k in 0..8 {
+    is_set(u8.wrap(bits >> (8 * at)), k) == is_set(bits, 8 * at + k)
+  }
+}
+
+pub proof fn same_bits(a: u64, b: u64) {
+  require every k in 0..64 { is_set(a, k) == is_set(b, k) }
+  claim a == b
+
+  if a != b { lowest_bit(a ^ b) }
+}
