@@ -36,16 +36,16 @@ pub fn list<P: Position, T, E>(
   levels: Levels,
   before: fn(T, T) -> Bool fails E,
 ) -> Listing<P> fails E {
-  var sample = marked.sample_of(members, size, samples_for_each_bucket << levels)
+  sample = marked.sample_of(members, size, samples_for_each_bucket << levels)
   if sample.is_empty() { return Listing.of(members, size) }
 
   // A search tree of dividers. The root is at 1, and the children of n are at 2n and 2n + 1.
-  var cuts = listed.ends_of(sample.size), tree = [sample[0]; 1 << max_levels]
+  var tree = [sample[0]; 1 << max_levels], sorted = Listing(sample)
   for node in 1..1 << levels {
     depth = node.bit_width() - 1
-    at = ((2 * (node - (1 << depth)) + 1) * sample.size) >> (depth + 1)
-    listed.settle(items, edit sample, edit cuts, at, before)
-    tree[node] = sample[at]
+    at = ((2 * (node - (1 << depth)) + 1) * sorted.order.size) >> (depth + 1)
+    sorted.settle(items, at, at + 1, before)
+    tree[node] = sorted.position(at)
   }
 
   Listing.of_buckets(members, buckets_of(items, members, size, tree, levels, before))

@@ -3,7 +3,7 @@
 
 import ./bits
 import ./blocks
-import ./listed
+import ./listed { Listing }
 
 // With fewer samples than this, a pivot can't be aimed.
 const min_samples = 16
@@ -22,7 +22,7 @@ pub fn pivots_around<T, E>(
   before: fn(T, T) -> Bool fails E,
 ) -> List<Int> fails E {
   // A sample of about size^0.6 balances its own cost against that of sorting the piece.
-  var sample = sample_of(members, size, 1 << ((3 * size.bit_width() + 2) / 5))
+  sample = sample_of(members, size, 1 << ((3 * size.bit_width() + 2) / 5))
   if sample.size < min_samples { return [] }
 
   // The rank's place in the sample is seldom off by more than two standard deviations.
@@ -34,11 +34,11 @@ pub fn pivots_around<T, E>(
   // A second pivot isn't worth its comparisons if the piece would still be large.
   is_narrow = high - low <= sample.size / 4
   places: List<Int> = if is_narrow { [low, high] } else { [(sample.size / 2).clamp(low, high)] }
-  var cuts = listed.ends_of(sample.size), pivots = List<Int>()
+  var sorted = Listing(sample), pivots = List<Int>()
   for at in places {
-    if 0 < at < sample.size {
-      listed.settle(items, edit sample, edit cuts, at, before)
-      pivots.push(sample[at])
+    if 0 < at < sorted.order.size {
+      sorted.settle(items, at, at + 1, before)
+      pivots.push(sorted.position(at))
     }
   }
 

@@ -224,7 +224,7 @@ pub spec fn Runs.is_well_formed(self, item_count: Int) -> Bool {
       and 0 < run.size == run.positions().size
       and match run.form {
         :marked(members, _) => members.size == (item_count + 63) / 64
-        :listed(listing) => listing.is_well_formed()
+        :listed(listing) => listing.is_well_formed(item_count)
       }
   }
 }
@@ -234,7 +234,7 @@ pub spec fn Runs.positions(self) -> [Int] { @runs.flat_map(run => run.positions(
 spec fn Run.positions(self) -> [Int] {
   match @form {
     :marked(members, _) => range_list(0, 64 * members.size).filter(n => sets.is_member(members, n))
-    :listed(listing) => listing.positions()
+    :listed(listing) => listing.order.map(position => position.index())
   }
 }
 
@@ -243,6 +243,6 @@ pub spec fn Runs.has_cut(self, rank: Int) -> Bool {
     rank == run.start
       or (run.start < rank < run.start + run.size
         and run.form is :listed(listing)
-        and listing.has_cut(rank - run.start))
+        and sets.is_member(listing.cuts, rank - run.start))
   }
 }

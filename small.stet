@@ -4,6 +4,7 @@
 
 import cpu/simd512
 import ./bits
+import ./proofs/listings
 import ./proofs/sets
 import ./blocks
 import ./listed
@@ -54,7 +55,9 @@ pub fn Small.settle<T, E>(
   for rank in from..to {
     if not listed.is_settled(@cuts, rank) {
       @list_around(items, rank, before)
-      listed.settle(items, edit @order, edit @cuts, rank, before)
+      start = bits.last_up_to(@cuts, rank)
+      end = bits.first_from(@cuts, rank + 1)
+      listed.settle(items, edit @order, edit @cuts, start, rank, end, before)
     }
   }
 }
@@ -188,7 +191,7 @@ inline fn Members.list_into(self, edit positions: [u8]) {
 }
 
 pub spec fn Small.is_well_formed(self) -> Bool {
-  listed.is_cut_into_runs(@positions(), @cuts) and every run in @unlisted {
+  listings.runs_ascend(@positions(), @cuts, 0, @positions().size) and every run in @unlisted {
     0 <= run.start < run.end <= max_size
       and run.members.count() == run.end - run.start
       and sets.is_member(@cuts, run.start)

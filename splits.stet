@@ -42,7 +42,7 @@ pub inline fn split_block<T, P: Position, E>(
 ) -> Split fails E {
   require short_run < run.size <= block_size
   proved require is_splittable(run, items.size)
-  claim if fails { identical(run, old run) }
+  claim if fails or not result.has_moved { identical(run, old run) }
   claim if succeeds {
     0 <= result.ahead < run.size and 0 <= result.behind < run.size
   }
@@ -76,6 +76,12 @@ pub inline fn split_block<T, P: Position, E>(
     has_moved: marks != bits.below(pivot_at),
   }
 
+  proof if not outcome.has_moved {
+    sets.count_fills(set, pivot_at)
+    sets.count_stays(set, pivot_at, 64)
+    moves.is_split_already(run, set)
+  }
+
   var positions = [pivot; block_size]
   positions[..run.size].copy_from(run)
   var ahead = 0, behind = count + 1
@@ -84,7 +90,7 @@ pub inline fn split_block<T, P: Position, E>(
 
     invariant ahead == count_below(set, done) and behind == count + 1 + step - ahead
     invariant every i in 0..done {
-      i == pivot_at or run[split_place(set, pivot_at, i)].index() == (old run)[i].index()
+      i == pivot_at or identical(run[split_place(set, pivot_at, i)], (old run)[i])
     }
 
     at = step + Int(step >= pivot_at)
@@ -120,7 +126,7 @@ pub simd fn split_long<T, P: Position, E>(
   require run.size > block_size
   proved require if guess is some(pivot_at) { 0 <= pivot_at < run.size }
   proved require is_splittable(run, items.size)
-  claim if fails { identical(run, old run) }
+  claim if fails or not result.has_moved { identical(run, old run) }
   claim if succeeds {
     0 <= result.ahead < run.size and 0 <= result.behind < run.size
   }
@@ -130,6 +136,7 @@ pub simd fn split_long<T, P: Position, E>(
   }
 
   claim if succeeds and is_valid_order(items, before) { is_true_split(items, run, result, before) }
+  claim if succeeds { result.ahead + result.behind == run.size }
   claim if succeeds { min(result.ahead, result.behind) >= run.size / 8 }
   claim never panics except ["deep recursion"]
   claim terminates

@@ -203,6 +203,74 @@ pub spec fn is_refined<P: Position>(
     }
 }
 
+pub proof fn run_is_splittable<P: Position>(
+  was: [P],
+  was_cuts: [u64],
+  now: [P],
+  now_cuts: [u64],
+  start: Int,
+  from: Int,
+  to: Int,
+  end: Int,
+  item_count: Int,
+) {
+  require is_refined(was, was_cuts, now, now_cuts, start, end),
+    are_items(was, start, end, item_count)
+  require start <= from, to <= end, is_run(now_cuts, from, to)
+  claim is_splittable(now[from..to], item_count)
+
+  shuffle_keeps_items(was, now, start, end, item_count)
+  run_ascends(now, from, to)
+}
+
+pub proof fn split_refines<P: Position>(
+  was: [P],
+  was_cuts: [u64],
+  now: [P],
+  now_cuts: [u64],
+  from: Int,
+  low: Int,
+  high: Int,
+  to: Int,
+) {
+  require 0 <= from <= low <= high <= to <= was.size == now.size, high <= low + 1
+  require is_run(was_cuts, from, to), is_shuffled(was[from..to], now[from..to], 0, to - from)
+  require is_ascending(now[from..to], 0, low - from),
+    is_ascending(now[from..to], high - from, to - from)
+  require every i in 0..was.size { from <= i < to or now[i].index() == was[i].index() }
+  require now_cuts.size == was_cuts.size,
+    every at in 0..64 * was_cuts.size {
+      is_member(now_cuts, at) == (is_member(was_cuts, at) or at == low or at == high)
+    }
+
+  claim is_refined(was, was_cuts, now, now_cuts, from, to)
+
+  shuffle_of_slice(was, now, from, to)
+  prove every at in from + 1..to {
+    is_member(now_cuts, at) or now[at - 1].index() < now[at].index()
+  } by {
+    prove now[from..to][at - 1 - from].index() < now[from..to][at - from].index()
+      or at == low
+      or at == high
+  }
+}
+
+pub proof fn sorted_cuts_are_true<T: Exact, P: Position>(
+  items: [T],
+  order: [P],
+  cuts: [u64],
+  from: Int,
+  to: Int,
+  before: fn(T, T) -> Bool,
+) {
+  require 0 <= from <= to <= order.size, is_sorted(items, order[from..to], 0, to - from, before)
+  claim are_true_cuts(items, order, cuts, from, to, before)
+
+  prove every cut in from..to { is_true_cut(items, order, from, cut, to, before) } by {
+    cut_of_slice(items, order, from, cut, to, before)
+  }
+}
+
 // Work on one run is work on the whole list, and the cuts that it makes hold for the whole.
 pub proof fn refines_whole<T: Exact, P: Position>(
   items: [T],
