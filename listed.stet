@@ -448,6 +448,13 @@ pub spec fn Listing.is_uncut(self) -> Bool {
     and every at in 1..@order.size { not is_member(@cuts, at) }
 }
 
+// Whether it has as many positions as this set, and only its members.
+pub spec fn Listing.is_order_of(self, members: [u64]) -> Bool {
+  @order.size == size_of(members) and every position: Int {
+    if @has(position) { is_member(members, position) }
+  }
+}
+
 // Whether its positions are this set's members, rising.
 pub spec fn Listing.lists(self, members: [u64]) -> Bool {
   @order.size == size_of(members)

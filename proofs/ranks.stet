@@ -220,3 +220,17 @@ pub proof fn rank_has_one_position<T: Exact>(items: [T], position: Int, before: 
   position_has_rank(items, rank, before)
   ranks_compare(items, position, position_of(items, rank, before), before)
 }
+
+// The same as `ranks_compare`, for all of the items against one.
+pub proof fn all_compare<T: Exact>(items: [T], pivot: Int, before: fn(T, T) -> Bool) {
+  require 0 <= pivot < items.size
+  claim every other in 0..items.size {
+    if is_valid_order(items, before) {
+      is_ahead(items, other, pivot, before)
+          == (rank_of(items, other, before) < rank_of(items, pivot, before))
+        and not (before(items[other], items[pivot]) and before(items[pivot], items[other]))
+    }
+  } by {
+    ranks_compare(items, other, pivot, before)
+  }
+}

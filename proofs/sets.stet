@@ -168,6 +168,18 @@ pub proof fn word_has_members(set: [u64], word: Int) {
   }
 }
 
+pub proof fn word_is_inside(set: [u64], word: Int, size: Int) {
+  require 0 <= word < set.size, is_within(set, size)
+  claim words.is_inside(set[word], size - 64 * word)
+
+  word_has_members(set, word)
+}
+
+pub proof fn parts_make_subset(part: [u64], set: [u64]) {
+  require part.size == set.size, every word in 0..set.size { words.is_part(part[word], set[word]) }
+  claim is_subset(part, set)
+}
+
 pub proof fn word_is_replaced(was: [u64], now: [u64], word: Int) {
   require 0 <= word < was.size, now == was.with_item_at(word, now.get(word) else 0)
   claim every n in 0..64 * was.size {
