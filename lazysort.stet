@@ -7,7 +7,8 @@
 pub module
 
 import ./order { Order }
-import ./runs { End, Ties }
+import ./ends { End, is_further_out }
+import ./runs { Ties }
 import ./proofs/cuts { is_cut }
 import ./proofs/ranks { is_valid_order, position_of, stable_sort }
 
@@ -190,7 +191,7 @@ fn LazySort.count_ties<T, E>(edit self, end: End, before: fn(T, T) -> Bool fails
   var count: Size = 0, outermost = 0
   while count < size {
     rank = end.rank_at(count, size)
-    ties = @order.settle_ties(@items, rank, end, before) else Ties { count: 1, fills_run: true }
+    ties = @order.settle_ties(@items, end, count, before) else Ties { count: 1, fills_run: true }
     position = @position_at(rank, before)
     if count == 0 {
       outermost = position
@@ -204,14 +205,6 @@ fn LazySort.count_ties<T, E>(edit self, end: End, before: fn(T, T) -> Bool fails
 
   if count == size { @tie_counts = [count, count] } else { @tie_counts[Int(end)] = count }
   count
-}
-
-inline fn is_further_out<T, E>(a: T, b: T, end: End, before: fn(T, T) -> Bool fails E) -> Bool
-    fails E {
-  match end {
-    :least => before(a, b)
-    :greatest => before(b, a)
-  }
 }
 
 fn LazySort.items_between<T: Copy, E>(

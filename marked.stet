@@ -3,10 +3,12 @@
 
 import ./bits
 import ./blocks
+import ./ends { End }
 import ./listed { Listing }
 import ./proofs/parts { are_least_ties, are_nested, are_lower_parts }
 import ./proofs/ranks { is_valid_order, rank_of }
 import ./proofs/sets { is_member, is_subset, is_within, size_of }
+import ./proofs/ties { are_ties }
 import ./proofs/words { is_inside, is_part, is_set }
 
 // With fewer samples than this, a pivot can't be aimed.
@@ -197,26 +199,55 @@ inline fn ahead_in_word<T, E>(
     parts.are_ahead(items, word, result, members, pivot_at, before)
   }
 
-  proof ranks.all_compare(items, pivot_at, before)
   pivot = items[pivot_at]
   earlier = members & bits.word_below(word, pivot_at)
   later = members & ~bits.word_below(word, pivot_at + 1)
 
   // An earlier item is ahead even if it ties.
-  var ahead: u64 = 0
+  var after: u64 = 0, ahead: u64 = 0
   if earlier != 0 {
-    ahead = earlier ^ blocks.passing(items, word, earlier, item => before(pivot, item))
+    after = blocks.passing(items, word, earlier, item => before(pivot, item))
   }
 
   if later != 0 {
-    ahead |= blocks.passing(items, word, later, item => before(item, pivot))
+    ahead = blocks.passing(items, word, later, item => before(item, pivot))
   }
 
-  ahead
+  prove every k in 0..64 {
+    is_set(after, k)
+      == (is_set(earlier, k) and parts.comes_before(items, pivot_at, 64 * word + k, before))
+  }
+
+  prove every k in 0..64 {
+    is_set(ahead, k)
+      == (is_set(later, k) and parts.comes_before(items, 64 * word + k, pivot_at, before))
+  }
+
+  proof ranks.all_compare(items, pivot_at, before)
+  ahead | (earlier ^ after)
 }
 
-// Returns the members that tie for least. There has to be a member.
-pub simd fn least_ties<T, E>(
+// Returns the members that tie for an end. There has to be a member.
+pub inline fn ties_for<T, E>(
+  items: [T],
+  end: End,
+  members: [u64],
+  size: Int,
+  before: fn(T, T) -> Bool fails E,
+) -> List<u64> fails E {
+  proved require is_within(members, items.size), size == size_of(members), size > 0
+  claim if succeeds { is_subset(result, members) and size_of(result) > 0 }
+  claim if succeeds and is_valid_order(items, before) {
+    are_ties(items, end, result, members, before)
+  }
+
+  match end {
+    :least => least_ties(items, members, size, before)
+    :greatest => least_ties(items, members, size, (a, b) => before(b, a))
+  }
+}
+
+simd fn least_ties<T, E>(
   items: [T],
   members: [u64],
   size: Int,

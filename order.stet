@@ -1,6 +1,7 @@
 // What a sort knows so far about the order of its items, in the form that suits their number.
 
-import ./runs { End, Runs, Ties }
+import ./ends { End }
+import ./runs { Runs, Ties }
 import ./small { Small }
 
 pub type Order = small(Small) | narrow(Runs<u32>) | wide(Runs<Int>)
@@ -47,18 +48,19 @@ pub fn Order.items_between<T: Copy>(self, items: [T], from: Int, to: Int) -> Lis
   found
 }
 
-// Settles the ranks that tie with this one, going away from an end, if that takes just one pass.
+// Settles the ranks that tie with the one that's `depth` in from an end, going further in, if that
+// takes just one pass.
 pub fn Order.settle_ties<T, E>(
   edit self,
   items: [T],
-  rank: Int,
   end: End,
+  depth: Size,
   before: fn(T, T) -> Bool fails E,
 ) -> Ties? fails E {
   match edit self {
     :small(_) => none
-    :narrow(runs) => runs.settle_ties(items, rank, end, before)
-    :wide(runs) => runs.settle_ties(items, rank, end, before)
+    :narrow(runs) => runs.settle_ties(items, end, depth, before)
+    :wide(runs) => runs.settle_ties(items, end, depth, before)
   }
 }
 

@@ -201,3 +201,79 @@ pub proof fn words_make_ties<T: Exact>(
     no_gap(items, least, b, before)
   }
 }
+
+// Whether a set's members have the ranks from `start` on.
+pub spec fn has_ranks<T: Exact>(
+  items: [T],
+  set: [u64],
+  start: Int,
+  before: fn(T, T) -> Bool,
+) -> Bool {
+  every n in 0..64 * set.size {
+    if is_member(set, n) {
+      start <= rank_of(items, n, before) < start + sets.size_of(set)
+    }
+  }
+}
+
+pub proof fn lower_part_has_lower_ranks<T: Exact>(
+  items: [T],
+  part: [u64],
+  set: [u64],
+  start: Int,
+  before: fn(T, T) -> Bool,
+) {
+  require is_valid_order(items, before), sets.is_within(set, items.size), is_subset(part, set)
+  require has_ranks(items, set, start, before), is_lower_part(items, part, set, before)
+  claim every n in 0..64 * set.size {
+    if is_member(set, n) {
+      is_member(part, n) == (rank_of(items, n, before) < start + sets.size_of(part))
+    }
+  } by {
+    sets.member_is_listed(if is_member(part, n) { part } else { sets.difference(set, part) }, n)
+  }
+
+  rest = sets.difference(set, part)
+  sets.sizes_add_up(rest, set, part)
+  sets.members_rise(part)
+  sets.members_rise(rest)
+  unfold is_lower_part(items, part, set, before)
+  ranks.sides_have_their_ranks(items, sets.members_of(part), sets.members_of(rest), start, before)
+}
+
+// It has all of them, too.
+pub proof fn rank_is_member<T: Exact>(
+  items: [T],
+  set: [u64],
+  start: Int,
+  rank: Int,
+  before: fn(T, T) -> Bool,
+) {
+  require is_valid_order(items, before),
+    sets.is_within(set, items.size),
+    has_ranks(items, set, start, before)
+  require start <= rank < start + sets.size_of(set)
+  claim is_member(set, ranks.position_of(items, rank, before))
+  claim rank_of(items, ranks.position_of(items, rank, before), before) == rank
+
+  members = sets.members_of(set)
+  sets.members_rise(set)
+  ranks.ranks_differ(items, members, before)
+  pigeonhole_in_range(members, n => rank_of(items, n, before), start, start + members.size)
+  if members.first_where(n => rank_of(items, n, before) == rank) is some(position) {
+    ranks.rank_has_one_position(items, position, before)
+  }
+}
+
+pub proof fn lower_parts_nest<T: Exact>(
+  items: [T],
+  inner: [u64],
+  part: [u64],
+  set: [u64],
+  before: fn(T, T) -> Bool,
+) {
+  require is_subset(inner, part), is_subset(part, set)
+  claim if is_lower_part(items, inner, part, before) and is_lower_part(items, part, set, before) {
+    is_lower_part(items, inner, set, before)
+  }
+}

@@ -27,6 +27,16 @@ pub spec fn is_rest(rest: [u64], set: [u64], part: [u64]) -> Bool {
   }
 }
 
+pub spec fn difference(set: [u64], part: [u64]) -> [u64] {
+  opaque
+
+  require part.size == set.size
+
+  claim is_rest(result, set, part)
+
+  range_list(0, set.size).map(word => set[word] & ~part[word])
+}
+
 // How many members are less than n.
 pub spec fn count_below(set: [u64], n: Int) -> Int {
   opaque
