@@ -1,13 +1,14 @@
 // What a sort knows so far about the order of its items, in the form that suits their number.
 
 import ./ends { End }
+import ./members
 import ./runs { Runs, Ties }
 import ./small { Small }
 
 pub type Order = small(Small) | narrow(Runs<u32>) | wide(Runs<Int>)
 
 pub fn Order.new(size: Size) -> Order {
-  if size <= small.max_size { return :small(Small(size)) }
+  if size <= members.max_size { return :small(Small(size)) }
   if size <= u32.max_value() { :narrow(Runs(size)) } else { :wide(Runs(size)) }
 }
 
@@ -66,7 +67,7 @@ pub fn Order.settle_ties<T, E>(
 
 pub spec fn Order.is_well_formed(self, item_count: Int) -> Bool {
   match self {
-    :small(short) => short.is_well_formed()
+    :small(short) => short.is_well_formed(item_count)
     :narrow(runs) => runs.is_well_formed(item_count)
     :wide(runs) => runs.is_well_formed(item_count)
   }

@@ -223,7 +223,7 @@ pub proof fn lower_part_has_lower_ranks<T: Exact>(
   start: Int,
   before: fn(T, T) -> Bool,
 ) {
-  require is_valid_order(items, before), sets.is_within(set, items.size), is_subset(part, set)
+  require is_valid_order(items, before), sets.is_below(set, items.size), is_subset(part, set)
   require has_ranks(items, set, start, before), is_lower_part(items, part, set, before)
   claim every n in 0..64 * set.size {
     if is_member(set, n) {
@@ -275,5 +275,35 @@ pub proof fn lower_parts_nest<T: Exact>(
   require is_subset(inner, part), is_subset(part, set)
   claim if is_lower_part(items, inner, part, before) and is_lower_part(items, part, set, before) {
     is_lower_part(items, inner, set, before)
+  }
+}
+
+// Those that come before a pivot are ahead of those that don't.
+pub proof fn lesser_are_lower<T: Exact>(
+  items: [T],
+  part: [u64],
+  set: [u64],
+  pivot: Int,
+  before: fn(T, T) -> Bool,
+) {
+  require sets.is_below(set, items.size), is_subset(part, set), 0 <= pivot < items.size
+  require every n in 0..items.size {
+    is_member(part, n) == (is_member(set, n) and before(items[n], items[pivot]))
+  }
+
+  claim if is_valid_order(items, before) { is_lower_part(items, part, set, before) }
+
+  prove every a in 0..64 * part.size {
+    every b in 0..64 * set.size {
+      if is_valid_order(items, before)
+          and is_member(part, a)
+          and is_member(set, b)
+          and not is_member(part, b) {
+        rank_of(items, a, before) < rank_of(items, b, before)
+      }
+    }
+  } by {
+    no_gap(items, a, pivot, before)
+    ranks.ranks_compare(items, a, b, before)
   }
 }

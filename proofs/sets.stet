@@ -11,7 +11,11 @@ pub spec fn is_member(set: [u64], n: Int) -> Bool {
 
 // Whether the set has just enough words for `0..size`, and no member outside that.
 pub spec fn is_within(set: [u64], size: Int) -> Bool {
-  set.size == (size + 63) / 64 and every n in size..64 * set.size { not is_member(set, n) }
+  set.size == (size + 63) / 64 and is_below(set, size)
+}
+
+pub spec fn is_below(set: [u64], size: Int) -> Bool {
+  every n in size..64 * set.size { not is_member(set, n) }
 }
 
 pub spec fn is_subset(part: [u64], set: [u64]) -> Bool {
@@ -142,7 +146,7 @@ pub proof fn members_rise(set: [u64]) {
 }
 
 pub proof fn size_is_within(set: [u64], size: Int) {
-  require size >= 0, is_within(set, size)
+  require 0 <= size <= 64 * set.size, is_below(set, size)
   claim size_of(set) == count_below(set, size) <= size
 
   count_stays(set, size, 64 * set.size)
