@@ -58,6 +58,7 @@ pub inline fn add_range(edit set: [u64], from: Int, to: Int) {
 pub inline fn first_from(set: [u64], n: Int) -> Int {
   proved require n >= 0, any k in n..64 * set.size { is_member(set, k) }
   claim never panics
+  claim terminates
   claim n <= result and is_member(set, result) and every k in n..result { not is_member(set, k) }
 
   var word = n >> 6, members = set[word] & ~below(n)
@@ -83,6 +84,7 @@ pub inline fn first_from(set: [u64], n: Int) -> Int {
 pub inline fn last_up_to(set: [u64], n: Int) -> Int {
   proved require n < 64 * set.size, any k in 0..n + 1 { is_member(set, k) }
   claim never panics
+  claim terminates
   claim result <= n and is_member(set, result)
   claim every k in result + 1..n + 1 { not is_member(set, k) }
 

@@ -14,6 +14,7 @@ pub inline fn passing<T, E>(
 ) -> u64 fails E {
   proved require 0 <= 64 * word <= items.size, is_inside(members, items.size - 64 * word)
   claim never panics
+  claim terminates
   claim if succeeds { is_part(result, members) }
   claim if succeeds {
     are_answers(result, items, 64 * word, members, 0, 64, passes)
@@ -120,6 +121,7 @@ pub inline fn passing_in_short<T, E>(
   require items.size >= lanes
   proved require 0 <= 64 * word < items.size, is_inside(members, items.size - 64 * word)
   claim never panics
+  claim terminates
   claim if succeeds { is_part(result, members) }
   claim if succeeds {
     are_answers(result, items, 64 * word, members, 0, 64, passes)

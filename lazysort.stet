@@ -6,11 +6,13 @@
 
 pub module
 
-import ./order { Order }
+import ./order as orders { Order }
 import ./ends { End, is_further_out }
-import ./runs { Ties }
-import ./proofs/cuts { is_cut }
+import ./proofs/moves
+import ./proofs/parts
 import ./proofs/ranks { is_valid_order, position_of, stable_sort }
+import ./proofs/ties { are_apart, is_tie_count, position_in }
+import ./runs { Ties }
 
 pub type LazySort<T> {
   // The items, in the order that they were given.
@@ -22,15 +24,21 @@ pub type LazySort<T> {
   // How many items `next` and `next_items` have handed out.
   pub readonly taken: Size,
 }
-  claim @taken <= @items.size
+  claim @taken <= @items.size and @order.is_well_formed(@items.size)
+  claim every rank in 0..@taken { @order.found(rank) is not none }
+  claim every known in @tie_counts { (known else 0) <= @items.size }
+
+  // No request changes the items, or moves one that's settled, whatever the comparison does.
+  claim every method {
+    identical(@items, old @items) and @order.follows(old @order, @items.size)
+  }
 
 // The two middle items of the sorted order. For an odd count they're the same item.
 pub data Median<T> { lower: T, upper: T }
 
 // Takes the items, and compares none of them yet.
 pub fn LazySort.new(take items: List<T>) -> LazySort<T> {
-  claim identical(result.items, items) and result.taken == 0
-  tested claim result.is_unsorted()
+  claim identical(result.items, items) and result.taken == 0 and result.is_unsorted()
 
   order = Order(items.size)
   LazySort { items, order, taken: 0 }
@@ -41,17 +49,18 @@ pub fn LazySort.remaining(self) -> Size { @items.size - @taken }
 
 // Hands out the smallest item that hasn't been taken yet, or none if all of them have.
 pub fn LazySort.next<T: Copy, E>(edit self, before: fn(T, T) -> Bool fails E) -> T? fails E {
-  claim identical(@items, old @items)
   claim @taken == if succeeds { min(old @taken + 1, @items.size) } else { old @taken }
-  tested claim if (old self).is_sorting_by(before) { @is_sorting_by(before) }
+  claim if (old self).is_sorting_by(before) { @is_sorting_by(before) }
   claim if succeeds { (result is not none) == (old @taken < @items.size) }
-  tested claim if succeeds and (old self).is_sorting_by(before) and result is some(item) {
+  claim if succeeds and result is some(item) { @has_settled(old @taken, [item]) }
+  claim if succeeds and (old self).is_sorting_by(before) and result is some(item) {
     identical(item, @sorted(before)[old @taken])
   }
 
-  item = try @nth(@taken, before)
+  if @taken == @items.size { return none }
+  position = @position_at(@taken, before)
   @taken += 1
-  item
+  @items[position]
 }
 
 // Hands out the next `count` items in order, or all that remain if there are fewer. If `before`
@@ -62,10 +71,13 @@ pub fn LazySort.next_items<T: Copy, E>(
   before: fn(T, T) -> Bool fails E,
 ) -> List<T> fails E {
   require count >= 0
-  claim identical(@items, old @items)
   claim @taken == if succeeds { min(old @taken + count, @items.size) } else { old @taken }
-  tested claim if (old self).is_sorting_by(before) { @is_sorting_by(before) }
-  tested claim if succeeds and (old self).is_sorting_by(before) {
+  claim if (old self).is_sorting_by(before) { @is_sorting_by(before) }
+  claim if succeeds {
+    result.size == @taken - old @taken and @has_settled(old @taken, result)
+  }
+
+  claim if succeeds and (old self).is_sorting_by(before) {
     identical(result, @sorted(before)[old @taken..@taken])
   }
 
@@ -80,10 +92,10 @@ pub fn LazySort.next_items<T: Copy, E>(
 // Returns the item that a stable sort would put at this index, or none if there's no such index.
 pub fn LazySort.nth<T: Copy, E>(edit self, rank: Int, before: fn(T, T) -> Bool fails E) -> T?
     fails E {
-  claim identical(@items, old @items) and @taken == old @taken
-  tested claim if (old self).is_sorting_by(before) { @is_sorting_by(before) }
+  claim @taken == old @taken
+  claim if (old self).is_sorting_by(before) { @is_sorting_by(before) }
   claim if succeeds { (result is not none) == (0 <= rank < @items.size) }
-  tested claim if succeeds and (old self).is_sorting_by(before) and result is some(item) {
+  claim if succeeds and (old self).is_sorting_by(before) and result is some(item) {
     identical(item, @sorted(before)[rank])
   }
 
@@ -98,9 +110,9 @@ pub fn LazySort.smallest<T: Copy, E>(
   before: fn(T, T) -> Bool fails E,
 ) -> List<T> fails E {
   require count >= 0
-  claim identical(@items, old @items) and @taken == old @taken
-  tested claim if (old self).is_sorting_by(before) { @is_sorting_by(before) }
-  tested claim if succeeds and (old self).is_sorting_by(before) {
+  claim @taken == old @taken
+  claim if (old self).is_sorting_by(before) { @is_sorting_by(before) }
+  claim if succeeds and (old self).is_sorting_by(before) {
     identical(result, @sorted(before)[..min(count, @items.size)])
   }
 
@@ -110,10 +122,10 @@ pub fn LazySort.smallest<T: Copy, E>(
 // Returns the middle of the sorted order, or none if there are no items.
 pub fn LazySort.median<T: Copy, E>(edit self, before: fn(T, T) -> Bool fails E) -> Median<T>?
     fails E {
-  claim identical(@items, old @items) and @taken == old @taken
-  tested claim if (old self).is_sorting_by(before) { @is_sorting_by(before) }
+  claim @taken == old @taken
+  claim if (old self).is_sorting_by(before) { @is_sorting_by(before) }
   claim if succeeds { (result is none) == @items.is_empty() }
-  tested claim if succeeds and (old self).is_sorting_by(before) and result is some(middle) {
+  claim if succeeds and (old self).is_sorting_by(before) and result is some(middle) {
     identical(middle.lower, @sorted(before)[(@items.size - 1) / 2])
       and identical(middle.upper, @sorted(before)[@items.size / 2])
   }
@@ -126,9 +138,9 @@ pub fn LazySort.median<T: Copy, E>(edit self, before: fn(T, T) -> Bool fails E) 
 
 // Returns every item that ties for least, in their original order.
 pub fn LazySort.least<T: Copy, E>(edit self, before: fn(T, T) -> Bool fails E) -> List<T> fails E {
-  claim identical(@items, old @items) and @taken == old @taken
-  tested claim if (old self).is_sorting_by(before) { @is_sorting_by(before) }
-  tested claim if succeeds and (old self).is_sorting_by(before) {
+  claim @taken == old @taken
+  claim if (old self).is_sorting_by(before) { @is_sorting_by(before) }
+  claim if succeeds and (old self).is_sorting_by(before) {
     result.size <= @items.size
       and identical(result, @sorted(before)[..result.size])
       and every rank, item in @sorted(before) {
@@ -138,15 +150,16 @@ pub fn LazySort.least<T: Copy, E>(edit self, before: fn(T, T) -> Bool fails E) -
 
   if @items.is_empty() { return [] }
   count = @count_ties(:least, before)
+  proof if (old self).is_sorting_by(before) { ranks.ties_for_least(@items, count, before) }
   @items_between(0, count, before)
 }
 
 // Returns every item that ties for greatest, in their original order.
 pub fn LazySort.greatest<T: Copy, E>(edit self, before: fn(T, T) -> Bool fails E) -> List<T>
     fails E {
-  claim identical(@items, old @items) and @taken == old @taken
-  tested claim if (old self).is_sorting_by(before) { @is_sorting_by(before) }
-  tested claim if succeeds and (old self).is_sorting_by(before) {
+  claim @taken == old @taken
+  claim if (old self).is_sorting_by(before) { @is_sorting_by(before) }
+  claim if succeeds and (old self).is_sorting_by(before) {
     result.size <= @items.size
       and identical(result, @sorted(before)[@items.size - result.size..])
       and every rank, item in @sorted(before) {
@@ -156,6 +169,10 @@ pub fn LazySort.greatest<T: Copy, E>(edit self, before: fn(T, T) -> Bool fails E
 
   if @items.is_empty() { return [] }
   count = @count_ties(:greatest, before)
+  proof if (old self).is_sorting_by(before) {
+    ranks.ties_for_greatest(@items, @items.size - count, before)
+  }
+
   @items_between(@items.size - count, @items.size, before)
 }
 
@@ -168,16 +185,17 @@ pub fn LazySort.positions<T, E>(
   before: fn(T, T) -> Bool fails E,
 ) -> List<Int> fails E {
   require from >= 0, count >= 0
-  claim identical(@items, old @items) and @taken == old @taken
-  tested claim if (old self).is_sorting_by(before) { @is_sorting_by(before) }
+  claim @taken == old @taken
+  claim if (old self).is_sorting_by(before) { @is_sorting_by(before) }
   claim if succeeds { result.size == max(0, min(count, @items.size - from)) }
-  tested claim if succeeds and (old self).is_sorting_by(before) {
+  claim if succeeds and (old self).is_sorting_by(before) {
     every i, position in result { position == position_of(@items, from + i, before) }
   }
 
   if from >= @items.size { return [] }
   size = min(count, @items.size - from)
   @order.settle(@items, from, from + size, before)
+  proof if (old self).is_sorting_by(before) { orders.found_is_right(@items, @order, before) }
   List.filled_by(size, i => @order.position(from + i))
 }
 
@@ -185,22 +203,52 @@ pub fn LazySort.positions<T, E>(
 fn LazySort.count_ties<T, E>(edit self, end: End, before: fn(T, T) -> Bool fails E) -> Size
     fails E {
   require not @items.is_empty()
+  claim @taken == old @taken
+  claim if (old self).is_sorting_by(before) { @is_sorting_by(before) }
+  claim if succeeds { result <= @items.size }
+  claim if succeeds and (old self).is_sorting_by(before) {
+    is_tie_count(@items, end, result, before)
+  }
+
+  claim never panics except ["deep recursion"]
+  claim terminates
 
   if @tie_counts[Int(end)] is some(known) { return known }
   size = @items.size
   var count: Size = 0, outermost = 0
   while count < size {
-    rank = end.rank_at(count, size)
-    ties = @order.settle_ties(@items, end, count, before) else Ties { count: 1, fills_run: true }
-    position = @position_at(rank, before)
+    invariant identical(@items, old @items)
+      and @order.follows(old @order, size)
+      and @taken == old @taken
+    invariant count <= size and 0 <= outermost < size
+    invariant if (old self).is_sorting_by(before) {
+      @is_sorting_by(before)
+        and (count == 0
+          or (outermost == position_in(@items, end, 0, before)
+            and not are_apart(@items, end, 0, count - 1, before)))
+    }
+
+    decreases size - count
+
+    group = @order.settle_ties(@items, end, count, before) else Ties { count: 1, fills_run: true }
+    position = @position_at(end.rank_at(count, size), before)
+    proof if (old self).is_sorting_by(before) {
+      ties.ties_chain(@items, end, count, count, count, before)
+      parts.never_both_ways(@items, position, before)
+      ties.ties_chain(@items, end, 0, count, count + group.count - 1, before)
+      if not group.fills_run {
+        ties.ties_chain(@items, end, 0, count, count + group.count, before)
+      }
+    }
+
     if count == 0 {
       outermost = position
     } else if is_further_out(@items[outermost], @items[position], end, before) {
       break
     }
 
-    count += ties.count
-    if not ties.fills_run { break }
+    count += group.count
+    if not group.fills_run { break }
   }
 
   if count == size { @tie_counts = [count, count] } else { @tie_counts[Int(end)] = count }
@@ -214,17 +262,37 @@ fn LazySort.items_between<T: Copy, E>(
   before: fn(T, T) -> Bool fails E,
 ) -> List<T> fails E {
   require 0 <= from <= to <= @items.size
+  claim @taken == old @taken
+  claim if (old self).is_sorting_by(before) { @is_sorting_by(before) }
+  claim if succeeds { result.size == to - from and @has_settled(from, result) }
+  claim if succeeds {
+    every rank in from..to { @order.found(rank) is not none }
+  }
+
+  claim if succeeds and (old self).is_sorting_by(before) {
+    identical(result, @sorted(before)[from..to])
+  }
 
   // In a loop of their own, the copies wait for memory together and not one after another.
   @order.settle(@items, from, to, before)
+  proof if (old self).is_sorting_by(before) { orders.found_is_right(@items, @order, before) }
   @order.items_between(@items, from, to)
 }
 
 fn LazySort.position_at<T, E>(edit self, rank: Int, before: fn(T, T) -> Bool fails E) -> Int
     fails E {
   require 0 <= rank < @items.size
+  claim @taken == old @taken
+  claim if (old self).is_sorting_by(before) { @is_sorting_by(before) }
+  claim identical(@tie_counts, old @tie_counts)
+  claim if succeeds { 0 <= result < @items.size and result == @order.found(rank) }
+  claim if succeeds and (old self).is_sorting_by(before) {
+    result == position_of(@items, rank, before)
+  }
 
   @order.settle(@items, rank, rank + 1, before)
+  proof orders.found_once(@order, rank, rank, @items.size)
+  proof if (old self).is_sorting_by(before) { orders.found_is_right(@items, @order, before) }
   @order.position(rank)
 }
 
@@ -233,29 +301,52 @@ fn LazySort.position_at<T, E>(edit self, rank: Int, before: fn(T, T) -> Bool fai
 // The items as a stable full sort leaves them.
 pub spec fn LazySort.sorted(self, before: fn(T, T) -> Bool) -> [T] { stable_sort(@items, before) }
 
-// Whether the order is well formed, and has each item's position once.
-internal spec fn LazySort.is_intact(self) -> Bool {
-  @order.is_well_formed(@items.size)
-    and is_permutation(@order.positions(), range_list(0, @items.size))
-}
-
 // Whether `before` is a valid order, and all of the sorting so far agrees with it.
 pub spec fn LazySort.is_sorting_by(self, before: fn(T, T) -> Bool) -> Bool {
   is_valid_order(@items, before)
-    and @is_intact()
-    and (every rank in 1..@items.size {
-      not @order.has_cut(rank) or is_cut(@items, @order.positions(), rank, before)
-    })
-    and (@tie_counts[0] is none
-      or @tie_counts[0] == @items.count(item => not before(@sorted(before)[0], item)))
-    and (@tie_counts[1] is none
-      or @tie_counts[1] == @items.count(item => not before(item, @sorted(before)[@items.size - 1])))
+    and @order.agrees(@items, before)
+    and (if @tie_counts[0] is some(count) { is_tie_count(@items, :least, count, before) })
+    and if @tie_counts[1] is some(count) { is_tie_count(@items, :greatest, count, before) }
 }
 
 // Whether nothing has been sorted yet, so that `is_sorting_by` holds of any valid order.
 pub spec fn LazySort.is_unsorted(self) -> Bool {
-  @is_intact()
-    and (every rank in 1..@items.size { not @order.has_cut(rank) })
-    and @tie_counts[0] is none
-    and @tie_counts[1] is none
+  @order.is_unsorted(@items.size) and every known in @tie_counts { known is none }
+}
+
+pub proof fn unsorted_is_sorting_by<T>(sort: LazySort<T>, before: fn(T, T) -> Bool) {
+  require sort.is_unsorted()
+  claim if is_strict_weak_order(sort.items, before) { sort.is_sorting_by(before) }
+
+  if is_valid_order(sort.items, before) { orders.unsorted_agrees(sort.items, sort.order, before) }
+}
+
+// Whether these are the items that it has settled on from this rank on, right or wrong.
+pub spec fn LazySort.has_settled(self, from: Int, found: [T]) -> Bool {
+  @order.are_copied(@items, from, found)
+}
+
+// Whether all that `was` had settled is where it was.
+internal spec fn LazySort.follows(self, was: LazySort<T>) -> Bool {
+  identical(@items, was.items) and @order.follows(was.order, @items.size)
+}
+
+// Once every rank is settled, each item has one of them.
+internal proof fn all_are_settled_once<T>(sort: LazySort<T>, found: [T]) {
+  require found.size == sort.items.size, sort.has_settled(0, found)
+  claim is_permutation(found, sort.items)
+
+  size = found.size
+  positions = range_list(0, size).map(rank => sort.order.found(rank) else 0)
+  prove every b in 0..size {
+    0 <= positions[b] < size
+      and identical(found[b], sort.items[positions[b]])
+      and every a in 0..b { positions[a] != positions[b] }
+  } by {
+    prove every a in 0..b { positions[a] != positions[b] } by {
+      orders.found_once(sort.order, a, b, size)
+    }
+  }
+
+  moves.picks_are_permutation(sort.items, found, positions)
 }

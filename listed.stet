@@ -72,6 +72,7 @@ pub simd fn Listing.of_buckets(members: [u64], buckets: [u8]) -> Listing<P> {
   proved require buckets.size == size_of(members), 64 * members.size - 1 <= P.max_index()
   claim tallies.is_bucketed(result.order, result.cuts, members_of(members), buckets)
   claim never panics
+  claim terminates
 
   var next = [0; 256]
   for done, bucket in buckets {
@@ -387,6 +388,7 @@ fn is_in_order<T, P: Position, E>(items: [T], run: [P], before: fn(T, T) -> Bool
   }
 
   claim never panics
+  claim terminates
 
   for at in 1..run.size {
     invariant if is_valid_order(items, before) {

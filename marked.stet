@@ -72,6 +72,7 @@ pub fn sample_of(members: [u64], size: Int, count: Int) -> List<Int> {
   }
 
   claim never panics
+  claim terminates
 
   stride = max(1, size / count)
   var sample = List.filled(64 * members.size / stride + 1, 0), found = 0
@@ -107,6 +108,7 @@ pub simd fn pieces_ahead<T, E>(
   }
 
   claim never panics
+  claim terminates
 
   var pieces = List.filled_by(pivots.size, _ => List.filled(members.size, u64(0)))
   for word in 0..members.size {

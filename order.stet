@@ -2,12 +2,17 @@
 
 import ./ends { End }
 import ./members
+import ./proofs/ranks { is_valid_order, position_of }
 import ./runs { Runs, Ties }
 import ./small { Small }
 
 pub type Order = small(Small) | narrow(Runs<u32>) | wide(Runs<Int>)
 
 pub fn Order.new(size: Size) -> Order {
+  claim result.is_well_formed(size) and result.is_unsorted(size)
+  claim never panics
+  claim terminates
+
   if size <= members.max_size { return :small(Small(size)) }
   if size <= u32.max_value() { :narrow(Runs(size)) } else { :wide(Runs(size)) }
 }
@@ -20,6 +25,20 @@ pub fn Order.settle<T, E>(
   to: Int,
   before: fn(T, T) -> Bool fails E,
 ) fails E {
+  require 0 <= from <= to <= items.size
+  proved require @is_well_formed(items.size)
+  claim @is_well_formed(items.size) and @follows(old self, items.size)
+  claim if is_valid_order(items, before) and (old self).agrees(items, before) {
+    @agrees(items, before)
+  }
+
+  claim if succeeds {
+    every rank in from..to { @found(rank) is not none }
+  }
+
+  claim never panics except ["deep recursion"]
+  claim terminates
+
   match edit self {
     :small(short) => short.settle(items, from, to, before)
     :narrow(runs) => runs.settle(items, from, to, before)
@@ -29,6 +48,9 @@ pub fn Order.settle<T, E>(
 
 // Returns the position of a rank that's settled.
 pub inline fn Order.position(self, rank: Int) -> Int {
+  proved require @is_laid_out(), @found(rank) is not none
+  claim result == @found(rank)
+
   match self {
     :small(short) => short.position(rank)
     :narrow(runs) => runs.position(rank)
@@ -38,15 +60,26 @@ pub inline fn Order.position(self, rank: Int) -> Int {
 
 // Returns the items of these ranks, which are settled.
 pub fn Order.items_between<T: Copy>(self, items: [T], from: Int, to: Int) -> List<T> {
-  var found = List<T>()
-  found.reserve(to - from)
+  require 0 <= from <= to <= items.size
+  proved require @is_well_formed(items.size), every rank in from..to { @found(rank) is not none }
+  claim result.size == to - from and @are_copied(items, from, result)
+  claim never panics
+  claim terminates
+
+  var copies = List<T>()
+  copies.reserve(to - from)
   match self {
-    :small(short) => for rank in from..to { found.push(items[short.position(rank)]) }
-    :narrow(runs) => runs.copy_items(items, from, to, edit found)
-    :wide(runs) => runs.copy_items(items, from, to, edit found)
+    :small(short) => for rank in from..to {
+      invariant copies.size == rank - from and @are_copied(items, from, copies)
+
+      proof found_once(self, rank, rank, items.size)
+      copies.push(items[short.position(rank)])
+    }
+    :narrow(runs) => runs.copy_items(items, from, to, edit copies)
+    :wide(runs) => runs.copy_items(items, from, to, edit copies)
   }
 
-  found
+  copies
 }
 
 // Settles the ranks that tie with the one that's `depth` in from an end, going further in, if that
@@ -58,6 +91,21 @@ pub fn Order.settle_ties<T, E>(
   depth: Size,
   before: fn(T, T) -> Bool fails E,
 ) -> Ties? fails E {
+  require depth < items.size
+  proved require @is_well_formed(items.size)
+  claim @is_well_formed(items.size) and @follows(old self, items.size)
+  claim if is_valid_order(items, before) and (old self).agrees(items, before) {
+    @agrees(items, before)
+  }
+
+  claim if succeeds and result is some(found) { found.fit(depth, items.size) }
+  claim if succeeds
+      and is_valid_order(items, before)
+      and (old self).agrees(items, before)
+      and result is some(found) {
+    found.are_true(items, end, depth, before)
+  }
+
   match edit self {
     :small(_) => none
     :narrow(runs) => runs.settle_ties(items, end, depth, before)
@@ -65,6 +113,9 @@ pub fn Order.settle_ties<T, E>(
   }
 }
 
+// The claims above are written in terms of these definitions, which are never compiled.
+
+// Whether each rank is in one run, and each run has its own share of the positions.
 pub spec fn Order.is_well_formed(self, item_count: Int) -> Bool {
   match self {
     :small(short) => short.is_well_formed(item_count)
@@ -73,20 +124,89 @@ pub spec fn Order.is_well_formed(self, item_count: Int) -> Bool {
   }
 }
 
-// All of the positions, a run at a time.
-pub spec fn Order.positions(self) -> [Int] {
+pub spec fn Order.is_laid_out(self) -> Bool {
   match self {
-    :small(short) => short.positions()
-    :narrow(runs) => runs.positions()
-    :wide(runs) => runs.positions()
+    :small(_) => true
+    :narrow(runs) => runs.is_laid_out()
+    :wide(runs) => runs.is_laid_out()
   }
 }
 
-// Whether a run starts at this rank.
-pub spec fn Order.has_cut(self, rank: Int) -> Bool {
+// Whether each run has the positions that a stable sort gives to its ranks.
+pub spec fn Order.agrees<T: Exact>(self, items: [T], before: fn(T, T) -> Bool) -> Bool {
+  opaque
   match self {
-    :small(short) => short.has_cut(rank)
-    :narrow(runs) => runs.has_cut(rank)
-    :wide(runs) => runs.has_cut(rank)
+    :small(short) => short.agrees(items, before)
+    :narrow(runs) => runs.agrees(items, before)
+    :wide(runs) => runs.agrees(items, before)
   }
+}
+
+pub spec fn Order.is_unsorted(self, item_count: Int) -> Bool {
+  match self {
+    :small(short) => short.is_unsorted(item_count)
+    :narrow(runs) => runs.is_unsorted()
+    :wide(runs) => runs.is_unsorted()
+  }
+}
+
+// The position that's settled at this rank.
+pub spec fn Order.found(self, rank: Int) -> Int? {
+  opaque
+  match self {
+    :small(short) => short.found(rank)
+    :narrow(runs) => runs.found(rank)
+    :wide(runs) => runs.found(rank)
+  }
+}
+
+// Whether all that was settled is where it was.
+pub spec fn Order.follows(self, was: Order, item_count: Int) -> Bool {
+  every rank in 0..item_count { was.found(rank) is none or @found(rank) == was.found(rank) }
+}
+
+// Whether these are the items that are settled from this rank on.
+pub spec fn Order.are_copied<T: Exact>(self, items: [T], from: Int, copies: [T]) -> Bool {
+  every at in 0..copies.size {
+    @found(from + at) is some(position)
+      and 0 <= position < items.size
+      and identical(copies[at], items[position])
+  }
+}
+
+// No two ranks have the same position.
+pub proof fn found_once(order: Order, a: Int, b: Int, item_count: Int) {
+  require order.is_well_formed(item_count), 0 <= a < item_count, 0 <= b < item_count
+  claim if order.found(a) is some(position) {
+    0 <= position < item_count and (a == b or order.found(b) != position)
+  }
+
+  if order is :small(short) { small.found_once(short, a, b, item_count) }
+  if order is :narrow(long) { runs.found_once(long, a, b, item_count) }
+  if order is :wide(long) { runs.found_once(long, a, b, item_count) }
+}
+
+// What's settled is where a stable sort puts it.
+pub proof fn found_is_right<T: Exact>(items: [T], order: Order, before: fn(T, T) -> Bool) {
+  require is_valid_order(items, before),
+    order.is_well_formed(items.size),
+    order.agrees(items, before)
+  claim every rank in 0..items.size {
+    if order.found(rank) is some(position) { position == position_of(items, rank, before) }
+  } by {
+    if order is :small(short) { small.found_is_right(items, short, rank, before) }
+    if order is :narrow(long) { runs.found_is_right(items, long, rank, before) }
+    if order is :wide(long) { runs.found_is_right(items, long, rank, before) }
+  }
+}
+
+pub proof fn unsorted_agrees<T: Exact>(items: [T], order: Order, before: fn(T, T) -> Bool) {
+  require is_valid_order(items, before),
+    order.is_well_formed(items.size),
+    order.is_unsorted(items.size)
+  claim order.agrees(items, before)
+
+  if order is :small(short) { small.unsorted_agrees(items, short, before) }
+  if order is :narrow(long) { runs.unsorted_agrees(items, long, before) }
+  if order is :wide(long) { runs.unsorted_agrees(items, long, before) }
 }

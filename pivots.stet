@@ -12,6 +12,7 @@ pub inline fn sampled_pivot<T, P: Position, E>(
   require run.size > 0
   proved require are_items(run, 0, run.size, items.size)
   claim never panics
+  claim terminates
   claim if succeeds { 0 <= result < run.size }
 
   quarter = run.size / 4
@@ -42,6 +43,7 @@ fn middle_of_nine<T, P: Position, E>(
   require 0 <= from < from + size <= run.size
   proved require are_items(run, 0, run.size, items.size)
   claim never panics
+  claim terminates
   claim if succeeds { 0 <= result < run.size }
 
   ninth = size / 9

@@ -44,6 +44,7 @@ pub fn Runs.new(size: Size) -> Runs<P> {
   proved require 64 * bits.words_for(size) - 1 <= P.max_index()
   claim result.is_well_formed(size) and result.is_unsorted()
   claim never panics
+  claim terminates
 
   members = bits.all_below(size)
   proof sets.size_is_within(members, size)
@@ -144,6 +145,7 @@ pub fn Runs.copy_items<P: Position, T: Copy>(
   proved require every rank in from..to { @found(rank) is not none }
   claim copies.size == to - from and @are_copied(items, from, copies)
   claim never panics
+  claim terminates
 
   for at, run in @runs {
     invariant copies.size == max(0, min(to, if at == 0 { 0 } else { @runs[at - 1].end() }) - from)
@@ -386,6 +388,7 @@ fn Runs.split(edit self, at: Int, take ahead: List<u64>, limit: Int) {
   proved require @runs[at].size == size_of(@runs[at].members()), @runs[at].end() <= 1 << 56
   claim is_split_at(old self, self, at, ahead)
   claim never panics
+  claim terminates
 
   count = bits.count(ahead)
   proof sets.sizes_add_up(sets.difference(@runs[at].members(), ahead), @runs[at].members(), ahead)
@@ -518,22 +521,4 @@ spec fn Run.follows(self, was: Run<P>) -> Bool {
       if @has(position) { was.has(position) }
     })
     and every rank in @start..@end() { was.found(rank) is none or @found(rank) == was.found(rank) }
-}
-
-pub spec fn Runs.positions(self) -> [Int] { @runs.flat_map(run => run.positions()) }
-
-spec fn Run.positions(self) -> [Int] {
-  match @form {
-    :marked(members, _) => sets.members_of(members)
-    :listed(listing) => listing.order.map(position => position.index())
-  }
-}
-
-pub spec fn Runs.has_cut(self, rank: Int) -> Bool {
-  any run in @runs {
-    rank == run.start
-      or (run.covers(rank)
-        and run.form is :listed(listing)
-        and is_member(listing.cuts, rank - run.start))
-  }
 }

@@ -24,6 +24,7 @@ pub inline fn sort_short<T, P: Position, E>(
   claim is_shuffled(old run, run, 0, run.size)
   claim if succeeds and is_valid_order(items, before) { is_sorted(items, run, 0, run.size, before) }
   claim never panics
+  claim terminates
 
   proof listings.stays_as_it_was(run, 0, run.size)
   var positions = [P.from_index(0); short_run]

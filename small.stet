@@ -35,6 +35,7 @@ pub inline fn Small.new(size: Size) -> Small {
   require size <= max_size
   claim result.is_well_formed(size) and result.is_unsorted(size)
   claim never panics
+  claim terminates
 
   var order = [u8(0); max_size], cuts = [u64(0); max_size / 64 + 1], unlisted = List<Run>()
   bits.add(edit cuts, 0)
@@ -344,16 +345,3 @@ spec fn Run.is_split(self, ahead: Members, cut: Int, low: Run, high: Run) -> Boo
     and identical(low.members, ahead)
     and is_rest(high.members.words(), @members.words(), ahead.words())
 }
-
-// All of the positions, a run at a time.
-pub spec fn Small.positions(self) -> [Int] {
-  size = range_list(0, max_size + 1).find_last_where(at => is_member(@cuts, at)) else 0
-  range_list(0, size).map(rank => @position_for(rank))
-}
-
-spec fn Small.position_for(self, rank: Int) -> Int {
-  run = @unlisted.first_where(run => run.covers(rank)) else return Int(@order[rank])
-  members_of(run.members.words()).get(rank - run.start) else max_size
-}
-
-pub spec fn Small.has_cut(self, rank: Int) -> Bool { is_member(@cuts, rank) }

@@ -53,6 +53,7 @@ pub inline fn split_block<T, P: Position, E>(
 
   claim if succeeds and is_valid_order(items, before) { is_true_split(items, run, result, before) }
   claim never panics
+  claim terminates
 
   pivot_at = sampled_pivot(items, run, before)
   pivot = run[pivot_at]
@@ -209,6 +210,7 @@ simd fn mark_run<T, P: Position, E>(
   }
 
   claim never panics
+  claim terminates
 
   pivot = items[run[pivot_at].index()]
   var count = 0
@@ -349,6 +351,7 @@ simd fn move_ahead<P: Position>(edit run: [P], marks: [u64], count: Int) {
   proved require is_within(marks, run.size), count == size_of(marks)
   claim is_split_by(old run, run, marks, -1)
   claim never panics
+  claim terminates
 
   proof moves.counts_grow(marks, run.size)
 

@@ -273,3 +273,39 @@ pub proof fn split_is_true<T: Exact, P: Position>(
     }
   }
 }
+
+proof fn counts_once(positions: [Int], n: Int) {
+  require positions.all_distinct(position => position)
+  claim positions.count_of(n) == Int(positions.has(n))
+  decreases positions.size
+
+  if positions.size > 0 { counts_once(positions[..positions.size - 1], n) }
+}
+
+// Picking as many items as there are, and none twice, only reorders them.
+pub proof fn picks_are_permutation<T: Exact>(items: [T], picked: [T], positions: [Int]) {
+  require items.size == picked.size == positions.size, positions.all_distinct(position => position)
+  require every at in 0..positions.size {
+    0 <= positions[at] < items.size and identical(picked[at], items[positions[at]])
+  }
+
+  claim is_permutation(picked, items)
+
+  if items.size > 0 {
+    all = range_list(0, items.size)
+    places_are_filled(positions)
+    prove every n in 0..items.size { positions.has(n) } by {
+      prove positions[source_of(positions, n)] == n
+    }
+
+    prove every n in positions + all { positions.count_of(n) == all.count_of(n) } by {
+      prove all[n] == n
+      counts_once(positions, n)
+      counts_once(all, n)
+    }
+
+    permutation_map(positions, all, n => items.get(n) else items[0])
+    prove identical(picked, positions.map(n => items.get(n) else items[0]))
+    prove identical(items, all.map(n => items.get(n) else items[0]))
+  }
+}
