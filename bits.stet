@@ -123,7 +123,7 @@ pub fn all_below(size: Size) -> List<u64> {
   set
 }
 
-pub simd fn count(set: [u64]) -> Int {
+pub simd fn count(set: [u64]) -> Size {
   claim result == size_of(set)
 
   var total = 0

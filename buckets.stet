@@ -129,7 +129,7 @@ simd fn buckets_of<T, E>(
     block = items[64 * word..]
     var left = members[word], at = found
     found += left.count_ones()
-    while left != 0 {
+    while at < found {
       invariant at >= 0 and is_part(left, members[word])
       invariant if left == 0 { at >= found } else { is_left(members, word, left, at) }
       invariant trees.are_buckets(

@@ -23,8 +23,8 @@ pub type LazySort<T> {
   tie_counts: [Size?; 2] = [none, none],
   // How many items `next` and `next_items` have handed out.
   pub readonly taken: Size,
-}
-  claim @taken <= @items.size and @order.is_well_formed(@items.size)
+} where taken <= items.size
+  claim @order.is_well_formed(@items.size)
   claim every rank in 0..@taken { @order.found(rank) is not none }
   claim every known in @tie_counts { (known else 0) <= @items.size }
 

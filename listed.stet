@@ -46,7 +46,7 @@ pub simd fn Listing.of(members: [u64], size: Size) -> Listing<P> {
     loop {
       invariant at >= 0 and is_left(members, word, left, at)
       invariant every i in 0..at { order[i].index() == members_of(members)[i] }
-      decreases found - at
+      decreases order.size - at
 
       for step in 0..2 {
         invariant 0 <= at <= found + step

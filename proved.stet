@@ -90,14 +90,12 @@ pub fn steps_add_up(items: [Int], requests: [Request], before: fn(Int, Int) -> B
   found == at_once.next_items(found.size, before)
 }
 
-pub type GaveUp {}
-
 // No item is lost or repeated, even if the comparison fails, isn't a valid order, or is swapped for
 // another before the rest are taken.
-pub fn take_all(
+pub fn take_all<E>(
   items: [Int],
   requests: [Request],
-  before: fn(Int, Int) -> Bool fails GaveUp,
+  before: fn(Int, Int) -> Bool fails E,
   at_last: fn(Int, Int) -> Bool,
 ) -> List<Int> {
   claim is_permutation(result, items)

@@ -17,10 +17,10 @@ import ./proofs/sets { is_member, is_rest, is_subset, is_within, size_of }
 import ./proofs/ties { are_apart }
 
 // The runs are in the order of their ranks, and cover all of them.
-pub type Runs<P: Position> { runs: List<Run<P>> }
+pub type Runs<P: Position> { runs: List<Run<P>> } where runs.size > 0
 
 // Some ranks in a row whose items tie. If they fill their run, there may be more in the next.
-pub data Ties { count: Size, fills_run: Bool }
+pub data Ties { count: Size, fills_run: Bool } where count > 0
 
 type Run<P: Position> { start: Size, size: Size, form: Form<P> }
 
@@ -99,6 +99,7 @@ inline fn Runs.settle_in_run<P: Position, T, E>(
   to: Int,
   before: fn(T, T) -> Bool fails E,
 ) fails E {
+  require from < to
   proved require @is_well_formed(items.size), 0 <= at < @runs.size, @runs[at].form is :listed(_)
   proved require @runs[at].start <= from <= to <= @runs[at].end()
   claim @is_well_formed(items.size) and @follows(old self, items.size) by {
@@ -167,7 +168,6 @@ pub fn Runs.copy_items<P: Position, T: Copy>(
 
 // Returns the index of the run that has this rank.
 inline fn Runs.find(self, rank: Int) -> Int {
-  require not @runs.is_empty()
   proved require @is_laid_out(), 0 <= rank < @runs[@runs.size - 1].end()
   claim 0 <= result < @runs.size and @runs[result].covers(rank)
 
@@ -396,7 +396,7 @@ fn Runs.split(edit self, at: Int, take ahead: List<u64>, limit: Int) {
   start = run.start
   if edit run.form is :marked(members, own_limit) {
     own_limit = limit
-    if count == 0 or count == run.size { return }
+    if count == 0 or count >= run.size { return }
     bits.remove_all(edit members, ahead)
     run.start += count
     run.size -= count
@@ -419,8 +419,7 @@ pub spec fn Runs.is_well_formed(self, item_count: Int) -> Bool {
 }
 
 pub spec fn Runs.is_laid_out(self) -> Bool {
-  @runs.size > 0
-    and @runs[0].start == 0
+  @runs[0].start == 0
     and (every at in 1..@runs.size { @runs[at - 1].end() == @runs[at].start })
     and every j in 0..@runs.size {
       every i in 0..j { @runs[i].end() <= @runs[j].start }
@@ -463,7 +462,7 @@ pub spec fn Runs.are_copied<P: Position, T: Exact>(
 }
 
 pub spec fn Ties.fit(self, depth: Int, item_count: Int) -> Bool {
-  @count > 0 and depth + @count + Int(not @fills_run) <= item_count
+  depth + @count + Int(not @fills_run) <= item_count
 }
 
 pub spec fn Ties.are_true<T: Exact>(

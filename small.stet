@@ -64,7 +64,7 @@ pub fn Small.settle<T, E>(
   to: Int,
   before: fn(T, T) -> Bool fails E,
 ) fails E {
-  require 0 <= from <= to <= items.size <= max_size
+  require 0 <= from <= to <= items.size
   proved require @is_well_formed(items.size)
   claim @is_well_formed(items.size) and @follows(old self, items.size)
   claim if is_valid_order(items, before) and (old self).agrees(items, before) {
@@ -174,7 +174,7 @@ simd fn Small.list_around<T, E>(edit self, items: [T], rank: Int, before: fn(T, 
     )
     cut = run.start + ahead.count()
     if cut == run.start { break }
-    if cut == run.end { break }  // Only a `before` that puts the pivot ahead of itself does this.
+    if cut >= run.end { break }  // Only a `before` that puts the pivot ahead of itself does this.
     @bad_splits += Int(8 * min(cut - run.start, run.end - cut) < run.end - run.start)
 
     spec whole = self
