@@ -1,26 +1,64 @@
-// These make the calls that the laws are tested on.
+// The laws are proved, for comparisons that have no effects. These run them on lists of every kind.
 import ./tests/helpers { Shape }
 
 fn is_lower_tenth(a: Int, b: Int) -> Bool { a / 10 < b / 10 }
 
-fn some_items(shape: Shape, size: u8) -> List<Int> {
-  shape.cards(size % 20).map(card => 10 * card.value + card.id % 10)
+fn is_no_order(a: Int, b: Int) -> Bool { (a + 2 * b) % 3 == 0 }
+
+// A list is listed from the start, kept in registers, or marked with bits.
+type Length = tiny | short | long
+
+fn some_items(shape: Shape, length: Length, size: u8) -> List<Int> {
+  count = match length {
+    :tiny => Int(size) % 20
+    :short => Int(size)
+    :long => 257 + 8 * Int(size)
+  }
+
+  shape.cards(count).map(card => 10 * card.value + card.id % 10)
 }
 
-test "steps add up" (shape: Shape, size: u8, requests: List<Request>) {
-  expect steps_add_up(some_items(shape, size), requests, is_lower_tenth)
+test "steps add up" (shape: Shape, length: Length, size: u8, requests: List<Request>) {
+  set_time_limit(120s)
+  expect steps_add_up(some_items(shape, length, size), requests, is_lower_tenth)
 }
 
-test "any requests end without a panic, even if the comparison isn't an order" (
+test "any requests hand out each item once, even if the comparison isn't an order" (
   shape: Shape,
+  length: Length,
   size: u8,
   requests: List<Request>,
 ) {
-  _ = steps_add_up(some_items(shape, size), requests, (a, b) => (a + 2 * b) % 3 == 0)
+  set_time_limit(120s)
+  items = some_items(shape, length, size)
+  expect take_all(items, requests, is_no_order, is_no_order).sorted() == items.sorted()
 }
 
-test "a later page has nothing that belongs on an earlier one" (shape: Shape, size: u8, a: u8) {
-  var sort = LazySort(some_items(shape, size))
-  (first, second) = two_pages(edit sort, a % 8, 8, is_lower_tenth)
+test "a later page has nothing that belongs on an earlier one" (
+  shape: Shape,
+  length: Length,
+  size: u8,
+  a: u8,
+) {
+  var sort = LazySort(some_items(shape, length, size))
+  (first, second) = two_pages(edit sort, a, 8, is_lower_tenth)
   expect first.all(shown => second.all(later => not is_lower_tenth(later, shown)))
+}
+
+// The second page goes past the first piece, which divides the rest among buckets.
+const past_the_first_piece: List<Request> = [
+  :next_items(20),
+  :least,
+  :next_items(2000),
+  :median,
+  :greatest,
+  :next,
+]
+
+test "the laws hold of a list that's long enough for buckets" {
+  set_time_limit(120s)
+  items = each(Shape.all).cards(20_000).map(card => 10 * card.value + card.id % 10)
+  expect steps_add_up(items, past_the_first_piece, is_lower_tenth)
+  expect take_all(items, past_the_first_piece, is_lower_tenth, is_no_order).sorted()
+    == items.sorted()
 }

@@ -38,3 +38,31 @@ test "a list that's long enough for buckets is read to the end in order" {
   expect buckets.levels_for(cards.size - cards.size / 16) is not none
   check_ranks<u32>(cards, [])
 }
+
+// The tests of bad comparisons count on this.
+test "a second page of 2,000 divides the rest of 20,000 among buckets" {
+  cards = each(Shape.scattered, :few_values).cards(20_000)
+  var runs = Runs<u32>.new(cards.size)
+  runs.settle(cards, 0, 20, is_lower)
+  last = runs.runs[runs.runs.size - 1]
+  expect last.start < 2020 and buckets.levels_for(last.size) is not none
+  expect last.form is :marked(_, limit) and is_read_on(0, last.size, limit)
+}
+
+type GaveUp {}
+
+test "a comparison that fails while the dividers or the buckets are worked out changes nothing" {
+  set_time_limit(120s)
+  cards = Shape.scattered.cards(20_000)
+  var runs = Runs<u32>.new(cards.size), left = each(0, 30, 1000, 50_000)
+  runs.settle(cards, 0, 1, is_lower)
+  rank = runs.runs[runs.runs.size - 1].start
+  was = copy runs
+  expect runs.settle(cards, rank, rank + 1, (a, b) => {
+    if left == 0 { fail GaveUp {} }
+    left -= 1
+    is_lower(a, b)
+  }) fails GaveUp {}
+
+  expect runs == was
+}

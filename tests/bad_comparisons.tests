@@ -53,3 +53,38 @@ test "a comparison that always says yes, or always no, loses nothing" {
   answer = each(true, false)
   check_each_comes_out_once(each(1, 16, 100, 300), (_, _) => answer)
 }
+
+// The first page is sorted honestly, so that the second is sure to reach the buckets.
+fn check_buckets_lose_nothing(before: fn(Int, Int) -> Bool) {
+  positions = List.filled_by(20_000, position => position)
+  var sort = LazySort(positions)
+  var found = sort.next_items(20, (a, b) => a * 7919 % 20_000 < b * 7919 % 20_000)
+  found.append(sort.next_items(2000, before))
+  _ = sort.greatest(before)
+  _ = sort.median(before)
+  found.append(sort.next_items(positions.size, before))
+  expect found.sorted() == positions
+}
+
+test "a comparison that answers at random loses nothing from the buckets" {
+  set_time_limit(120s)
+  var rng = random.new(1)
+  eagerness = each(0, 3, 50, 97, 100)
+  check_buckets_lose_nothing((_, _) => rng.below(100) < eagerness)
+}
+
+test "nor do NaNs, or `<=`" {
+  set_time_limit(120s)
+  var rng = random.new(1)
+  one_in = each(2, 20)
+  floats = List.filled_by(20_000, _ => if rng.below(one_in) == 0 { F64.nan() } else { rng.float() })
+  check_buckets_lose_nothing((a, b) => floats[a] < floats[b])
+  check_buckets_lose_nothing((a, b) => a % one_in <= b % one_in)
+}
+
+test "a comparison that's bad from the start loses nothing from a list of that length" {
+  set_time_limit(120s)
+  var rng = random.new(1)
+  eagerness = each(0, 3, 50, 100)
+  check_each_comes_out_once(20_000, (_, _) => rng.below(100) < eagerness)
+}

@@ -154,3 +154,30 @@ test "a long list agrees with a full sort too, whichever comparisons fail" (
   check(edit sort, edit taken, :greatest, is_lower)
   expect sort.smallest(cards.size, is_lower) == fully_sorted(cards)
 }
+
+// The second page goes past the first piece. The failure comes while that's being finished, or the
+// buckets are filled, or one of them is sorted.
+test "a comparison that fails at any stage of the buckets spoils no later answer" {
+  set_time_limit(120s)
+  cards = each(Shape.scattered, :few_values).cards(20_000)
+  sorted = fully_sorted(cards)
+  var sort = LazySort(cards)
+  expect sort.next_items(20, is_lower) == sorted[..20]
+
+  var trial = copy sort, cost = 0
+  _ = trial.next_items(2000, (a, b) => {
+    cost += 1
+    is_lower(a, b)
+  })
+
+  var left = each(0..12) * cost / 12
+  expect sort.next_items(2000, (a, b) => {
+    if left == 0 { fail GaveUp {} }
+    left -= 1
+    is_lower(a, b)
+  }) fails GaveUp {}
+
+  expect sort.taken == 20
+  expect sort.least(is_lower) == cards.filter(card => card.value == sorted[0].value)
+  expect sort.next_items(cards.size, is_lower) == sorted[20..]
+}
