@@ -3,7 +3,7 @@
 // so `stet profile OLD NEW` can compare two builds' answers.
 //
 // It takes a number of rounds, and then the names of the parts to run, or else runs the whole mix.
-import local/lazysort { LazySort }
+import lazysort { LazySort }
 import random { Rng }
 
 // What a part has found so far, and how long that took.

@@ -1,6 +1,6 @@
 // Checks two million items of several shapes against a full sort, and prints how long each request
 // took. Give it a number to try another size.
-import local/lazysort { LazySort, Median }
+import lazysort { LazySort, Median }
 import random
 
 data Reading { value: Int, id: Int }

@@ -1,6 +1,6 @@
 // Checks random requests against a full sort in an optimized build, since only that has the vector
 // code for plain numbers. The sizes reach every method. Give it a number of seeds to try more.
-import local/lazysort { LazySort }
+import lazysort { LazySort }
 import random { Rng }
 
 data WrongAnswer { seed: Int, request: Text }
