@@ -1,45 +1,9 @@
 // Each split does a fixed amount of other work for each comparison, so these tests count
-// comparisons in place of time.
+// comparisons in place of time. Their bounds are tight for the sizes that they try, to catch a
+// small loss. callers/costs.stet checks the README's, which hold at every size.
 import lazysort { LazySort }
+import ./adversary { Adversary, Direction }
 import ./helpers { Card, Shape, fully_sorted, is_lower }
-
-// McIlroy's adversary ("A Killer Adversary for Quicksort", 1999). It decides each item's value only
-// when it has to, so as to make every pivot a bad one. Its answers are always those of a valid
-// order.
-type Adversary {
-  values: List<Int>,
-  decided: Int = 0,
-  suspect: Int = 0,
-  direction: Direction,
-  comparisons: Int = 0,
-}
-
-// Whether the adversary puts the pivots at the low end or the high end.
-type Direction = low | high
-
-const undecided = Int.max_value()
-
-fn Adversary.new(size: Size, direction: Direction) -> Adversary {
-  Adversary { values: List.filled(size, undecided), direction }
-}
-
-fn Adversary.before(edit self, a: Int, b: Int) -> Bool {
-  @comparisons += 1
-  if @values[a] == undecided and @values[b] == undecided {
-    @values[if a == @suspect { a } else { b }] = @decided
-    @decided += 1
-  }
-
-  if @values[a] == undecided { @suspect = a } else if @values[b] == undecided { @suspect = b }
-  @is_lower(a, b)
-}
-
-fn Adversary.is_lower(self, a: Int, b: Int) -> Bool {
-  match @direction {
-    :low => @values[a] < @values[b]
-    :high => @values[a] > @values[b]
-  }
-}
 
 fn positions(size: Size) -> List<Int> { List.filled_by(size, position => position) }
 
@@ -49,7 +13,7 @@ fn k_log_k(k: Int) -> Int { k * k.bit_width() }
 // size.
 const hostile_size = 8000
 
-test "hostile input: the first k take linear time plus k log k, even one at a time" {
+test "hostile input: the first k of 8,000 take 7 comparisons an item plus k log k, even one at a time" {
   count = each(1, 100, hostile_size / 10, hostile_size)
   var adversary = Adversary(hostile_size, each(Direction.all))
   var sort = LazySort(positions(hostile_size))
@@ -65,7 +29,7 @@ test "hostile input: the first k take linear time plus k log k, even one at a ti
 }
 
 // A short list allows itself three bad splits, and a long one may waste a pass on buckets.
-test "hostile input: the other methods add at most four comparisons an item to that" {
+test "hostile input: 100, 256 or 20,000 items add at most four an item to that" {
   set_time_limit(120s)
   size = each(100, 256, 20_000)
   count = each(1, size / 10, size)
@@ -90,7 +54,7 @@ fn counted(edit comparisons: Int, a: Card, b: Card) -> Bool {
   is_lower(a, b)
 }
 
-test "ordinary input: the first k take about three comparisons an item, plus k log k" {
+test "ordinary input: the first k of 8,000 take three comparisons an item, plus k log k" {
   size = 8000
   count = each(1, 100, size)
   var sort = LazySort(each(Shape.all).cards(size)), comparisons = 0
@@ -98,7 +62,7 @@ test "ordinary input: the first k take about three comparisons an item, plus k l
   expect comparisons <= 3 * size + k_log_k(count)
 }
 
-test "ordinary input: a median takes about three comparisons an item" {
+test "ordinary input: the median of 8,000 takes three comparisons an item" {
   size = 8000
   var sort = LazySort(each(Shape.all).cards(size)), comparisons = 0
   _ = sort.median((a, b) => counted(edit comparisons, a, b))

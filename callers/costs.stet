@@ -1,0 +1,138 @@
+// Checks the README's bounds on comparisons, which are the same at every size. It tries each size
+// up to the first argument, and then sizes that grow by a third up to the second. The cost for each
+// item stops growing at 2^19 items, where the buckets reach their limit.
+import lazysort { LazySort }
+import random
+import /tests/adversary { Adversary, Direction }
+
+type Shape = scattered | few_values | all_equal | rising | falling | organ_pipe | sawtooth
+
+fn Shape.values(self, size: Size) -> List<Int> {
+  var rng = random.new(size)
+  List.filled_by(size, at => match self {
+    :scattered => rng.below(4 * size)
+    :few_values => rng.below(3)
+    :all_equal => 7
+    :rising => at
+    :falling => -at
+    :organ_pipe => min(at, size - at)
+    :sawtooth => at % (size / 10 + 2)
+  })
+}
+
+type Input = ordinary(Shape) | hostile(Direction)
+
+type Answers = values(List<Int>) | adversary(Adversary)
+
+// Compares positions, and counts how often.
+type Judge { answers: Answers, comparisons: Int = 0 }
+
+fn Judge.new(input: Input, size: Size) -> Judge {
+  match input {
+    :ordinary(shape) => Judge { answers: :values(shape.values(size)) }
+    :hostile(direction) => Judge { answers: :adversary(Adversary(size, direction)) }
+  }
+}
+
+fn Judge.before(edit self, a: Int, b: Int) -> Bool {
+  @comparisons += 1
+  match edit @answers {
+    :values(values) => values[a] < values[b]
+    :adversary(adversary) => adversary.before(a, b)
+  }
+}
+
+type Reading =
+  | first(Size)
+  | last(Size)  // Downward from the end.
+  | rank(Size)
+  | scattered_ranks(Size)
+  | median
+  | least
+  | greatest
+
+fn readings_of(size: Size) -> List<Reading> {
+  var readings: List<Reading> = [:median, :least, :greatest]
+
+  // A reader who stops just past the first piece has paid for all of the buckets.
+  for count in [1, min(size, 3), 1 + size / 50, 1 + size / 8] {
+    readings.extend([:first(count), :last(count), :scattered_ranks(count)])
+  }
+
+  if size < 100_000 {
+    readings.extend([:first(size), :last(size), :scattered_ranks(size)])
+  }
+
+  for rank in [size / 50, size / 9, size / 4, size - 1 - size / 9] { readings.push(:rank(rank)) }
+  readings
+}
+
+// The ranks are asked for one at a time, which is never cheaper than together.
+fn Reading.cost(self, input: Input, size: Size) -> Int {
+  var judge = Judge(input, size), sort = LazySort(List.filled_by(size, position => position))
+  var rng = random.new(size), ranks = List<Int>()
+  match self {
+    :first(count) => ranks = List.filled_by(count, at => at)
+    :last(count) => ranks = List.filled_by(count, at => size - 1 - at)
+    :rank(rank) => ranks = [rank]
+    :scattered_ranks(count) => ranks = List.filled_by(count, _ => rng.below(size))
+    :median => _ = sort.median((a, b) => judge.before(a, b))
+    :least => _ = sort.least((a, b) => judge.before(a, b))
+    :greatest => _ = sort.greatest((a, b) => judge.before(a, b))
+  }
+
+  for rank in ranks { _ = sort.nth(rank, (a, b) => judge.before(a, b)) }
+  judge.comparisons
+}
+
+// How many comparisons an item are allowed, on ordinary input and against the adversary.
+fn Reading.allowance(self, size: Size) -> (Int, Int) {
+  match self {
+    :first(_) | :last(_) => (12, 16)
+    :scattered_ranks(count) => (12 + count.bit_width(), 16 + count.bit_width())
+    :least | :greatest if size > 256 => (3, 5)
+    :rank(_) | :median | :least | :greatest => (10, 15)
+  }
+}
+
+fn Reading.bound(self, input: Input, size: Size) -> Int {
+  (ordinary, hostile) = @allowance(size)
+  for_each = if input is :hostile(_) { hostile } else { ordinary }
+  k = match self {
+    :first(count) | :last(count) => count
+    else => 0
+  }
+
+  for_each * size + k * k.bit_width()
+}
+
+data TooCostly { size: Size, input: Input, reading: Reading, cost: Int, bound: Int }
+
+fn check(size: Size) {
+  ordinary = Shape.all.map(shape => Input.ordinary(shape))
+  for input in ordinary + Direction.all.map(direction => Input.hostile(direction)) {
+    for reading in readings_of(size) {
+      cost = reading.cost(input, size)
+      bound = reading.bound(input, size)
+      if cost > bound { fail TooCostly { size, input, reading, cost, bound } }
+    }
+  }
+}
+
+data Usage {}
+
+fn size_from(argument: Str) -> Size {
+  Size.of(argument.to_int() else fail Usage {}) else fail Usage {}
+}
+
+fn main() {
+  [first, second] = Env.args() else fail Usage {}
+  (each_up_to, largest) = (size_from(first), size_from(second))
+  for size in 1..=each_up_to { check(size) }
+
+  var size = largest
+  while size > each_up_to {
+    check(size)
+    size = size * 3 / 4
+  }
+}
