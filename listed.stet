@@ -338,6 +338,11 @@ inline fn divide<T, P: Position, E>(
     }
   }
 
+  // Neither side of a long run keeps more than seven eighths of it, whatever the comparison.
+  claim if succeeds and to - from > 64 {
+    max(result.0 - from, to - result.1) <= to - from - (to - from) / 8
+  }
+
   claim if succeeds { is_refined(old order, old cuts, order, cuts, from, to) }
   claim if succeeds and is_valid_order(items, before) {
     are_true_cuts(items, order, cuts, from, to, before)

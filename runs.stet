@@ -213,6 +213,7 @@ fn Runs.list_around<P: Position, T, E>(
 
   spec was = self
   start = @runs[at].start
+  prove @runs[at].is_well_formed(items.size)
   @runs[at].list(items, rank - start, is_hostile, before)
   proof run_is_replaced(was, self, at, items.size)
   at
@@ -413,9 +414,14 @@ pub spec fn Runs.is_well_formed(self, item_count: Int) -> Bool {
     and @runs[@runs.size - 1].end() == item_count
     and 64 * ((item_count + 63) / 64) - 1 <= P.max_index()
     and (every run in @runs { run.is_well_formed(item_count) })
-    and every j in 0..@runs.size {
-      every i in 0..j { @runs[i].is_apart_from(@runs[j]) }
-    }
+    and @are_apart()
+}
+
+spec fn Runs.are_apart(self) -> Bool {
+  opaque
+  every j in 0..@runs.size {
+    every i in 0..j { @runs[i].is_apart_from(@runs[j]) }
+  }
 }
 
 pub spec fn Runs.is_laid_out(self) -> Bool {

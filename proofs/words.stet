@@ -49,10 +49,6 @@ pub proof fn shifted_down(bits: u64, count: Int) {
   claim every k in 0..64 { is_set(bits >> count, k) == is_set(bits, k + count) }
 }
 
-pub proof fn all_are_set() {
-  claim every k in 0..64 { is_set(u64.max_value(), k) }
-}
-
 pub proof fn one_bit(is_on: Bool, at: Int) {
   require 0 <= at < 64
   claim every k in 0..64 { is_set(u64(Int(is_on)) << at, k) == (is_on and k == at) }
