@@ -42,7 +42,17 @@ demo/main.stet pages through search results, and sums up a lab's measurements.
 - **If `before` isn't a valid order,** the order is unspecified, but each item is still handed out once. `<` isn't valid on floats that include a NaN, so filter those out first.
 
 ## Cost
-The first k of n items take O(n + k log k) time, however you divide them among calls. A median or any other single rank takes O(n). `least` and `greatest` take one pass over a long list, and otherwise cost as much as reading their ties and one more item.
+The first k of n items take O(n + k log k) time, however you divide them among calls. A median or any other single rank takes O(n). `least` and `greatest` take one pass over the part of a long list that's still a set of bits (see below), and elsewhere cost as much as reading their ties and one more item. Asking for them again compares nothing.
+
+These limits on the comparisons for each item are tested at every size up to 1,000, and at others up to a million. The cost for each item stops growing at about half a million.
+
+| A new sort is asked for | Ordinary input | An adversary that tries to spoil each pivot |
+|-|-|-|
+| The first k, or the last k from the end, besides about k log₂ k in all | 12 | 16 |
+| The median, or any one rank | 10 | 15 |
+| `least` or `greatest`, of up to 256 items | 10 | 15 |
+| `least` or `greatest`, of more | 3 | 5 |
+| m scattered ranks | 13 + log₂ m | 17 + log₂ m |
 
 Besides the items, a first page or a median of a long list needs under a byte for each, and reading them all needs about 5 (9 if there are over 2³² items). Any sort takes about 400 bytes to begin with.
 
@@ -59,18 +69,29 @@ Three things are traded for that speed:
 - Each place where you call a request gets its own copy of the code. The example above builds to 1.3 MB, and its first optimized build takes about 25 s.
 
 ## What's proved
-- No request changes the items.
-- Only `next` and `next_items` change `taken`, by the right amount, and not at all if `before` fails.
-- `next`, `nth` and `median` return none exactly when there's no such item, and `positions` returns the right number of them.
-- The median of medians has about three tenths of its run on each side, for a valid order. Passing it the right run, and splitting around it, are only tested.
-- The stable sort that the tested claims speak of is the one that std's `sorted_indexes` gives.
+The proofs are about the code that callers run, for lists of every length.
 
-The proofs are checked for items of Int, with any comparison that has no effects, and cover the calls that return.
+For a comparison that's a valid order on the items, and can't fail:
+- **Each call returns exactly its part of a stable full sort,** whichever calls came before it. That order is the one that std's `sorted_indexes` gives.
+- **Taking some and then more gives the same as taking them all at once,** with any other requests in between.
+- **`least` and `greatest` have every item that ties for their end,** and no other.
+- The median of medians has about three tenths of its run on each side.
+
+For any comparison, even one that fails or isn't a valid order:
+- **Taking all of the items hands out each exactly once,** whatever else is asked along the way.
+- **Every request ends, and none panics** unless it's given a negative `count` or `from`. That leaves out a panic in `before`, running out of memory, and running out of stack, where the recursion is about log₅ n deep.
+- No request changes the items. Only `next` and `next_items` change `taken`, by the right amount, and not at all if `before` fails.
+- `next`, `nth` and `median` return none exactly when there's no such item, and `positions` returns the right number of them.
+- Each split of a listed run of over 64 leaves at most seven eighths of it on either side (rounded up). The passes over sets of bits aim at a rank, or fill buckets, so they aren't balanced.
+
+The proofs are checked for items of Int, with any comparison that has no effects, and for the calls that the demo makes on its records. They cover the source, so that the vector instructions do the same is only tested.
 
 ## What's only tested
-- **That every answer is its part of a stable full sort,** whichever calls came before it, and that taking some and then more gives the same as taking them all at once. Generated requests are compared with std's sorts. callers/mixed.stet does that for numbers and Texts in an optimized build, and callers/large.stet for two million records.
-- **That no item is lost or repeated, and that every request ends without a panic,** even if the comparison isn't a valid order.
-- **That answers are still right after a comparison has failed.**
-- **The time bounds.** Tests count comparisons on ordinary input, and against an adversary that tries to spoil each pivot.
+- **The time bounds.** Tests count comparisons, and not the other work. callers/costs.stet checks the table above. Its adversary isn't the worst possible, so those numbers aren't a guarantee.
 - **That later requests reuse earlier work,** also by counting comparisons.
-- **The code for over 2³² items,** which tests only run on short lists.
+- **That answers are still right after a comparison has failed,** on lists of up to 20,000, which is enough for buckets.
+- **Comparisons that have effects,** such as one that answers at random, on lists of up to 20,000.
+- **Other types of item.** Generated requests on records are compared with std's sorts. callers/mixed.stet does that for numbers and Texts in an optimized build, and callers/large.stet for two million records.
+
+## What's checked at run time
+`stet add` says that the package has 90 unproved guards, and that its claims may rule those out. They do, as far as the proofs above reach. Most are indexes, such as that a stored position is an item's. An importer's check doesn't use a generic package's claims, so the guards stay in the build. Only a negative `count` or `from` can make one fail. There's no call of `panic`, and no loop that isn't known to end.
