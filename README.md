@@ -66,7 +66,7 @@ On a long list, a first page takes about one comparison for each item, and a med
 Three things are traded for that speed:
 - A costly comparison, such as that of Texts, gains little on lists of 20 to 10,000 items, and can take twice as long as a plain quickselect would.
 - A reader who stops soon after the first 1/64 of a long list has paid for all of the buckets, which can also take twice as long.
-- Each place where you call a request gets its own copy of the code. The example above builds to 1.3 MB, and its first optimized build takes about 25 s.
+- Each place where you call a request gets its own copy of the code. The example above builds to 1.2 MB, and its first optimized build can take a minute.
 
 ## What's proved
 The proofs are about the code that callers run, for lists of every length.
