@@ -25,12 +25,15 @@ pub proof fn agrees_with_std(items: [Int], before: fn(Int, Int) -> Bool) {
   }
 }
 
+// Callers can pass any of these, such as `Int.max_value()` for all that there are.
+pub type Count = Int where it >= 0
+
 pub type Request =
   | next
-  | next_items(Size)
+  | next_items(Count)
   | nth(Int)
-  | smallest(Size)
-  | positions(Size, Size)
+  | smallest(Count)
+  | positions(Count, Count)
   | median
   | least
   | greatest
