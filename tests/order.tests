@@ -84,6 +84,16 @@ test "items that can't be copied are read by their positions" {
   expect cheapest_first.map(position => tickets.items[position].holder) == ["Bo", "Ann"]
 }
 
+fn redeem(take ticket: Ticket) -> Text { ticket.holder }
+
+test "the cheapest of some items that can't be copied can be had back, and used up" {
+  var tickets =
+    LazySort<Ticket>.new([Ticket { holder: "Ann", price: 9 }, Ticket { holder: "Bo", price: 4 }])
+  cheapest = tickets.positions(0, 1, (a, b) => a.price < b.price)[0]
+  var unsold = tickets.into_items()
+  expect redeem(unsold.remove(cheapest)) == "Bo"
+}
+
 test "items may be borrowed" {
   text: Text = "pear fig apple"
   var words = LazySort(text.words().list())
