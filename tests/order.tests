@@ -94,6 +94,22 @@ test "the cheapest of some items that can't be copied can be had back, and used 
   expect redeem(unsold.remove(cheapest)) == "Bo"
 }
 
+test "whichever pages were read, each item that can't be copied comes back at its position" (
+  shape: Shape,
+  size: u8,
+  pages: List<(u8, u8)>,
+) {
+  cards = shape.cards(2 * Int(size))
+  var tickets = LazySort(cards.map(card => Ticket { holder: "{card.id}", price: card.value }))
+  for (from, count) in pages {
+    _ = tickets.positions(from, count, (a, b) => a.price < b.price)
+  }
+
+  var holders = List<Text>()
+  for ticket in take tickets.into_items() { holders.push(redeem(ticket)) }
+  expect holders == cards.map(card => "{card.id}")
+}
+
 test "items may be borrowed" {
   text: Text = "pear fig apple"
   var words = LazySort(text.words().list())
