@@ -32,11 +32,12 @@ demo/main.stet pages through search results, and sums up a lab's measurements.
 | `least(before)`, `greatest(before)` | All the items that tie for that end, in their original order |
 | `positions(from, count, before)` | Indexes into `items` for that part of the sorted order |
 | `items`, `taken`, `remaining()` | The items as they were given, and how many have and haven't been taken |
+| `into_items()` | All of the items back, as they were given. It ends the sort |
 
 - **Only `next` and `next_items` take items.** The other calls are about all of the items, taken or not.
 - **A count that's too large gives what there is.** A negative `count` or `from` is a mistake, and panics.
 - **An odd count's median** has the same item as `lower` and `upper`. For the usual median of numbers, take their mean.
-- **Results are copies.** For items that are large or can't be copied, use `positions`.
+- **Results are copies.** For items that are large or can't be copied, use `positions`, and then `into_items` if you need to own them.
 - **`before(a, b)`** returns true if `a` should come before `b`, as for `sort_with`. Write it with `<` or `>`, and not `<=`. Pass the same one to every call on a sort, since nothing checks that.
 - **If `before` fails,** so does the call. It takes nothing, and you can try it again.
 - **If `before` isn't a valid order,** the order is unspecified, but each item is still handed out once. `<` isn't valid on floats that include a NaN, so filter those out first.
@@ -80,7 +81,7 @@ For a comparison that's a valid order on the items, and can't fail:
 For any comparison, even one that fails or isn't a valid order:
 - **Taking all of the items hands out each exactly once,** whatever else is asked along the way.
 - **Every request ends, and none panics** unless it's given a negative `count` or `from`. That leaves out a panic in `before`, running out of memory, and running out of stack, where the recursion is about log₅ n deep.
-- No request changes the items. Only `next` and `next_items` change `taken`, by the right amount, and not at all if `before` fails.
+- No request changes the items, and `into_items` gives them all back. Only `next` and `next_items` change `taken`, by the right amount, and not at all if `before` fails.
 - `next`, `nth` and `median` return none exactly when there's no such item, and `positions` returns the right number of them.
 - Each split of a listed run of over 64 leaves at most seven eighths of it on either side (rounded up). The passes over sets of bits aim at a rank, or fill buckets, so they aren't balanced.
 

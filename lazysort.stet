@@ -199,6 +199,13 @@ pub fn LazySort.positions<T, E>(
   List.filled_by(size, i => @order.position(from + i))
 }
 
+// Ends the sort, and gives back all of the items, taken or not, in the order that they were given.
+pub fn LazySort.into_items(take self) -> List<T> {
+  claim identical(result, @items)
+
+  take @items
+}
+
 // Goes in from an end until an item doesn't tie, a whole run at a time where that's possible.
 fn LazySort.count_ties<T, E>(edit self, end: End, before: fn(T, T) -> Bool fails E) -> Size
     fails E {
