@@ -1,3 +1,4 @@
+import random
 import ./tests/helpers { Card, Shape, is_lower }
 
 // Asks for these ranks, and then for all of them.
@@ -31,6 +32,20 @@ test "one rank lists only a small part of a long list" {
   var runs = Runs<u32>.new(cards.size)
   runs.settle(cards, rank, rank + 1, is_lower)
   expect runs.runs.sum(run => if run.form is :listed(_) { run.size } else { 0 }) < cards.size / 4
+}
+
+// However short it is, a run costs a bit for every item until it's listed, and then a pass over
+// those bits. No count of comparisons shows that.
+test "however many ranks are asked for, a long list has only a few runs" {
+  set_time_limit(120s)
+  cards = each(Shape.all).cards(each(5000, 40_000))
+  var runs = Runs<u32>.new(cards.size), rng = random.new(1)
+  for _ in 0..cards.size / 100 {
+    rank = rng.below(cards.size)
+    runs.settle(cards, rank, rank + 1, is_lower)
+  }
+
+  expect runs.runs.size <= 40
 }
 
 test "a list that's long enough for buckets is read to the end in order" {
