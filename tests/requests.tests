@@ -1,4 +1,5 @@
 import lazysort { LazySort, Median }
+import ./adversary { Adversary, Direction }
 import ./helpers { Card, Shape, cards_of, fully_sorted, is_lower }
 
 test "each request carries on where the last one stopped" {
@@ -180,4 +181,51 @@ test "a comparison that fails at any stage of the buckets spoils no later answer
   expect sort.taken == 20
   expect sort.least(is_lower) == cards.filter(card => card.value == sorted[0].value)
   expect sort.next_items(cards.size, is_lower) == sorted[20..]
+}
+
+// Only one comparison fails, so a failure that's dropped isn't hidden by the next.
+test "a request fails exactly when one of its comparisons does" (
+  shape: Shape,
+  size: u8,
+  is_long: Bool,
+  requests: List<(Request, u8)>,
+) {
+  set_time_limit(120s)
+  cards = shape.cards(if is_long { 257 + 4 * Int(size) } else { size })
+  var sort = LazySort(cards), taken = 0
+  for (request, share) in requests.first_items(12) {
+    failing = 1 + Int(share) * cards.size / 128
+    var made = 0, has_failed = false
+    check(edit sort, edit taken, request, (a, b) => {
+      made += 1
+      if made == failing { fail GaveUp {} }
+      is_lower(a, b)
+    }) catch _ {
+      has_failed = true
+    }
+
+    expect has_failed == (made >= failing)
+  }
+}
+
+// Ordinary input seldom reaches the median of medians. Given the values that an adversary chose,
+// the same request makes the same bad pivots again.
+test "a comparison that fails among the fallbacks fails its call, and spoils no later answer" {
+  set_time_limit(120s)
+  positions = List.filled_by(each(100, 300), position => position)
+  rank = each(0, positions.size / 2)
+  var adversary = Adversary(positions.size, each(Direction.all)), trial = LazySort(positions)
+  _ = trial.nth(rank, (a, b) => adversary.before(a, b))
+  sorted = positions.sorted_indexes((a, b) => adversary.is_lower(a, b))
+
+  for failing in 1..=adversary.comparisons by 7 {
+    var sort = LazySort(positions), made = 0
+    expect sort.nth(rank, (a, b) => {
+      made += 1
+      if made == failing { fail GaveUp {} }
+      adversary.is_lower(a, b)
+    }) fails GaveUp {}
+
+    expect sort.smallest(positions.size, (a, b) => adversary.is_lower(a, b)) == sorted
+  }
 }
