@@ -1,7 +1,9 @@
 # Notes
 
 ## Open questions
-None. SPEC.md leaves two choices to the builder:
+Should items that can't be copied be handed out one at a time too? Today I get their positions in order, and own them again once I end the sort. `next` could move each one out, but then the median and the other requests could no longer be about all of the items. Items that `must finish` are refused by the compiler, though I can sort their indexes.
+
+SPEC.md leaves two choices to the builder:
 - An even count's median is both middle items, since items of any type can't be averaged.
 - A pivot that splits a long run badly is replaced by the median of medians.
 

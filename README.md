@@ -55,7 +55,7 @@ These limits on the comparisons for each item are tested at every size up to 1,0
 | `least` or `greatest`, of more | 3 | 5 |
 | m scattered ranks | 13 + log₂ m | 17 + log₂ m |
 
-Besides the items, a first page or a median of a long list needs under a byte for each, and reading them all needs about 5 (9 if there are over 2³² items). Any sort takes about 400 bytes to begin with.
+Besides the items, a first page or a median of a long list usually needs under a byte for each, and reading them all needs about 5 (9 if there are over 2³² items). A request whose sample misleads it needs about 12 for a while. Hostile input can force that, and it happens by chance to one or two in a hundred requests for a rank such as the 95th percentile. Any sort takes 400 to 800 bytes to begin with.
 
 It's an incremental quickselect. Each split is remembered, so a request only works on the unsorted run that holds its answer.
 - **A long list** starts as a bit for each item. Pivots from a sample cut out a small piece around the wanted rank, in one pass that uses vector instructions for plain numbers. A reader who goes past that piece has the rest divided among up to 256 buckets.
@@ -88,11 +88,13 @@ For any comparison, even one that fails or isn't a valid order:
 The proofs are checked for items of Int, with any comparison that has no effects, and for the calls that the demo makes on its records. They cover the source, so that the vector instructions do the same is only tested.
 
 ## What's only tested
-- **The time bounds.** Tests count comparisons, and not the other work. callers/costs.stet checks the table above. Its adversary isn't the worst possible, so those numbers aren't a guarantee.
+- **The time bounds.** Tests count comparisons, and the runs that a long list is cut into, but not the other work. callers/costs.stet checks the table above. Its adversary isn't the worst possible, so those numbers aren't a guarantee.
 - **That later requests reuse earlier work,** also by counting comparisons.
-- **That answers are still right after a comparison has failed,** on lists of up to 20,000, which is enough for buckets.
+- **That a call fails if its comparison does, and that later answers are still right,** on lists of up to 20,000, which is enough for buckets.
 - **Comparisons that have effects,** such as one that answers at random, on lists of up to 20,000.
 - **Other types of item.** Generated requests on records are compared with std's sorts. callers/mixed.stet does that for numbers and Texts in an optimized build, and callers/large.stet for two million records.
 
 ## What's checked at run time
 `stet add` says that the package has 90 unproved guards, and that its claims may rule those out. They do, as far as the proofs above reach. Most are indexes, such as that a stored position is an item's. An importer's check doesn't use a generic package's claims, so the guards stay in the build. Only a negative `count` or `from` can make one fail. There's no call of `panic`, and no loop that isn't known to end.
+
+Adding the package takes about three minutes, and so can your first release, which proves some of its claims again for your types. A program that says `must not panic` can't call it, because of those guards and the recursion. One that says `must only panic explicitly` can.
