@@ -88,3 +88,26 @@ test "a comparison that's bad from the start loses nothing from a list of that l
   eagerness = each(0, 3, 50, 100)
   check_each_comes_out_once(20_000, (_, _) => rng.below(100) < eagerness)
 }
+
+type GaveUp {}
+
+// Items that can't be copied are only read this way. A page that fails is asked for again.
+test "pages of positions have each item once, even if the comparison is random and fails" {
+  set_time_limit(120s)
+  positions = List.filled_by(each(10, 200, 1000, 20_000), position => position)
+  eagerness = each(3, 50, 100)
+  var sort = LazySort(positions), rng = random.new(1), found = List<Int>()
+  while found.size < positions.size {
+    count = 1 + rng.below(positions.size / 4)
+    page = sort.positions(found.size, count, (_, _) => {
+      if rng.below(4 * positions.size) == 0 { fail GaveUp {} }
+      rng.below(100) < eagerness
+    }) catch _ {
+      sort.positions(found.size, count, (_, _) => rng.below(100) < eagerness)
+    }
+
+    found.append(page)
+  }
+
+  expect found.sorted() == positions
+}
