@@ -229,3 +229,21 @@ test "a comparison that fails among the fallbacks fails its call, and spoils no 
     expect sort.smallest(positions.size, (a, b) => adversary.is_lower(a, b)) == sorted
   }
 }
+
+test "any request remembers its work, so the same answer again needs no comparison" (
+  shape: Shape,
+  size: u8,
+  is_long: Bool,
+  requests: List<Request>,
+) {
+  set_time_limit(120s)
+  cards = shape.cards(if is_long { 257 + 4 * Int(size) } else { size })
+  var sort = LazySort(cards), taken = 0
+  for request in requests.first_items(12) {
+    check(edit sort, edit taken, request, is_lower)
+    match request {
+      :next | :next_items(_) => _ = sort.smallest(taken, (_, _) => fail GaveUp {})
+      else => check(edit sort, edit taken, request, (_, _) => fail GaveUp {})
+    }
+  }
+}
