@@ -1,6 +1,10 @@
 # Notes
 
 ## Open questions
+Should a comparison that isn't a valid order be refused? Today I get a wrong answer with no warning, as I do from `sort_with`. By `<`, the median of 5, 1, 4, 2, NaN and 3 has 4 as its lower item and 2 as its upper, and all six tie for least. By `<=`, `least` finds one of three ties. Catching `<=` would cost one comparison. A NaN looks like a tie, so catching that would take separate calls for floats.
+
+Should a sort keep its comparison? SPEC.md has me pass it to each call, and nothing notices if I change it. After the smallest two of 3, 1, 2, 5 and 4 by `<`, I still get 1 and 2 by `>`. A stored comparison would rule that out, but it couldn't be a closure or have effects.
+
 Should items that can't be copied be handed out one at a time too? Today I get their positions in order, and own them again once I end the sort. `next` could move each one out, but then the median and the other requests could no longer be about all of the items. Items that `must finish` are refused by the compiler, though I can sort their indexes.
 
 SPEC.md leaves two choices to the builder:

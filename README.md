@@ -40,7 +40,7 @@ demo/main.stet pages through search results, and sums up a lab's measurements.
 - **Results are copies.** For items that are large or can't be copied, use `positions`, and then `into_items` if you need to own them.
 - **`before(a, b)`** returns true if `a` should come before `b`, as for `sort_with`. Write it with `<` or `>`, and not `<=`. Pass the same one to every call on a sort, since nothing checks that.
 - **If `before` fails,** so does the call. It takes nothing, and you can try it again.
-- **If `before` isn't a valid order,** the order is unspecified, but each item is still handed out once. `<` isn't valid on floats that include a NaN, so filter those out first.
+- **If `before` isn't a valid order,** the order is unspecified, but each item is still handed out once. `<` isn't valid on floats that include a NaN, so filter those out first: a single one can spoil the median, with no warning.
 
 ## Cost
 The first k of n items take O(n + k log k) time, however you divide them among calls. A median or any other single rank takes O(n). `least` and `greatest` take one pass over the part of a long list that's still a set of bits (see below), and elsewhere cost as much as reading their ties and one more item. Asking for them again compares nothing.
@@ -72,14 +72,14 @@ Three things are traded for that speed:
 ## What's proved
 The proofs are about the code that callers run, for lists of every length.
 
-For a comparison that's a valid order on the items, and can't fail:
+If every call is given the same comparison, which is a valid order on the items and can't fail:
 - **Each call returns exactly its part of a stable full sort,** whichever calls came before it. That order is the one that std's `sorted_indexes` gives.
 - **Taking some and then more gives the same as taking them all at once,** with any other requests in between.
 - **`least` and `greatest` have every item that ties for their end,** and no other.
 - The median of medians has about three tenths of its run on each side.
 
 For any comparison, even one that fails or isn't a valid order:
-- **Taking all of the items hands out each exactly once,** whatever else is asked along the way.
+- **Taking all of the items by `next` and `next_items` hands out each exactly once,** whatever else is asked along the way.
 - **Every request ends, and none panics** unless it's given a negative `count` or `from`. That leaves out a panic in `before`, running out of memory, and running out of stack, where the recursion is about log₅ n deep.
 - No request changes the items, and `into_items` gives them all back. Only `next` and `next_items` change `taken`, by the right amount, and not at all if `before` fails.
 - `next`, `nth` and `median` return none exactly when there's no such item, and `positions` returns the right number of them.
@@ -91,6 +91,7 @@ The proofs are checked for items of Int, with any comparison that has no effects
 - **The time bounds.** Tests count comparisons, and the runs that a long list is cut into, but not the other work. callers/costs.stet checks the table above. Its adversary isn't the worst possible, so those numbers aren't a guarantee.
 - **That later requests reuse earlier work,** also by counting comparisons.
 - **That a call fails if its comparison does, and that later answers are still right,** on lists of up to 20,000, which is enough for buckets.
+- **That pages of `positions` have each item once** if the comparison fails or isn't a valid order.
 - **Comparisons that have effects,** such as one that answers at random, on lists of up to 20,000.
 - **Other types of item.** Generated requests on records are compared with std's sorts. callers/mixed.stet does that for numbers and Texts in an optimized build, and callers/large.stet for two million records.
 
