@@ -21,7 +21,7 @@ pub type LazySort<T> {
   order: Order,
   // How many items tie for each end, once a request has found out.
   tie_counts: [Size?; 2] = [none, none],
-  // How many items `next` and `next_items` have handed out.
+  // How many items `next`, `next_items` and `next_positions` have handed out.
   pub readonly taken: Size,
 } where taken <= items.size
   claim @order.is_well_formed(@items.size)
@@ -44,7 +44,7 @@ pub fn LazySort.new(take items: List<T>) -> LazySort<T> {
   LazySort { items, order, taken: 0 }
 }
 
-// Returns how many items `next` and `next_items` have yet to hand out.
+// Returns how many items haven't been taken yet.
 pub fn LazySort.remaining(self) -> Size { @items.size - @taken }
 
 // Hands out the smallest item that hasn't been taken yet, or none if all of them have.
@@ -84,6 +84,26 @@ pub fn LazySort.next_items<T: Copy, E>(
   end = @taken + min(count, @remaining())
   found = @items_between(@taken, end, before)
   @taken = end
+  found
+}
+
+// Takes the next `count` items as `next_items` does, but returns their positions. It copies no
+// item, so it also suits those that are large or can't be copied.
+pub fn LazySort.next_positions<T, E>(
+  edit self,
+  count: Int,
+  before: fn(T, T) -> Bool fails E,
+) -> List<Int> fails E {
+  require count >= 0
+  claim @taken == if succeeds { min(old @taken + count, @items.size) } else { old @taken }
+  claim if (old self).is_sorting_by(before) { @is_sorting_by(before) }
+  claim if succeeds { result.size == @taken - old @taken }
+  claim if succeeds and (old self).is_sorting_by(before) {
+    every i, position in result { position == position_of(@items, old @taken + i, before) }
+  }
+
+  found = @positions(@taken, count, before)
+  @taken += found.size
   found
 }
 
@@ -188,6 +208,10 @@ pub fn LazySort.positions<T, E>(
   claim @taken == old @taken
   claim if (old self).is_sorting_by(before) { @is_sorting_by(before) }
   claim if succeeds { result.size == max(0, min(count, @items.size - from)) }
+  claim if succeeds {
+    every rank in from..from + result.size { @order.found(rank) == result[rank - from] }
+  }
+
   claim if succeeds and (old self).is_sorting_by(before) {
     every i, position in result { position == position_of(@items, from + i, before) }
   }

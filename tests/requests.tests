@@ -12,6 +12,15 @@ test "each request carries on where the last one stopped" {
   expect numbers.next_items(1, (a, b) => a < b).is_empty() and numbers.taken == 5
 }
 
+test "pages of positions and of copies share one place in the order" {
+  var numbers = LazySort<Int>.new([40, 10, 50, 30, 20])
+  expect numbers.next_positions(2, (a, b) => a < b) == [1, 4]
+  expect numbers.next((a, b) => a < b) == 30
+  expect numbers.next_positions(0, (a, b) => a < b).is_empty() and numbers.taken == 3
+  expect numbers.next_positions(Int.max_value(), (a, b) => a < b) == [0, 2]
+  expect numbers.next_positions(1, (a, b) => a < b).is_empty() and numbers.taken == 5
+}
+
 test "pages of any size add up to a full sort" {
   set_time_limit(120s)
   cards = each(Shape.all).cards(300)
@@ -24,6 +33,7 @@ test "pages of any size add up to a full sort" {
 type Request =
   | next
   | next_items(u8)
+  | next_positions(u8)
   | nth(u8)
   | smallest(u8)
   | positions(u8, u8)
@@ -56,6 +66,11 @@ fn check<E>(
     :next_items(count) => {
       found = sort.next_items(scale * count, before)
       expect found == sorted[taken..].first_items(scale * count)
+      taken += found.size
+    }
+    :next_positions(count) => {
+      found = sort.next_positions(scale * count, before)
+      expect found == sorted[taken..].first_items(scale * count).map(card => card.id)
       taken += found.size
     }
     :nth(rank) => {
@@ -242,7 +257,8 @@ test "any request remembers its work, so the same answer again needs no comparis
   for request in requests.first_items(12) {
     check(edit sort, edit taken, request, is_lower)
     match request {
-      :next | :next_items(_) => _ = sort.smallest(taken, (_, _) => fail GaveUp {})
+      :next | :next_items(_) | :next_positions(_) =>
+        _ = sort.smallest(taken, (_, _) => fail GaveUp {})
       else => check(edit sort, edit taken, request, (_, _) => fail GaveUp {})
     }
   }
