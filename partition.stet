@@ -34,7 +34,7 @@ pub fn sure_pivot<T, E>(
 
 // Whether the item at position a is ahead of the one at b in a stable sort. No two positions tie,
 // so equal items need no special care anywhere else.
-inline fn precedes<T, E>(items: [T], a: Int, b: Int, before: fn(T, T) -> Bool fails E) -> Bool
+pub inline fn precedes<T, E>(items: [T], a: Int, b: Int, before: fn(T, T) -> Bool fails E) -> Bool
     fails E {
   proved require 0 <= a < items.size, 0 <= b < items.size
   claim if succeeds and is_valid_order(items, before) {
