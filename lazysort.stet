@@ -2,7 +2,7 @@
 //
 // Each request takes `before(a, b)`, which returns true if a should come before b, as it does for
 // `sort_with`. Pass the same one to every call on a LazySort. An item's position is its index in
-// the list that was given, and its rank is its index in the sorted order. Both count from 0.
+// the order of arrival, and its rank is its index in the sorted order. Both count from 0.
 
 pub module
 
@@ -12,13 +12,16 @@ import ./proofs/moves
 import ./proofs/parts
 import ./proofs/ranks { is_valid_order, position_of, stable_sort }
 import ./proofs/ties { are_apart, is_tie_count, position_in }
+import ./queue { Queue }
 import ./runs { Ties }
 
 pub type LazySort<T> {
-  // The items, in the order that they were given.
+  // The items, in the order that they arrived.
   pub readonly items: List<T>,
-  // The items' positions, sorted as far as the requests so far have needed.
+  // The items' positions, sorted as far as the requests since the last addition have needed.
   order: Order,
+  // If items were added after the sorting began, they're taken from here and not by `order`.
+  queue: Box<Queue>? = none,
   // How many items tie for each end, once a request has found out.
   tie_counts: [Size?; 2] = [none, none],
   // How many items `next`, `next_items` and `next_positions` have handed out.
@@ -40,8 +43,20 @@ pub data Median<T> { lower: T, upper: T }
 pub fn LazySort.new(take items: List<T>) -> LazySort<T> {
   claim identical(result.items, items) and result.taken == 0 and result.is_unsorted()
 
-  order = Order(items.size)
-  LazySort { items, order, taken: 0 }
+  LazySort { items, order: :blank, taken: 0 }
+}
+
+// Adds an item at the next position. It compares nothing.
+pub fn LazySort.add(edit self, take item: T) {
+  @prepare_to_add()
+  @items.push(item)
+}
+
+// Adds some items at the next positions, in the order given. It compares nothing.
+pub fn LazySort.add_items(edit self, take items: List<T>) {
+  if items.is_empty() { return }
+  @prepare_to_add()
+  @items.append(items)
 }
 
 // Returns how many items haven't been taken yet.
@@ -58,6 +73,7 @@ pub fn LazySort.next<T: Copy, E>(edit self, before: fn(T, T) -> Bool fails E) ->
   }
 
   if @taken == @items.size { return none }
+  if @queue is not none { return @items[@take_queued(1, before)[0]] }
   position = @position_at(@taken, before)
   @taken += 1
   @items[position]
@@ -81,6 +97,10 @@ pub fn LazySort.next_items<T: Copy, E>(
     identical(result, @sorted(before)[old @taken..@taken])
   }
 
+  if @queue is not none {
+    return @take_queued(count, before).map(position => @items[position])
+  }
+
   end = @taken + min(count, @remaining())
   found = @items_between(@taken, end, before)
   @taken = end
@@ -102,6 +122,7 @@ pub fn LazySort.next_positions<T, E>(
     every i, position in result { position == position_of(@items, old @taken + i, before) }
   }
 
+  if @queue is not none { return @take_queued(count, before) }
   found = @positions(@taken, count, before)
   @taken += found.size
   found
@@ -223,11 +244,28 @@ pub fn LazySort.positions<T, E>(
   List.filled_by(size, i => @order.position(from + i))
 }
 
-// Ends the sort, and gives back all of the items, taken or not, in the order that they were given.
+// Ends the sort, and gives back all of the items, taken or not, in the order that they arrived.
 pub fn LazySort.into_items(take self) -> List<T> {
   claim identical(result, @items)
 
   take @items
+}
+
+// New items will change the ranks, so this forgets them. The queue keeps that work for the pages.
+fn LazySort.prepare_to_add(edit self) {
+  @tie_counts = [none, none]
+  if @order is :blank { return }
+  order = replace(edit @order, :blank)
+  if @queue is none { @queue = Box.of(Queue(order, @items.size, @taken)) }
+}
+
+fn LazySort.take_queued<T, E>(edit self, count: Int, before: fn(T, T) -> Bool fails E) -> List<Int>
+    fails E {
+  size = min(count, @remaining())
+  edit queue = @queue else never
+  found = queue.next_positions(@items, size, before)
+  @taken += size
+  found
 }
 
 // Goes in from an end until an item doesn't tie, a whole run at a time where that's possible.

@@ -6,10 +6,11 @@ import ./proofs/ranks { is_valid_order, position_of }
 import ./runs { Runs, Ties }
 import ./small { Small }
 
-pub type Order = small(Small) | narrow(Runs<u32>) | wide(Runs<Int>)
+// It's blank until a request needs it, which suits any number of items, and costs nothing to make.
+pub type Order = blank | small(Small) | narrow(Runs<u32>) | wide(Runs<Int>)
 
-pub fn Order.new(size: Size) -> Order {
-  claim result.is_well_formed(size) and result.is_unsorted(size)
+fn Order.new(size: Size) -> Order {
+  claim result is not :blank and result.is_well_formed(size) and result.is_unsorted(size)
   claim never panics
   claim terminates
 
@@ -39,7 +40,9 @@ pub fn Order.settle<T, E>(
   claim never panics except ["deep recursion"]
   claim terminates
 
+  if self is :blank { self = Order(items.size) }
   match edit self {
+    :blank => never
     :small(short) => short.settle(items, from, to, before)
     :narrow(runs) => runs.settle(items, from, to, before)
     :wide(runs) => runs.settle(items, from, to, before)
@@ -52,6 +55,7 @@ pub inline fn Order.position(self, rank: Int) -> Int {
   claim result == @found(rank)
 
   match self {
+    :blank => never
     :small(short) => short.position(rank)
     :narrow(runs) => runs.position(rank)
     :wide(runs) => runs.position(rank)
@@ -69,6 +73,7 @@ pub fn Order.items_between<T: Copy>(self, items: [T], from: Int, to: Int) -> Lis
   var copies = List<T>()
   copies.reserve(to - from)
   match self {
+    :blank => {}
     :small(short) => for rank in from..to {
       invariant copies.size == rank - from and @are_copied(items, from, copies)
 
@@ -106,8 +111,9 @@ pub fn Order.settle_ties<T, E>(
     found.are_true(items, end, depth, before)
   }
 
+  if self is :blank { self = Order(items.size) }
   match edit self {
-    :small(_) => none
+    :blank | :small(_) => none
     :narrow(runs) => runs.settle_ties(items, end, depth, before)
     :wide(runs) => runs.settle_ties(items, end, depth, before)
   }
@@ -118,6 +124,7 @@ pub fn Order.settle_ties<T, E>(
 // Whether each rank is in one run, and each run has its own share of the positions.
 pub spec fn Order.is_well_formed(self, item_count: Int) -> Bool {
   match self {
+    :blank => true
     :small(short) => short.is_well_formed(item_count)
     :narrow(runs) => runs.is_well_formed(item_count)
     :wide(runs) => runs.is_well_formed(item_count)
@@ -126,7 +133,7 @@ pub spec fn Order.is_well_formed(self, item_count: Int) -> Bool {
 
 pub spec fn Order.is_laid_out(self) -> Bool {
   match self {
-    :small(_) => true
+    :blank | :small(_) => true
     :narrow(runs) => runs.is_laid_out()
     :wide(runs) => runs.is_laid_out()
   }
@@ -136,6 +143,7 @@ pub spec fn Order.is_laid_out(self) -> Bool {
 pub spec fn Order.agrees<T: Exact>(self, items: [T], before: fn(T, T) -> Bool) -> Bool {
   opaque
   match self {
+    :blank => true
     :small(short) => short.agrees(items, before)
     :narrow(runs) => runs.agrees(items, before)
     :wide(runs) => runs.agrees(items, before)
@@ -144,6 +152,7 @@ pub spec fn Order.agrees<T: Exact>(self, items: [T], before: fn(T, T) -> Bool) -
 
 pub spec fn Order.is_unsorted(self, item_count: Int) -> Bool {
   match self {
+    :blank => true
     :small(short) => short.is_unsorted(item_count)
     :narrow(runs) => runs.is_unsorted()
     :wide(runs) => runs.is_unsorted()
@@ -154,6 +163,7 @@ pub spec fn Order.is_unsorted(self, item_count: Int) -> Bool {
 pub spec fn Order.found(self, rank: Int) -> Int? {
   opaque
   match self {
+    :blank => none
     :small(short) => short.found(rank)
     :narrow(runs) => runs.found(rank)
     :wide(runs) => runs.found(rank)
