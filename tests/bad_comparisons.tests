@@ -111,3 +111,37 @@ test "pages of positions have each item once, even if the comparison is random a
 
   expect found.sorted() == positions
 }
+
+// Each item is its own position, so both kinds of page can go in one list.
+fn add_and_ask<E>(
+  edit sort: LazySort<Int>,
+  edit found: List<Int>,
+  round: Int,
+  before: fn(Int, Int) -> Bool fails E,
+) fails E {
+  size = sort.items.size
+  sort.add_items(List.filled_by(round * 37 % 50, at => size + at))
+  if round % 16 == 15 { _ = sort.median(before) }
+  found.append(sort.next_positions(round % 30, before))
+  sort.add(sort.items.size)
+  found.append(sort.next_items(round % 7, before))
+  if sort.next(before) is some(item) { found.push(item) }
+}
+
+test "a sort that grows hands out each item once, even if the comparison is random and fails" {
+  set_time_limit(120s)
+  eagerness = each(0, 3, 50, 100)
+  var sort = LazySort(List.filled_by(each(0, 10, 200, 1000, 20_000), position => position))
+  var rng = random.new(1), found = List<Int>()
+  for round in 0..100 {
+    add_and_ask(edit sort, edit found, round, (_, _) => {
+      if round % 2 == 1 and rng.below(100) == 0 { fail GaveUp {} }
+      rng.below(100) < eagerness
+    }) catch _ {}
+
+    expect sort.taken == found.size
+  }
+
+  found.append(sort.next_positions(Int.max_value(), (_, _) => rng.below(100) < eagerness))
+  expect found.sorted() == sort.items
+}

@@ -263,3 +263,108 @@ test "any request remembers its work, so the same answer again needs no comparis
     }
   }
 }
+
+// The plain version of a sort that grows: all that have arrived, and those that haven't been taken.
+type Model { arrived: List<Card>, waiting: List<Card> }
+
+fn Model.arrive(edit self, values: [Int]) -> List<Card> {
+  cards = List.filled_by(values.size, at => Card { value: values[at], id: @arrived.size + at })
+  @arrived.extend(cards)
+  @waiting.extend(cards)
+  cards
+}
+
+fn Model.take_page(edit self, count: Int) -> List<Card> {
+  page = copy fully_sorted(@waiting).first_items(count)
+  ids = Set.of(page.map(card => card.id))
+  @waiting.retain(card => not ids.has(card.id))
+  page
+}
+
+fn Model.check<E>(
+  edit self,
+  edit sort: LazySort<Card>,
+  request: Request,
+  before: fn(Card, Card) -> Bool fails E,
+) fails E {
+  match request {
+    :next => {
+      found = sort.next(before)
+      expect found == @take_page(1).first()
+    }
+    :next_items(count) => {
+      found = sort.next_items(count, before)
+      expect found == @take_page(count)
+    }
+    :next_positions(count) => {
+      found = sort.next_positions(count, before)
+      expect found == @take_page(count).map(card => card.id)
+    }
+    else => {
+      var taken: Int = sort.taken
+      check(edit sort, edit taken, request, before)
+    }
+  }
+}
+
+// A request may have one comparison that fails.
+type Step = add(u8) | add_items(Shape, u8) | ask(Request) | ask_and_fail(Request, u8)
+
+test "any mix of additions and requests agrees with the plain version, whichever comparisons fail" (
+  shape: Shape,
+  size: u8,
+  is_long: Bool,
+  steps: List<Step>,
+) {
+  set_time_limit(120s)
+  cards = shape.cards(if is_long { 257 + Int(size) } else { size % 20 })
+  var sort = LazySort(cards), model = Model { arrived: cards, waiting: cards }
+  for step in steps.first_items(30) {
+    match step {
+      :add(value) => sort.add(model.arrive([Int(value) % 16 - 4])[0])
+      :add_items(batch, count) => {
+        sort.add_items(model.arrive(batch.cards(count % 80).map(card => card.value)))
+      }
+      :ask(request) => model.check(edit sort, request, is_lower)
+      :ask_and_fail(request, share) => {
+        failing = 1 + Int(share) * model.arrived.size / 128
+        var made = 0, has_failed = false
+        model.check(edit sort, request, (a, b) => {
+          made += 1
+          if made == failing { fail GaveUp {} }
+          is_lower(a, b)
+        }) catch _ {
+          has_failed = true
+        }
+
+        expect has_failed == (made >= failing)
+      }
+    }
+
+    expect sort.items == model.arrived and sort.remaining() == model.waiting.size
+    expect sort.taken == model.arrived.size - model.waiting.size
+  }
+
+  expect sort.next_items(Int.max_value(), is_lower) == fully_sorted(model.waiting)
+  expect sort.into_items() == model.arrived
+}
+
+// What the first failure had drawn is passed by latecomers, and then partly drawn again.
+test "pages that fail at any two points, with an addition between them, spoil no later page" {
+  set_time_limit(120s)
+  cards = each(Shape.scattered, :few_values).cards(8)
+  var sort = LazySort(cards), model = Model { arrived: cards, waiting: cards }
+  model.check(edit sort, :next, is_lower)
+  for allowance in [each(0..24), each(0..24)] {
+    sort.add_items(model.arrive([20, 1, 9, 0, 2, 1]))
+    var left = allowance
+    model.check(edit sort, :next_positions(10), (a, b) => {
+      if left == 0 { fail GaveUp {} }
+      left -= 1
+      is_lower(a, b)
+    }) catch _ {}
+  }
+
+  model.check(edit sort, :next_items(2), is_lower)
+  expect sort.next_items(Int.max_value(), is_lower) == fully_sorted(model.waiting)
+}
