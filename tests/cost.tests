@@ -145,3 +145,84 @@ test "ties that had to be read one by one aren't counted again either" {
   expect sort.greatest((a, b) => counted(edit comparisons, a, b)) == ties.1
   expect comparisons == 0
 }
+
+// The items that arrive late are the last 8,000 of these.
+fn sort_with_latecomers(cards: [Card]) -> LazySort<Card> {
+  var sort = LazySort(cards[..cards.size - 8000].list())
+  _ = sort.next_items(20, is_lower)
+  sort.add_items(cards[cards.size - 8000..].list())
+  sort
+}
+
+test "a page after an addition pays once for each new item, and not again for the old ones" {
+  set_time_limit(120s)
+  cards = each(Shape.all).cards(each(8000, 16_000))
+  var sort = sort_with_latecomers(cards), first = 0, again = 0
+  _ = sort.next_items(20, (a, b) => counted(edit first, a, b))
+  expect first <= 8000 + 500
+
+  // Nor do the other requests make it pay, on either side of the addition.
+  is_asked = each(true, false)
+  if is_asked { _ = sort.median(is_lower) }
+  sort.add_items(List.filled_by(10, at => Card { value: -at, id: cards.size + at }))
+  if is_asked { _ = sort.greatest(is_lower) }
+  _ = sort.next_items(20, (a, b) => counted(edit again, a, b))
+  expect again <= 500
+}
+
+test "what the other requests did before the first addition still serves the pages" {
+  cards = each(Shape.all).cards(8000)
+  var sort = LazySort(cards), comparisons = 0
+  _ = sort.smallest(20, is_lower)
+  sort.add(Card { value: 5, id: cards.size })
+  _ = sort.next_items(20, (a, b) => counted(edit comparisons, a, b))
+  expect comparisons <= 20
+}
+
+test "after an addition the other requests cost what they would on a new sort, and only once" {
+  cards = each(Shape.all).cards(10_000)
+  var grown = sort_with_latecomers(cards), fresh = LazySort(cards), first = 0, anew = 0, again = 0
+  median = grown.median((a, b) => counted(edit first, a, b))
+  least = grown.least((a, b) => counted(edit first, a, b))
+  expect fresh.median((a, b) => counted(edit anew, a, b)) == median
+  expect fresh.least((a, b) => counted(edit anew, a, b)) == least
+  expect first == anew
+
+  // Neither a page nor an empty list makes them forget.
+  _ = grown.next_items(20, is_lower)
+  grown.add_items([])
+  expect grown.median((a, b) => counted(edit again, a, b)) == median
+  expect grown.least((a, b) => counted(edit again, a, b)) == least
+  expect again == 0
+}
+
+test "items that are added before any request, or an empty list, cost what they do in a new sort" {
+  cards = each(Shape.all).cards(2000)
+  var grown = LazySort(cards[..500].list()), fresh = LazySort(cards), in_grown = 0, in_fresh = 0
+  grown.add_items(cards[500..].list())
+  for _ in 0..3 {
+    expect grown.next_items(20, (a, b) => counted(edit in_grown, a, b))
+      == fresh.next_items(20, (a, b) => counted(edit in_fresh, a, b))
+    grown.add_items([])
+  }
+
+  expect in_grown == in_fresh
+}
+
+type GaveUp {}
+
+test "what a page had found when it failed isn't sorted again, even after an addition" {
+  cards = each(Shape.all).cards(9000)
+  var sort = sort_with_latecomers(cards), trial = copy sort, left = 0, comparisons = 0
+  _ = trial.next_items(2000, (a, b) => counted(edit left, a, b))
+  expect sort.next_items(9000, (a, b) => {
+    if left == 0 { fail GaveUp {} }
+    left -= 1
+    is_lower(a, b)
+  }) fails GaveUp {}
+
+  // Each is compared with the first latecomer, in case that's a new one.
+  sort.add(Card { value: 5, id: cards.size })
+  _ = sort.next_items(2000, (a, b) => counted(edit comparisons, a, b))
+  expect comparisons <= 2000 + 200
+}

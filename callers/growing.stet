@@ -1,0 +1,136 @@
+// Checks the pages of large sorts that grow while they're read, and what those cost. It takes the
+// largest number of items for which to check the README's bound on comparisons.
+import lazysort { LazySort }
+import random
+import /tests/adversary { Adversary, Direction }
+
+// The items are positions, and this compares their values and counts how often.
+type Judge { values: List<Int>, adversary: Adversary? = none, comparisons: Int = 0 }
+
+fn Judge.before(edit self, a: Int, b: Int) -> Bool {
+  @comparisons += 1
+  if edit @adversary is some(adversary) { adversary.before(a, b) } else { @values[a] < @values[b] }
+}
+
+// The order that the pages should follow. The adversary's last values agree with all its answers.
+fn Judge.is_ahead(self, a: Int, b: Int) -> Bool {
+  if @adversary is some(adversary) {
+    return adversary.is_lower(a, b) or (a < b and not adversary.is_lower(b, a))
+  }
+
+  (@values[a], a) < (@values[b], b)
+}
+
+// So many items arrive, and then so many are taken.
+data Round { arriving: Size, page_size: Size }
+
+data WrongPage { round: Int }
+data TooCostly { what: Text, cost: Int, bound: Int }
+
+// Returns each round's page.
+fn read(edit sort: LazySort<Int>, edit judge: Judge, rounds: [Round]) -> List<List<Int>> {
+  var pages = List<List<Int>>()
+  for round in rounds {
+    for _ in 0..round.arriving { sort.add(sort.items.size) }
+    pages.push(sort.next_items(round.page_size, (a, b) => judge.before(a, b)))
+  }
+
+  pages
+}
+
+fn check_pages(judge: Judge, rounds: [Round], pages: [List<Int>]) {
+  var waiting = Heap<Int>(), arrived = 0
+  for at, round in rounds {
+    for position in arrived..arrived + round.arriving {
+      waiting.push(position, (a, b) => judge.is_ahead(a, b))
+    }
+
+    arrived += round.arriving
+    if pages[at].size != min(round.page_size, waiting.size) { fail WrongPage { round: at } }
+    for position in pages[at] {
+      if waiting.pop((a, b) => judge.is_ahead(a, b)) != position { fail WrongPage { round: at } }
+    }
+  }
+}
+
+fn check_cost(what: Str, cost: Int, bound: Int) {
+  if cost >= bound { fail TooCostly { what, cost, bound } }
+}
+
+fn check_few_after_a_million() {
+  var rng = random.new(1), values = List.filled_by(1_000_000, value => value)
+  rng.shuffle(edit values)
+  values.append(List.filled_by(2000, _ => rng.below(1_000_000)))
+  rounds = [Round { arriving: 1_000_000, page_size: 20 }]
+    + List.filled(200, Round { arriving: 10, page_size: 20 })
+
+  var judge = Judge { values }, sort = LazySort<Int>.new([])
+  var pages = read(edit sort, edit judge, rounds[..1])
+  judge.comparisons = 0
+  pages.append(read(edit sort, edit judge, rounds[1..]))
+  check_pages(judge, rounds, pages)
+  Console.print("200 small batches after a million: {judge.comparisons} comparisons")
+  check_cost("small batches", judge.comparisons, 1_000_000)
+}
+
+fn check_falling() {
+  var judge = Judge { values: List.filled_by(100_000, at => 100_000 - at) }
+  var sort = LazySort<Int>.new([])
+  rounds =
+    List.filled(100, Round { arriving: 1000, page_size: 1 }) + [Round { arriving: 0, page_size: 3 }]
+  found = read(edit sort, edit judge, rounds).flat_map(page => page).map(at => judge.values[at])
+  if found != List.filled_by(100, at => 99_001 - 1000 * at) + [2, 3, 4] {
+    fail WrongPage { round: 0 }
+  }
+
+  Console.print("100,000 that fall: {judge.comparisons} comparisons")
+  check_cost("falling", judge.comparisons, 16 * 100_000)
+}
+
+type Input = scattered | few_values | rising | falling | hostile_low | hostile_high
+
+fn Judge.new(input: Input, size: Size) -> Judge {
+  var rng = random.new(size)
+  match input {
+    :scattered => Judge { values: List.filled_by(size, _ => rng.below(size)) }
+    :few_values => Judge { values: List.filled_by(size, _ => rng.below(3)) }
+    :rising => Judge { values: List.filled_by(size, at => at) }
+    :falling => Judge { values: List.filled_by(size, at => -at) }
+    :hostile_low => Judge { values: [], adversary: Adversary(size, Direction.low) }
+    :hostile_high => Judge { values: [], adversary: Adversary(size, Direction.high) }
+  }
+}
+
+// Reads a few of the early items, and then a page after each batch of the late ones.
+fn check_bound(input: Input, early: Size, late: Size, batch: Size, page_size: Size) {
+  rounds = [Round { arriving: early, page_size: 3 }]
+    + List.filled(late / batch, Round { arriving: batch, page_size })
+  var judge = Judge(input, early + late), sort = LazySort<Int>.new([])
+  pages = read(edit sort, edit judge, rounds)
+  check_pages(judge, rounds, pages)
+
+  for_each_early = if judge.adversary is none { 12 } else { 16 }
+  bound = for_each_early * early + 2 * late + 2 * sort.taken * (1 + sort.taken.bit_width())
+  check_cost("{input} {early} {late} {batch} {page_size}", judge.comparisons, bound)
+}
+
+data Usage {}
+
+fn main() {
+  [argument] = Env.args() else fail Usage {}
+  var size = Size.of(argument.to_int() else fail Usage {}) else fail Usage {}
+  check_few_after_a_million()
+  check_falling()
+  while size >= 2 {
+    for input in Input.all {
+      for early in [0, size / 2] {
+        late = size - early
+        for batch in [1, 2, late.isqrt(), late] {
+          for page_size in [1, 20, late] { check_bound(input, early, late, batch, page_size) }
+        }
+      }
+    }
+
+    size /= 3
+  }
+}

@@ -1,0 +1,2 @@
+#!/bin/sh
+exec callers/run.sh growing 200000
