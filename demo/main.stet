@@ -1,4 +1,4 @@
-// Ranks search results a page at a time, and then sums up a lab's measurements.
+// Ranks search results a page at a time as more arrive, and then sums up a lab's measurements.
 import lazysort { LazySort }
 
 data Hit { title: Text, score: Int }
@@ -10,8 +10,17 @@ fn show_search() {
   hits = List.filled_by(100_000, n => Hit { title: "Article {n}", score: n * 7919 % 50_000 })
   var results = LazySort(hits)
 
-  // The reader scrolls once and leaves, so the rest are never sorted.
-  for page in 1..=2 {
+  // The reader scrolls twice and leaves, so the rest are never sorted.
+  for page in 1..=3 {
+    // A slow source answers late. Its best hit leads the next page, and nothing is shown again.
+    if page == 3 {
+      results.add_items([
+        Hit { title: "Late article A", score: 49_997 },
+        Hit { title: "Late article B", score: 60_000 },
+      ])
+      Console.print("2 late results")
+    }
+
     Console.print("Page {page}")
     for hit in results.next_items(3, is_better) { Console.print("  {hit.score}  {hit.title}") }
   }

@@ -1,6 +1,6 @@
 import system { FakeStdout }
 
-test "the demo prints two pages and a summary" {
+test "the demo prints three pages, the last with a late result, and a summary" {
   var stdout = FakeStdout.new()
   with Console = edit stdout { main() }
   expect stdout.out.utf8_lossy().lines() == [
@@ -12,7 +12,12 @@ test "the demo prints two pages and a summary" {
     "  49998  Article 64642",
     "  49997  Article 46963",
     "  49997  Article 96963",
-    "99,994 more results",
+    "2 late results",
+    "Page 3",
+    "  60000  Late article B",
+    "  49997  Late article A",
+    "  49996  Article 29284",
+    "99,993 more results",
     "Median: 4.25 g",
     "Lightest: B, D",
     "Heaviest: C",
