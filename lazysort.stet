@@ -10,9 +10,9 @@ import ./order as orders { Order }
 import ./ends { End, is_further_out }
 import ./proofs/moves
 import ./proofs/parts
-import ./proofs/ranks { is_valid_order, position_of, stable_sort }
+import ./proofs/ranks { is_first_left, is_valid_order, position_of, stable_sort }
 import ./proofs/ties { are_apart, is_tie_count, position_in }
-import ./queue { Queue }
+import ./queue as queues { Queue }
 import ./runs { Ties }
 
 pub type LazySort<T> {
@@ -28,12 +28,24 @@ pub type LazySort<T> {
   pub readonly taken: Size,
 } where taken <= items.size
   claim @order.is_well_formed(@items.size)
-  claim every rank in 0..@taken { @order.found(rank) is not none }
+  claim if @queue is some(queue) {
+    queue.is_well_formed(@items.size) and queue.gone.size == @taken
+  } else {
+    every rank in 0..@taken { @order.found(rank) is not none }
+  }
+
   claim every known in @tie_counts { (known else 0) <= @items.size }
 
   // No request changes the items, or moves one that's settled, whatever the comparison does.
-  claim every method {
-    identical(@items, old @items) and @order.follows(old @order, @items.size)
+  claim every method except [add, add_items, prepare_to_add] {
+    identical(@items, old @items)
+      and @order.follows(old @order, @items.size)
+      and @has_latecomers() == (old self).has_latecomers()
+  }
+
+  // What's taken stays taken.
+  claim every pub method {
+    (old self).taken_positions().is_prefix_of(@taken_positions())
   }
 
 // The two middle items of the sorted order. For an odd count they're the same item.
@@ -48,12 +60,19 @@ pub fn LazySort.new(take items: List<T>) -> LazySort<T> {
 
 // Adds an item at the next position. It compares nothing.
 pub fn LazySort.add(edit self, take item: T) {
+  claim identical(@items, old @items + [item])
+    and @taken == old @taken
+    and @has_grown_from(old self)
+
   @prepare_to_add()
   @items.push(item)
 }
 
 // Adds some items at the next positions, in the order given. It compares nothing.
 pub fn LazySort.add_items(edit self, take items: List<T>) {
+  claim identical(@items, old @items + items) and @taken == old @taken and @has_grown_from(old self)
+  claim if items.is_empty() { identical(self, old self) }
+
   if items.is_empty() { return }
   @prepare_to_add()
   @items.append(items)
@@ -68,14 +87,16 @@ pub fn LazySort.next<T: Copy, E>(edit self, before: fn(T, T) -> Bool fails E) ->
   claim if (old self).is_sorting_by(before) { @is_sorting_by(before) }
   claim if succeeds { (result is not none) == (old @taken < @items.size) }
   claim if succeeds and result is some(item) { @has_settled(old @taken, [item]) }
+  claim if (old self).is_sorting_by(before) { @has_taken_in_order(old @taken, before) }
   claim if succeeds and (old self).is_sorting_by(before) and result is some(item) {
-    identical(item, @sorted(before)[old @taken])
+    @has_latecomers() or identical(item, @sorted(before)[old @taken])
   }
 
   if @taken == @items.size { return none }
   if @queue is not none { return @items[@take_queued(1, before)[0]] }
   position = @position_at(@taken, before)
   @taken += 1
+  proof if (old self).is_sorting_by(before) { ranks_are_in_order(self, before) }
   @items[position]
 }
 
@@ -93,8 +114,9 @@ pub fn LazySort.next_items<T: Copy, E>(
     result.size == @taken - old @taken and @has_settled(old @taken, result)
   }
 
+  claim if (old self).is_sorting_by(before) { @has_taken_in_order(old @taken, before) }
   claim if succeeds and (old self).is_sorting_by(before) {
-    identical(result, @sorted(before)[old @taken..@taken])
+    @has_latecomers() or identical(result, @sorted(before)[old @taken..@taken])
   }
 
   if @queue is not none {
@@ -104,6 +126,7 @@ pub fn LazySort.next_items<T: Copy, E>(
   end = @taken + min(count, @remaining())
   found = @items_between(@taken, end, before)
   @taken = end
+  proof if (old self).is_sorting_by(before) { ranks_are_in_order(self, before) }
   found
 }
 
@@ -117,14 +140,21 @@ pub fn LazySort.next_positions<T, E>(
   require count >= 0
   claim @taken == if succeeds { min(old @taken + count, @items.size) } else { old @taken }
   claim if (old self).is_sorting_by(before) { @is_sorting_by(before) }
-  claim if succeeds { result.size == @taken - old @taken }
-  claim if succeeds and (old self).is_sorting_by(before) {
+  claim if succeeds { result == @taken_positions()[old @taken..] }
+  claim if succeeds {
+    every position in result { 0 <= position < @items.size }
+  }
+
+  claim if (old self).is_sorting_by(before) { @has_taken_in_order(old @taken, before) }
+  claim if succeeds and (old self).is_sorting_by(before) and not @has_latecomers() {
     every i, position in result { position == position_of(@items, old @taken + i, before) }
   }
 
   if @queue is not none { return @take_queued(count, before) }
   found = @positions(@taken, count, before)
   @taken += found.size
+  proof orders.first_found_once(@order, @taken, @items.size)
+  proof if (old self).is_sorting_by(before) { ranks_are_in_order(self, before) }
   found
 }
 
@@ -253,6 +283,9 @@ pub fn LazySort.into_items(take self) -> List<T> {
 
 // New items will change the ranks, so this forgets them. The queue keeps that work for the pages.
 fn LazySort.prepare_to_add(edit self) {
+  claim identical(@items, old @items) and @taken == old @taken and @has_forgotten(old self)
+  claim @taken_positions() == (old self).taken_positions()
+
   @tie_counts = [none, none]
   if @order is :blank { return }
   order = replace(edit @order, :blank)
@@ -261,6 +294,17 @@ fn LazySort.prepare_to_add(edit self) {
 
 fn LazySort.take_queued<T, E>(edit self, count: Int, before: fn(T, T) -> Bool fails E) -> List<Int>
     fails E {
+  proved require count >= 0, @has_latecomers()
+  claim @taken == if succeeds { min(old @taken + count, @items.size) } else { old @taken }
+  claim @taken_positions() == (old self).taken_positions() + if succeeds { result } else { [] }
+  claim if succeeds {
+    every position in result { 0 <= position < @items.size }
+  }
+
+  claim if (old self).is_sorting_by(before) {
+    @is_sorting_by(before) and @has_taken_in_order(old @taken, before)
+  }
+
   size = min(count, @remaining())
   edit queue = @queue else never
   found = queue.next_positions(@items, size, before)
@@ -282,7 +326,20 @@ fn LazySort.count_ties<T, E>(edit self, end: End, before: fn(T, T) -> Bool fails
   claim never panics except ["deep recursion"]
   claim terminates
 
-  if @tie_counts[Int(end)] is some(known) { return known }
+  if @tie_counts[Int(end)] is some(known) {
+    prove if end is :least { @tie_counts[0] == known } else { @tie_counts[1] == known }
+    prove if @is_sorting_by(before) and end is :least {
+      is_tie_count(@items, :least, known, before)
+    }
+
+    prove if @is_sorting_by(before) and end is :greatest {
+      is_tie_count(@items, :greatest, known, before)
+    }
+
+    prove if @is_sorting_by(before) { is_tie_count(@items, end, known, before) }
+    return known
+  }
+
   size = @items.size
   var count: Size = 0, outermost = 0
   while count < size {
@@ -320,6 +377,8 @@ fn LazySort.count_ties<T, E>(edit self, end: End, before: fn(T, T) -> Bool fails
     if not group.fills_run { break }
   }
 
+  prove count > 0
+  prove if (old self).is_sorting_by(before) { is_tie_count(@items, end, count, before) }
   if count == size { @tie_counts = [count, count] } else { @tie_counts[Int(end)] = count }
   count
 }
@@ -333,7 +392,10 @@ fn LazySort.items_between<T: Copy, E>(
   require 0 <= from <= to <= @items.size
   claim @taken == old @taken
   claim if (old self).is_sorting_by(before) { @is_sorting_by(before) }
-  claim if succeeds { result.size == to - from and @has_settled(from, result) }
+  claim if succeeds {
+    result.size == to - from and @order.are_copied(@items, from, result)
+  }
+
   claim if succeeds {
     every rank in from..to { @order.found(rank) is not none }
   }
@@ -374,13 +436,14 @@ pub spec fn LazySort.sorted(self, before: fn(T, T) -> Bool) -> [T] { stable_sort
 pub spec fn LazySort.is_sorting_by(self, before: fn(T, T) -> Bool) -> Bool {
   is_valid_order(@items, before)
     and @order.agrees(@items, before)
+    and (if @queue is some(queue) { queue.agrees(@items, before) })
     and (if @tie_counts[0] is some(count) { is_tie_count(@items, :least, count, before) })
     and if @tie_counts[1] is some(count) { is_tie_count(@items, :greatest, count, before) }
 }
 
 // Whether nothing has been sorted yet, so that `is_sorting_by` holds of any valid order.
 pub spec fn LazySort.is_unsorted(self) -> Bool {
-  @order.is_unsorted(@items.size) and every known in @tie_counts { known is none }
+  @order is :blank and @queue is none and every known in @tie_counts { known is none }
 }
 
 pub proof fn unsorted_is_sorting_by<T>(sort: LazySort<T>, before: fn(T, T) -> Bool) {
@@ -390,32 +453,89 @@ pub proof fn unsorted_is_sorting_by<T>(sort: LazySort<T>, before: fn(T, T) -> Bo
   if is_valid_order(sort.items, before) { orders.unsorted_agrees(sort.items, sort.order, before) }
 }
 
-// Whether these are the items that it has settled on from this rank on, right or wrong.
+// Whether items were added after the sorting began. If not, the nth item taken has the nth rank.
+pub spec fn LazySort.has_latecomers(self) -> Bool { @queue is not none }
+
+// The positions of the items that have been taken, in turn.
+pub spec fn LazySort.taken_positions(self) -> [Int] {
+  if @queue is some(queue) { queue.gone } else { @order.first_found(@taken) }
+}
+
+// Whether these are the items that it has handed out from this turn on, right or wrong.
 pub spec fn LazySort.has_settled(self, from: Int, found: [T]) -> Bool {
-  @order.are_copied(@items, from, found)
+  every at in 0..found.size {
+    @taken_positions().get(from + at) is some(position)
+      and 0 <= position < @items.size
+      and identical(found[at], @items[position])
+  }
 }
 
-// Whether all that `was` had settled is where it was.
-internal spec fn LazySort.follows(self, was: LazySort<T>) -> Bool {
-  identical(@items, was.items) and @order.follows(was.order, @items.size)
+// Whether each item that was taken from this turn on was the first, in a stable sort, of those that
+// were left.
+pub spec fn LazySort.has_taken_in_order(self, from: Int, before: fn(T, T) -> Bool) -> Bool {
+  every turn in from..@taken { is_first_left(@items, @taken_positions(), turn, before) }
 }
 
-// Once every rank is settled, each item has one of them.
-internal proof fn all_are_settled_once<T>(sort: LazySort<T>, found: [T]) {
-  require found.size == sort.items.size, sort.has_settled(0, found)
-  claim is_permutation(found, sort.items)
+proof fn ranks_are_in_order<T>(sort: LazySort<T>, before: fn(T, T) -> Bool) {
+  require sort.is_sorting_by(before), not sort.has_latecomers()
+  claim sort.has_taken_in_order(0, before)
 
-  size = found.size
-  positions = range_list(0, size).map(rank => sort.order.found(rank) else 0)
-  prove every b in 0..size {
-    0 <= positions[b] < size
-      and identical(found[b], sort.items[positions[b]])
-      and every a in 0..b { positions[a] != positions[b] }
-  } by {
-    prove every a in 0..b { positions[a] != positions[b] } by {
-      orders.found_once(sort.order, a, b, size)
-    }
+  orders.found_is_right(sort.items, sort.order, before)
+  ranks.ranks_are_first_left(sort.items, sort.taken_positions(), before)
+}
+
+// Whether it's what an addition makes of `was`, so that `is_sorting_by` still holds of any order
+// that's valid for the new items too.
+pub spec fn LazySort.has_grown_from(self, was: LazySort<T>) -> Bool {
+  identical(self, was) or (was.items.is_prefix_of(@items) and @has_forgotten(was))
+}
+
+// Whether it knows no ranks, and nothing else that `was` didn't.
+spec fn LazySort.has_forgotten(self, was: LazySort<T>) -> Bool {
+  @order is :blank
+    and (every known in @tie_counts { known is none })
+    and (identical(@queue, was.queue)
+      or (@queue is some(queue) and queue.goes_on_from(was.order, was.items.size)))
+}
+
+pub proof fn grown_is_sorting_by<T>(was: LazySort<T>, now: LazySort<T>, before: fn(T, T) -> Bool) {
+  require now.has_grown_from(was)
+  claim if was.is_sorting_by(before) and is_strict_weak_order(now.items, before) {
+    now.is_sorting_by(before)
   }
 
-  moves.picks_are_permutation(sort.items, found, positions)
+  if was.is_sorting_by(before) and is_valid_order(now.items, before) and not identical(now, was) {
+    orders.unsorted_agrees(now.items, now.order, before)
+    prove identical(was.items[..was.items.size], was.items)
+    if now.queue is some(queue) { queues.still_agrees(was.items, now.items, queue, before) }
+  }
+}
+
+// Whether all that `was` had settled or handed out is where it was.
+internal spec fn LazySort.follows(self, was: LazySort<T>) -> Bool {
+  identical(@items, was.items)
+    and @order.follows(was.order, @items.size)
+    and @has_latecomers() == was.has_latecomers()
+    and was.taken_positions().is_prefix_of(@taken_positions())
+}
+
+// No item has been taken twice, whatever the comparisons did.
+pub proof fn none_is_taken_twice<T>(sort: LazySort<T>) {
+  spec positions = sort.taken_positions()
+
+  claim positions.size == sort.taken and positions.all_distinct(position => position)
+  claim every position in positions { 0 <= position < sort.items.size }
+
+  if sort.queue is none {
+    orders.first_found_once(sort.order, sort.taken, sort.items.size)
+  }
+}
+
+// Once there have been as many turns as items, each item has had one of them.
+internal proof fn all_are_settled_once<T>(sort: LazySort<T>, found: [T]) {
+  require found.size == sort.items.size == sort.taken, sort.has_settled(0, found)
+  claim is_permutation(found, sort.items)
+
+  none_is_taken_twice(sort)
+  moves.picks_are_permutation(sort.items, found, sort.taken_positions())
 }

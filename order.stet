@@ -40,7 +40,11 @@ pub fn Order.settle<T, E>(
   claim never panics except ["deep recursion"]
   claim terminates
 
-  if self is :blank { self = Order(items.size) }
+  if self is :blank {
+    self = Order(items.size)
+    proof if is_valid_order(items, before) { unsorted_agrees(items, self, before) }
+  }
+
   match edit self {
     :blank => never
     :small(short) => short.settle(items, from, to, before)
@@ -111,7 +115,11 @@ pub fn Order.settle_ties<T, E>(
     found.are_true(items, end, depth, before)
   }
 
-  if self is :blank { self = Order(items.size) }
+  if self is :blank {
+    self = Order(items.size)
+    proof if is_valid_order(items, before) { unsorted_agrees(items, self, before) }
+  }
+
   match edit self {
     :blank | :small(_) => none
     :narrow(runs) => runs.settle_ties(items, end, depth, before)
@@ -170,6 +178,16 @@ pub spec fn Order.found(self, rank: Int) -> Int? {
   }
 }
 
+// The positions of the first ranks, which have to be settled for this to mean anything.
+pub spec fn Order.first_found(self, count: Int) -> [Int] {
+  opaque
+
+  claim result.size == max(0, count)
+  claim every rank in 0..count { result[rank] == (@found(rank) else 0) }
+
+  range_list(0, count).map(rank => @found(rank) else 0)
+}
+
 // Whether all that was settled is where it was.
 pub spec fn Order.follows(self, was: Order, item_count: Int) -> Bool {
   every rank in 0..item_count { was.found(rank) is none or @found(rank) == was.found(rank) }
@@ -194,6 +212,22 @@ pub proof fn found_once(order: Order, a: Int, b: Int, item_count: Int) {
   if order is :small(short) { small.found_once(short, a, b, item_count) }
   if order is :narrow(long) { runs.found_once(long, a, b, item_count) }
   if order is :wide(long) { runs.found_once(long, a, b, item_count) }
+}
+
+pub proof fn first_found_once(order: Order, count: Int, item_count: Int) {
+  spec positions = order.first_found(count)
+
+  require order.is_well_formed(item_count), 0 <= count <= item_count
+  require every rank in 0..count { order.found(rank) is not none }
+
+  claim every b in 0..count {
+    0 <= positions[b] < item_count and every a in 0..b { positions[a] != positions[b] }
+  } by {
+    found_once(order, b, b, item_count)
+    prove every a in 0..b { positions[a] != positions[b] } by {
+      found_once(order, a, b, item_count)
+    }
+  }
 }
 
 // What's settled is where a stable sort puts it.

@@ -31,6 +31,7 @@ pub type Count = Int where it >= 0
 pub type Request =
   | next
   | next_items(Count)
+  | next_positions(Count)
   | nth(Int)
   | smallest(Count)
   | positions(Count, Count)
@@ -52,13 +53,17 @@ pub fn ask<E>(
   claim if succeeds { sort.has_settled(old sort.taken, result) }
 
   claim if (old sort).is_sorting_by(before) { sort.is_sorting_by(before) }
-  claim if succeeds and (old sort).is_sorting_by(before) {
+  claim if (old sort).is_sorting_by(before) { sort.has_taken_in_order(old sort.taken, before) }
+  claim if succeeds and (old sort).is_sorting_by(before) and not sort.has_latecomers() {
     result == sort.sorted(before)[old sort.taken..sort.taken]
   }
 
   match request {
     :next => if sort.next(before) is some(item) { return [item] }
     :next_items(count) => return sort.next_items(count, before)
+    :next_positions(count) => {
+      return sort.next_positions(count, before).map(position => sort.items[position])
+    }
     :nth(rank) => _ = sort.nth(rank, before)
     :smallest(count) => _ = sort.smallest(count, before)
     :positions(from, count) => _ = sort.positions(from, count, before)
@@ -83,6 +88,7 @@ pub fn steps_add_up(items: [Int], requests: [Request], before: fn(Int, Int) -> B
   proof lazysort.unsorted_is_sorting_by(at_once, before)
   for request in requests {
     invariant in_steps.items == items and found.size == in_steps.taken
+    invariant not in_steps.has_latecomers()
     invariant if is_valid_order(items, before) {
       in_steps.is_sorting_by(before) and found == stable_sort(items, before)[..in_steps.taken]
     }
@@ -93,23 +99,81 @@ pub fn steps_add_up(items: [Int], requests: [Request], before: fn(Int, Int) -> B
   found == at_once.next_items(found.size, before)
 }
 
+pub type Step = add(Int) | add_items(List<Int>) | ask(Request)
+
+spec fn Step.added(self) -> [Int] {
+  match self {
+    :add(item) => [item]
+    :add_items(items) => items
+    :ask(_) => []
+  }
+}
+
+// Adds some items or makes any request, and returns the items that it took.
+pub fn carry_out<E>(
+  edit sort: LazySort<Int>,
+  step: Step,
+  before: fn(Int, Int) -> Bool fails E,
+) -> List<Int> fails E {
+  claim never panics except ["deep recursion"]
+  claim terminates
+  claim sort.items == (old sort).items + step.added()
+  claim (old sort).taken_positions().is_prefix_of(sort.taken_positions())
+  claim sort.taken == (old sort).taken + if succeeds { result.size } else { 0 }
+  claim if succeeds { sort.has_settled(old sort.taken, result) }
+
+  claim if (old sort).is_sorting_by(before) and is_valid_order(sort.items, before) {
+    sort.is_sorting_by(before) and sort.has_taken_in_order(old sort.taken, before)
+  }
+
+  match step {
+    :add(item) => sort.add(item)
+    :add_items(items) => sort.add_items(items)
+    :ask(request) => return ask(edit sort, request, before)
+  }
+
+  proof lazysort.grown_is_sorting_by(old sort, sort, before)
+  []
+}
+
+// However additions and requests are mixed, what each call claims of a valid order still applies.
+pub fn sort_after(items: [Int], steps: [Step], before: fn(Int, Int) -> Bool) -> LazySort<Int> {
+  claim result.items == items + steps.flat_map(step => step.added())
+  claim if is_strict_weak_order(result.items, before) { result.is_sorting_by(before) }
+
+  var sort = LazySort(items.list())
+  proof lazysort.unsorted_is_sorting_by(sort, before)
+  for at, step in steps {
+    invariant sort.items == items + steps[..at].flat_map(each => each.added())
+    invariant if is_valid_order(sort.items, before) { sort.is_sorting_by(before) }
+
+    spec had = sort.items
+    _ = carry_out(edit sort, step, before)
+    proof ranks.part_is_valid(sort.items, had.size, before)
+    prove sort.items[..had.size] == had
+  }
+
+  sort
+}
+
 // No item is lost or repeated, even if the comparison fails, isn't a valid order, or is swapped for
 // another before the rest are taken.
 pub fn take_all<E>(
   items: [Int],
-  requests: [Request],
+  steps: [Step],
   before: fn(Int, Int) -> Bool fails E,
   at_last: fn(Int, Int) -> Bool,
 ) -> List<Int> {
-  claim is_permutation(result, items)
+  claim is_permutation(result, items + steps.flat_map(step => step.added()))
   claim never panics except ["deep recursion"]
   claim terminates
 
   var sort = LazySort(items.list()), found = List<Int>()
-  for request in requests {
-    invariant sort.items == items and found.size == sort.taken and sort.has_settled(0, found)
+  for at, step in steps {
+    invariant sort.items == items + steps[..at].flat_map(each => each.added())
+    invariant found.size == sort.taken and sort.has_settled(0, found)
 
-    found.append(ask(edit sort, request, before) catch _ { [] })
+    found.append(carry_out(edit sort, step, before) catch _ { [] })
   }
 
   found.append(sort.next_items(sort.remaining(), at_last))
@@ -117,7 +181,8 @@ pub fn take_all<E>(
   found
 }
 
-// A reader who scrolls on never meets an item that should have been on an earlier page.
+// A reader who scrolls on never meets an item that should have been on an earlier page, unless it
+// arrived after that page.
 pub fn two_pages(
   edit sort: LazySort<Int>,
   a: Size,
@@ -131,15 +196,26 @@ pub fn two_pages(
   }
 
   first = sort.next_items(a, before)
+  spec between = sort.taken_positions()
   second = sort.next_items(b, before)
-  prove every j in 0..sort.items.size {
-    every i in 0..j {
-      if is_valid_order(sort.items, before) {
-        not before(sort.sorted(before)[j], sort.sorted(before)[i])
-      }
+  prove if (old sort).is_sorting_by(before) {
+    every j in 0..second.size {
+      every i in 0..first.size { not before(second[j], first[i]) }
     }
   } by {
-    ranks.stable_sort_is_in_order(sort.items, i, j, before)
+    lazysort.none_is_taken_twice(sort)
+    ranks.turns_stay_first(sort.items, between, sort.taken_positions(), before)
+    prove every j in 0..second.size {
+      every i in 0..first.size { not before(second[j], first[i]) }
+    } by {
+      ranks.turns_are_in_order(
+        sort.items,
+        sort.taken_positions(),
+        (old sort).taken + i,
+        between.size + j,
+        before,
+      )
+    }
   }
 
   (first, second)

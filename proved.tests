@@ -3,7 +3,7 @@ import ./tests/helpers { Shape }
 
 fn is_lower_tenth(a: Int, b: Int) -> Bool { a / 10 < b / 10 }
 
-fn is_no_order(a: Int, b: Int) -> Bool { (a + 2 * b) % 3 == 0 }
+fn is_no_order(a: Int, b: Int) -> Bool { (a % 3 + 2 * (b % 3)) % 3 == 0 }
 
 // A list is listed from the start, kept in registers, or marked with bits.
 type Length = tiny | short | long
@@ -18,6 +18,8 @@ fn some_items(shape: Shape, length: Length, size: u8) -> List<Int> {
   shape.cards(count).map(card => 10 * card.value + card.id % 10)
 }
 
+fn steps_of(requests: [Request]) -> List<Step> { requests.map(request => Step.ask(request)) }
+
 test "steps add up" (shape: Shape, length: Length, size: u8, requests: List<Request>) {
   set_time_limit(120s)
   expect steps_add_up(some_items(shape, length, size), requests, is_lower_tenth)
@@ -31,7 +33,19 @@ test "any requests hand out each item once, even if the comparison isn't an orde
 ) {
   set_time_limit(120s)
   items = some_items(shape, length, size)
-  expect take_all(items, requests, is_no_order, is_no_order).sorted() == items.sorted()
+  expect take_all(items, steps_of(requests), is_no_order, is_no_order).sorted() == items.sorted()
+}
+
+test "so do additions among the requests" (
+  shape: Shape,
+  length: Length,
+  size: u8,
+  steps: List<Step>,
+) {
+  set_time_limit(120s)
+  items = some_items(shape, length, size)
+  arrived = sort_after(items, steps, is_lower_tenth).into_items()
+  expect take_all(items, steps, is_no_order, is_no_order).sorted() == arrived.sorted()
 }
 
 test "a later page has nothing that belongs on an earlier one" (
@@ -59,6 +73,6 @@ test "the laws hold of a list that's long enough for buckets" {
   set_time_limit(120s)
   items = each(Shape.all).cards(20_000).map(card => 10 * card.value + card.id % 10)
   expect steps_add_up(items, past_the_first_piece, is_lower_tenth)
-  expect take_all(items, past_the_first_piece, is_lower_tenth, is_no_order).sorted()
+  expect take_all(items, steps_of(past_the_first_piece), is_lower_tenth, is_no_order).sorted()
     == items.sorted()
 }

@@ -3,8 +3,11 @@
 // The early items keep the Order that they had, with all of its work, and the latecomers play a
 // tournament. Each turn goes to the first of the two.
 
-import ./order { Order }
+part proofs/queue
+
+import ./order as orders { Order }
 import ./partition { precedes }
+import ./proofs/ranks { is_ahead, is_first_left, is_valid_order, rank_of }
 import ./tournament { Tournament }
 
 pub type Queue {
@@ -14,12 +17,21 @@ pub type Queue {
   late: Tournament,
   // What was drawn for a page that failed, last first. These are all ahead of the early items that
   // are left, so they join the front of those, and needn't be sorted again.
-  held: List<Size>,
+  held: List<Int>,
+  // The positions of all the items that have been taken, in turn.
+  pub readonly gone: ProofOnly<List<Int>>,
 }
 
 // Goes on from an order of `count` items, whose first `taken` ranks are gone.
 pub fn Queue.new(take early: Order, count: Size, taken: Size) -> Queue {
-  Queue { early, early_drawn: taken, late: Tournament(count), held: [] }
+  proved require early.is_well_formed(count), taken <= count
+  proved require every rank in 0..taken { early.found(rank) is not none }
+  claim result.is_well_formed(count) and result.goes_on_from(early, count)
+  claim result.gone == early.first_found(taken)
+
+  proof orders.first_found_once(early, taken, count)
+  spec gone = early.first_found(taken)
+  Queue { early, early_drawn: taken, late: Tournament(count), held: [], gone: proof_only(gone) }
 }
 
 // Takes the first `count` of the items that are waiting, and returns their positions. If `before`
@@ -30,15 +42,45 @@ pub fn Queue.next_positions<T, E>(
   count: Size,
   before: fn(T, T) -> Bool fails E,
 ) -> List<Int> fails E {
-  for position in @late.end()..items.size { @late.enter(position) }
+  proved require @is_well_formed(items.size), @gone.size + count <= items.size
+  claim @is_well_formed(items.size)
+  claim if fails { @gone == old @gone }
+  claim if succeeds { result.size == count and @gone == old @gone + result }
+  claim if is_valid_order(items, before) and (old self).agrees(items, before) {
+    @agrees(items, before)
+      and every turn in old @gone.size..@gone.size { is_first_left(items, @gone, turn, before) }
+  }
+
+  claim never panics except ["deep recursion"]
+  claim terminates
+
+  for position in @late.end()..items.size {
+    invariant @is_well_formed(items.size) and @late.end() == position and @gone == old @gone
+    invariant if (old self).agrees(items, before) { @agrees(items, before) }
+
+    spec was = self
+    @late.enter(position)
+    proof one_has_entered(was, self, items.size)
+    proof tournament.still_agrees(items, items, was.late, @late, before)
+  }
+
   var page = List<Int>()
   page.reserve(count)
-  for _ in 0..count {
+  for drawn in 0..count {
+    invariant @is_well_formed(items.size) and @late.end() == items.size
+    invariant page.size == drawn and @gone == old @gone + page
+    invariant if is_valid_order(items, before) and (old self).agrees(items, before) {
+      @agrees(items, before)
+        and every turn in old @gone.size..@gone.size { is_first_left(items, @gone, turn, before) }
+    }
+
+    spec earlier = @gone
     position = @draw(items, before) catch failure {
-      while page.pop() is some(drawn) { @held.push(drawn) }
+      @hold(page, proof_only(items.size))
       fail failure
     }
 
+    proof ranks.turns_stay_first(items, earlier, @gone, before)
     page.push(position)
   }
 
@@ -46,24 +88,130 @@ pub fn Queue.next_positions<T, E>(
 }
 
 // Removes the first item that's waiting, and returns its position. There has to be one.
-fn Queue.draw<T, E>(edit self, items: [T], before: fn(T, T) -> Bool fails E) -> Size fails E {
+fn Queue.draw<T, E>(edit self, items: [T], before: fn(T, T) -> Bool fails E) -> Int fails E {
+  proved require @is_well_formed(items.size), @gone.size < @late.end() == items.size
+  claim @is_well_formed(items.size) and @late.end() == items.size
+  claim @gone == if succeeds { old @gone + [result] } else { old @gone }
+  claim if is_valid_order(items, before) and (old self).agrees(items, before) {
+    @agrees(items, before)
+  }
+
+  claim if succeeds and is_valid_order(items, before) and (old self).agrees(items, before) {
+    is_first_left(items, @gone, old @gone.size, before)
+  }
+
+  claim never panics except ["deep recursion"]
+  claim terminates
+
+  in_line = @first_in_line(items, before)
   latecomer = @late.winner(items, before)
-  if @first_in_line(items, before) is some(position)
+  spec was = self
+  proof if in_line is some(a) and latecomer is some(b) {
+    ranks.ranks_compare(items, a, b, before)
+    ranks.ranks_compare(items, b, a, before)
+  }
+
+  if in_line is some(position)
       and (latecomer is not some(rival) or precedes(items, position, rival, before)) {
     if @held.pop() is none { @early_drawn += 1 }
+    @gone = proof_only(@gone + [position])
+    proof line_has_moved(was, self, items.size)
+    proof if is_valid_order(items, before) and (old self).agrees(items, before) {
+      first_of_both(items, was, position, latecomer else position, position, before)
+    }
+
     return position
   }
 
   position = latecomer else never
   @late.leave(position)
+  @gone = proof_only(@gone + [position])
+  proof one_has_left(was, self, position, items.size)
+  proof tournament.still_agrees(items, items, was.late, @late, before)
+  proof if is_valid_order(items, before) and (old self).agrees(items, before) {
+    first_of_both(items, was, in_line else position, position, position, before)
+  }
+
   position
 }
 
 // Returns the position of the first item that's waiting outside the tournament.
 fn Queue.first_in_line<T, E>(edit self, items: [T], before: fn(T, T) -> Bool fails E) -> Size?
     fails E {
+  proved require @is_well_formed(items.size)
+  claim @is_well_formed(items.size) and identical(self, Queue { ..old self, early: @early })
+  claim if succeeds and result is some(position) { position < items.size and position == @front() }
+
+  claim if succeeds and result is none { @held.is_empty() and @early_drawn == @late.start }
+  claim if is_valid_order(items, before) and (old self).agrees(items, before) {
+    @agrees(items, before)
+  }
+
+  claim never panics except ["deep recursion"]
+  claim terminates
+
   if @held.last() is some(position) { return position }
   if @early_drawn == @late.start { return none }
+  proof ranks.part_is_valid(items, @late.start, before)
   @early.settle(items[..@late.start], @early_drawn, @early_drawn + 1, before)
+  proof orders.found_once(@early, @early_drawn, @early_drawn, @late.start)
   @early.position(@early_drawn)
+}
+
+// Takes back the page that was being drawn.
+fn Queue.hold(edit self, page: [Int], item_count: ProofOnly<Int>) {
+  spec kept = (old @gone).size - page.size
+
+  proved require @is_well_formed(item_count), page.size <= @gone.size
+  proved require @gone[@gone.size - page.size..] == page
+  claim @is_well_formed(item_count) and @gone == (old @gone)[..kept]
+
+  for at, position in reverse page {
+    invariant @is_well_formed(item_count) and @gone == (old @gone)[..kept + at]
+
+    spec was = self
+    @held.push(position)
+    @gone = proof_only(@gone[..kept + at])
+    proof one_is_held(was, self, item_count)
+  }
+}
+
+// The claims above are written in terms of these definitions, which are never compiled.
+
+// Whether each item is in just one place: gone, held, among the early ones that are left, in the
+// tournament, or yet to enter it.
+pub spec fn Queue.is_well_formed(self, item_count: Int) -> Bool {
+  opaque
+  @early.is_well_formed(@late.start)
+    and @late.is_well_formed()
+    and @early_drawn <= @late.start
+    and @late.end() <= item_count
+    and @gone.size + @held.size + @late.size() == @early_drawn + @late.end() - @late.start
+    and @gone.all_distinct(position => position)
+    and @held.all_distinct(position => position)
+    and (every position in @gone { @is_drawn(position) and not @held.has(position) })
+    and (every position in @held { @is_drawn(position) })
+    and (every rank in 0..@early_drawn {
+      @early.found(rank) is some(position) and @is_out(position)
+    })
+    and every position in @late.start..@late.end() { @late.has(position) or @is_out(position) }
+}
+
+// Whether all of the sorting so far is as a stable sort would have it.
+pub spec fn Queue.agrees<T: Exact>(self, items: [T], before: fn(T, T) -> Bool) -> Bool {
+  opaque
+  @late.start <= items.size
+    and @early.agrees(items[..@late.start], before)
+    and @late.agrees(items, before)
+    and (every j in 0..@held.size {
+      every i in 0..j { is_ahead(items, @held[j], @held[i], before) }
+    })
+    and every position in @held {
+      every other in 0..@late.start { @is_out(other) or is_ahead(items, position, other, before) }
+    }
+}
+
+// Whether it has done nothing since it was given this order of `count` items.
+pub spec fn Queue.goes_on_from(self, early: Order, count: Int) -> Bool {
+  identical(@early, early) and @late.start == count and @late.is_unplayed() and @held.is_empty()
 }

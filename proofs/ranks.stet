@@ -46,6 +46,13 @@ pub proof fn ranks_compare<T: Exact>(items: [T], a: Int, b: Int, before: fn(T, T
   }
 }
 
+pub proof fn ahead_chains<T: Exact>(items: [T], a: Int, b: Int, c: Int, before: fn(T, T) -> Bool) {
+  require is_valid_order(items, before)
+  claim if is_ahead(items, a, b, before) and is_ahead(items, b, c, before) {
+    is_ahead(items, a, c, before)
+  }
+}
+
 pub proof fn rank_in_range<T: Exact>(items: [T], position: Int, before: fn(T, T) -> Bool) {
   require is_valid_order(items, before), 0 <= position < items.size
   claim 0 <= rank_of(items, position, before) < items.size
@@ -232,5 +239,84 @@ pub proof fn all_compare<T: Exact>(items: [T], pivot: Int, before: fn(T, T) -> B
     }
   } by {
     ranks_compare(items, other, pivot, before)
+  }
+}
+
+// A valid order is valid for fewer items too.
+pub proof fn part_is_valid<T: Exact>(items: [T], count: Int, before: fn(T, T) -> Bool) {
+  require 0 <= count <= items.size
+  claim if is_valid_order(items, before) { is_valid_order(items[..count], before) }
+}
+
+// Whether the position that was taken at this turn is the first, in a stable sort, of those that
+// were left.
+pub spec fn is_first_left<T: Exact>(
+  items: [T],
+  taken: [Int],
+  turn: Int,
+  before: fn(T, T) -> Bool,
+) -> Bool {
+  opaque
+  0 <= turn < taken.size and every other in 0..items.size {
+    other == taken[turn] or taken[..turn].has(other) or is_ahead(items, taken[turn], other, before)
+  }
+}
+
+pub proof fn turns_stay_first<T: Exact>(
+  items: [T],
+  was: [Int],
+  now: [Int],
+  before: fn(T, T) -> Bool,
+) {
+  require was.is_prefix_of(now)
+  claim every turn in 0..was.size {
+    is_first_left(items, now, turn, before) == is_first_left(items, was, turn, before)
+  } by {
+    prove now[..turn] == was[..turn] and now[turn] == was[turn]
+    unfold is_first_left(items, now, turn, before)
+    unfold is_first_left(items, was, turn, before)
+  }
+}
+
+// No item that's taken later comes before one that was the first left.
+pub proof fn turns_are_in_order<T: Exact>(
+  items: [T],
+  taken: [Int],
+  i: Int,
+  j: Int,
+  before: fn(T, T) -> Bool,
+) {
+  require is_valid_order(items, before),
+    is_first_left(items, taken, i, before),
+    0 <= i < j < taken.size
+  require taken.all_distinct(position => position)
+  require every position in taken { 0 <= position < items.size }
+  claim not before(items[taken[j]], items[taken[i]])
+
+  unfold is_first_left(items, taken, i, before)
+  prove is_ahead(items, taken[i], taken[j], before)
+  ranks_compare(items, taken[i], taken[j], before)
+}
+
+// Taking the ranks in turn always takes the first that's left.
+pub proof fn ranks_are_first_left<T: Exact>(items: [T], taken: [Int], before: fn(T, T) -> Bool) {
+  require is_valid_order(items, before), taken.size <= items.size
+  require every rank in 0..taken.size { taken[rank] == position_of(items, rank, before) }
+  claim every turn in 0..taken.size { is_first_left(items, taken, turn, before) } by {
+    position_has_rank(items, turn, before)
+    prove every other in 0..items.size {
+      other == taken[turn]
+        or taken[..turn].has(other)
+        or is_ahead(items, taken[turn], other, before)
+    } by {
+      rank_in_range(items, other, before)
+      rank_has_one_position(items, other, before)
+      ranks_compare(items, taken[turn], other, before)
+      if rank_of(items, other, before) < turn {
+        prove taken[..turn][rank_of(items, other, before)] == other
+      }
+    }
+
+    unfold is_first_left(items, taken, turn, before)
   }
 }
