@@ -1,5 +1,5 @@
 # lazysort
-Sorts items of any type only as far as you read them. Use it when you want the first few in order and can't tell in advance how many, or when you want a median or everything that ties for least or greatest. Every answer agrees with a stable full sort.
+Sorts items of any type only as far as you read them. Use it when you want the first few in order and can't tell in advance how many, or when you want a median or everything that ties for least or greatest. You can add more items while you read. Every answer agrees with a stable full sort.
 
 Add it to your project with `stet add PATH/TO/lazysort local/lazysort`, and then:
 
@@ -19,27 +19,31 @@ fn main() {
 }
 ```
 
-demo/main.stet pages through search results, and sums up a lab's measurements.
+demo/main.stet pages through search results, some of which arrive late, and sums up a lab's measurements.
 
 | Call | What it gives |
 |-|-|
 | `LazySort(items)` | A sort that hasn't compared anything yet |
+| `add(item)`, `add_items(list)` | Nothing. They add items at the next positions, and compare none |
 | `next(before)` | The smallest item that hasn't been taken, or none |
 | `next_items(count, before)` | The next `count` of those |
+| `next_positions(count, before)` | The same, as indexes into `items` |
 | `smallest(count, before)` | The first `count` items of the sorted order |
 | `nth(rank, before)` | The item at that index of the sorted order, or none |
 | `median(before)` | The `lower` and `upper` middle items, or none if there are no items |
 | `least(before)`, `greatest(before)` | All the items that tie for that end, in their original order |
 | `positions(from, count, before)` | Indexes into `items` for that part of the sorted order |
-| `items`, `taken`, `remaining()` | The items as they were given, and how many have and haven't been taken |
-| `into_items()` | All of the items back, as they were given. It ends the sort |
+| `items`, `taken`, `remaining()` | The items in order of arrival, and how many have and haven't been taken |
+| `into_items()` | All of the items back, in order of arrival. It ends the sort |
 
-- **Only `next` and `next_items` take items.** The other calls are about all of the items, taken or not.
+- **Only `next`, `next_items` and `next_positions` take items,** and you can mix them. The other requests are about all of the items, taken or not, and answer as a new sort of them would.
+- **You can add at any time,** also to a sort that's empty or used up. Old positions stay good, and what's taken stays taken. Adding an empty list changes nothing.
+- **You always take the smallest items that are waiting now,** and ties go to the earlier position. So a latecomer that's smaller than what you've taken comes ahead of every larger item that's left. Ranks shift when items arrive, so page by `next_positions`, and not by `positions`.
 - **A count that's too large gives what there is.** A negative `count` or `from` is a mistake, and panics.
 - **An odd count's median** has the same item as `lower` and `upper`. For the usual median of numbers, take their mean.
-- **Results are copies.** For items that are large or can't be copied, use `positions`, and then `into_items` if you need to own them.
+- **Results are copies.** For items that are large or can't be copied, use `next_positions` or `positions`, and then `into_items` if you need to own them.
 - **`before(a, b)`** returns true if `a` should come before `b`, as for `sort_with`. Write it with `<` or `>`, and not `<=`. Pass the same one to every call on a sort, since nothing checks that.
-- **If `before` fails,** so does the call. It takes nothing, and you can try it again.
+- **If `before` fails,** so does the call. It takes nothing, what you added is still there, and you can try it again.
 - **If `before` isn't a valid order,** the order is unspecified, but each item is still handed out once. `<` isn't valid on floats that include a NaN, so filter those out first: a single one can spoil the median, with no warning.
 
 ## Cost
@@ -69,33 +73,45 @@ Three things are traded for that speed:
 - A reader who stops soon after the first 1/64 of a long list has paid for all of the buckets, which can also take twice as long.
 - Each place where you call a request gets its own copy of the code. The example above builds to 1.2 MB, and its first optimized build can take a minute.
 
+### After an addition
+- **Adding** takes time in proportion to what's added, on average.
+- **Taking k of n items in all** still takes O(n + k log k) time, however additions and pages alternate, and on hostile input too.
+- **The next page doesn't pay again** for the items that were there. They keep their splits, and the latecomers play a knockout tournament beside them. The tested limit is the table's first row for each early item, 2 comparisons for each latecomer, and about 2k log₂ k in all. After a page from a million items, 200 rounds of adding 10 and taking 20 make 60,000 comparisons.
+- **The other requests** cost what they would on a new sort of all the items, and remember their work until the next addition. So a median after every addition takes linear time each time. That work is kept apart from the pages', which it neither helps nor undoes.
+- **A page that failed** keeps what it had sorted. Trying again takes one more comparison for each item that it had found.
+
+Items that are added before the first request cost just what they would in a new sort. Later ones are slower, since the tournament uses no vector instructions or buckets. A first page from two million such records took 50 ms, and reading all of them took over 3 s. From the next page on, each latecomer needs about 18 bytes, and the other requests' memory comes on top of the pages'.
+
+A program that never adds builds as fast as it did before adding was possible, and reads as fast, apart from about 5 ns to start a sort.
+
 ## What's proved
 The proofs are about the code that callers run, for lists of every length.
 
 If every call is given the same comparison, which is a valid order on the items and can't fail:
-- **Each call returns exactly its part of a stable full sort,** whichever calls came before it. That order is the one that std's `sorted_indexes` gives.
-- **Taking some and then more gives the same as taking them all at once,** with any other requests in between.
+- **Each item that you take is the first, in a stable sort, of those that have arrived and haven't been taken,** however you mix additions and requests. If nothing is added, the first k taken are the first k of a stable full sort.
+- **Each other request returns exactly its part of a stable full sort of all the items,** whichever calls came before it. That order is the one that std's `sorted_indexes` gives.
+- **Taking some and then more gives the same as taking them all at once,** with any other requests in between, in a sort that has nothing added.
 - **`least` and `greatest` have every item that ties for their end,** and no other.
 - The median of medians has about three tenths of its run on each side.
 
 For any comparison, even one that fails or isn't a valid order:
-- **Taking all of the items by `next` and `next_items` hands out each exactly once,** whatever else is asked along the way.
-- **Every request ends, and none panics** unless it's given a negative `count` or `from`. That leaves out a panic in `before`, running out of memory, and running out of stack, where the recursion is about log₅ n deep.
-- No request changes the items, and `into_items` gives them all back. Only `next` and `next_items` change `taken`, by the right amount, and not at all if `before` fails.
-- `next`, `nth` and `median` return none exactly when there's no such item, and `positions` returns the right number of them.
+- **Taking all of the items hands out each exactly once,** by copy or by position, whatever is added or asked along the way.
+- **Every request and addition ends, and none panics** unless it's given a negative `count` or `from`. That leaves out a panic in `before`, running out of memory, and running out of stack, where the recursion is at most about log₂ n deep.
+- No request changes the items, an addition puts its own after them, and `into_items` gives them all back. Only the three calls that take items change `taken`, by the right amount, and not at all if `before` fails.
+- `next`, `nth` and `median` return none exactly when there's no such item, and `positions` and `next_positions` return the right number of them.
 - Each split of a listed run of over 64 leaves at most seven eighths of it on either side (rounded up). The passes over sets of bits aim at a rank, or fill buckets, so they aren't balanced.
 
 The proofs are checked for items of Int, with any comparison that has no effects, and for the calls that the demo makes on its records. They cover the source, so that the vector instructions do the same is only tested.
 
 ## What's only tested
-- **The time bounds.** Tests count comparisons, and the runs that a long list is cut into, but not the other work. callers/costs.stet checks the table above. Its adversary isn't the worst possible, so those numbers aren't a guarantee.
-- **That later requests reuse earlier work,** also by counting comparisons.
+- **The time bounds.** Tests count comparisons, and the runs that a long list is cut into, but not the other work. callers/costs.stet checks the table above, and callers/growing.stet the limit after additions, on up to 200,000 items. Their adversary isn't the worst possible, so those numbers aren't a guarantee.
+- **That later requests reuse earlier work, and that an addition doesn't make a page pay again,** also by counting comparisons.
 - **That a call fails if its comparison does, and that later answers are still right,** on lists of up to 20,000, which is enough for buckets.
 - **That pages of `positions` have each item once** if the comparison fails or isn't a valid order.
 - **Comparisons that have effects,** such as one that answers at random, on lists of up to 20,000.
 - **Other types of item.** Generated requests on records are compared with std's sorts. callers/mixed.stet does that for numbers and Texts in an optimized build, and callers/large.stet for two million records.
 
 ## What's checked at run time
-`stet add` says that the package has 90 unproved guards, and that its claims may rule those out. They do, as far as the proofs above reach. Most are indexes, such as that a stored position is an item's. An importer's check doesn't use a generic package's claims, so the guards stay in the build. Only a negative `count` or `from` can make one fail. There's no call of `panic`, and no loop that isn't known to end.
+`stet add` says that the package has 114 unproved guards, and that its claims may rule those out. They do, as far as the proofs above reach. Most are indexes, such as that a stored position is an item's. An importer's check doesn't use a generic package's claims, so the guards stay in the build. Only a negative `count` or `from` can make one fail. There's no call of `panic`, and no loop that isn't known to end.
 
 Adding the package takes about three minutes, and so can your first release, which proves some of its claims again for your types. A program that says `must not panic` can't call it, because of those guards and the recursion. One that says `must only panic explicitly` can.
