@@ -82,7 +82,7 @@ Three things are traded for that speed:
 
 Items that are added before the first request cost just what they would in a new sort. Later ones are slower, since the tournament uses no vector instructions or buckets. A first page from two million such records took 50 ms, and reading all of them took over 3 s. From the next page on, each latecomer needs about 18 bytes, and the other requests' memory comes on top of the pages'.
 
-A program that never adds builds as fast as it did before adding was possible, and reads as fast, apart from about 5 ns to start a sort.
+A program that never adds pays little for this: up to a tenth more time to add the package and build it, and about 5 ns for each sort.
 
 ## What's proved
 The proofs are about the code that callers run, for lists of every length.
