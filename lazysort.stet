@@ -328,15 +328,6 @@ fn LazySort.count_ties<T, E>(edit self, end: End, before: fn(T, T) -> Bool fails
 
   if @tie_counts[Int(end)] is some(known) {
     prove if end is :least { @tie_counts[0] == known } else { @tie_counts[1] == known }
-    prove if @is_sorting_by(before) and end is :least {
-      is_tie_count(@items, :least, known, before)
-    }
-
-    prove if @is_sorting_by(before) and end is :greatest {
-      is_tie_count(@items, :greatest, known, before)
-    }
-
-    prove if @is_sorting_by(before) { is_tie_count(@items, end, known, before) }
     return known
   }
 
@@ -377,8 +368,6 @@ fn LazySort.count_ties<T, E>(edit self, end: End, before: fn(T, T) -> Bool fails
     if not group.fills_run { break }
   }
 
-  prove count > 0
-  prove if (old self).is_sorting_by(before) { is_tie_count(@items, end, count, before) }
   if count == size { @tie_counts = [count, count] } else { @tie_counts[Int(end)] = count }
   count
 }
@@ -505,8 +494,6 @@ pub proof fn grown_is_sorting_by<T>(was: LazySort<T>, now: LazySort<T>, before: 
   }
 
   if was.is_sorting_by(before) and is_valid_order(now.items, before) and not identical(now, was) {
-    orders.unsorted_agrees(now.items, now.order, before)
-    prove identical(was.items[..was.items.size], was.items)
     if now.queue is some(queue) { queues.still_agrees(was.items, now.items, queue, before) }
   }
 }

@@ -142,15 +142,11 @@ pub fn sort_after(items: [Int], steps: [Step], before: fn(Int, Int) -> Bool) -> 
   claim if is_strict_weak_order(result.items, before) { result.is_sorting_by(before) }
 
   var sort = LazySort(items.list())
-  proof lazysort.unsorted_is_sorting_by(sort, before)
-  for at, step in steps {
-    invariant sort.items == items + steps[..at].flat_map(each => each.added())
+  for step in steps {
+    // An order that's valid for all of the items was valid for those that had arrived at each step.
     invariant if is_valid_order(sort.items, before) { sort.is_sorting_by(before) }
 
-    spec had = sort.items
     _ = carry_out(edit sort, step, before)
-    proof ranks.part_is_valid(sort.items, had.size, before)
-    prove sort.items[..had.size] == had
   }
 
   sort

@@ -7,7 +7,7 @@ part proofs/queue
 
 import ./order as orders { Order }
 import ./partition { precedes }
-import ./proofs/ranks { is_ahead, is_first_left, is_valid_order, rank_of }
+import ./proofs/ranks { is_ahead, is_first_left, is_valid_order }
 import ./tournament { Tournament }
 
 pub type Queue {
@@ -60,14 +60,12 @@ pub fn Queue.next_positions<T, E>(
 
     spec was = self
     @late.enter(position)
-    proof one_has_entered(was, self, items.size)
     proof tournament.still_agrees(items, items, was.late, @late, before)
   }
 
   var page = List<Int>()
   page.reserve(count)
   for drawn in 0..count {
-    invariant @is_well_formed(items.size) and @late.end() == items.size
     invariant page.size == drawn and @gone == old @gone + page
     invariant if is_valid_order(items, before) and (old self).agrees(items, before) {
       @agrees(items, before)
@@ -106,10 +104,7 @@ fn Queue.draw<T, E>(edit self, items: [T], before: fn(T, T) -> Bool fails E) -> 
   in_line = @first_in_line(items, before)
   latecomer = @late.winner(items, before)
   spec was = self
-  proof if in_line is some(a) and latecomer is some(b) {
-    ranks.ranks_compare(items, a, b, before)
-    ranks.ranks_compare(items, b, a, before)
-  }
+  proof if in_line is some(a) and latecomer is some(b) { ranks.ranks_compare(items, a, b, before) }
 
   if in_line is some(position)
       and (latecomer is not some(rival) or precedes(items, position, rival, before)) {
@@ -126,7 +121,6 @@ fn Queue.draw<T, E>(edit self, items: [T], before: fn(T, T) -> Bool fails E) -> 
   position = latecomer else never
   @late.leave(position)
   @gone = proof_only(@gone + [position])
-  proof one_has_left(was, self, position, items.size)
   proof tournament.still_agrees(items, items, was.late, @late, before)
   proof if is_valid_order(items, before) and (old self).agrees(items, before) {
     first_of_both(items, was, in_line else position, position, position, before)
@@ -152,7 +146,6 @@ fn Queue.first_in_line<T, E>(edit self, items: [T], before: fn(T, T) -> Bool fai
 
   if @held.last() is some(position) { return position }
   if @early_drawn == @late.start { return none }
-  proof ranks.part_is_valid(items, @late.start, before)
   @early.settle(items[..@late.start], @early_drawn, @early_drawn + 1, before)
   proof orders.found_once(@early, @early_drawn, @early_drawn, @late.start)
   @early.position(@early_drawn)
@@ -169,10 +162,8 @@ fn Queue.hold(edit self, page: [Int], item_count: ProofOnly<Int>) {
   for at, position in reverse page {
     invariant @is_well_formed(item_count) and @gone == (old @gone)[..kept + at]
 
-    spec was = self
     @held.push(position)
     @gone = proof_only(@gone[..kept + at])
-    proof one_is_held(was, self, item_count)
   }
 }
 

@@ -171,10 +171,7 @@ fn Tournament.play<T, E>(
   right = @result_of(items, round - 1, 2 * at + 1, before)
   proof winner_has_entered(self, round - 1, 2 * at)
   proof winner_has_entered(self, round - 1, 2 * at + 1)
-  proof if left is :winner(a) and right is :winner(b) {
-    ranks.ranks_compare(items, a, b, before)
-    ranks.ranks_compare(items, b, a, before)
-  }
+  proof if left is :winner(a) and right is :winner(b) { ranks.ranks_compare(items, a, b, before) }
 
   spec was = self
   @rounds[round][at] = match (left, right) {

@@ -19,29 +19,6 @@ spec fn Queue.front(self) -> Int? {
   if @early_drawn < @late.start { @early.found(@early_drawn) } else { none }
 }
 
-proof fn one_has_entered(was: Queue, now: Queue, item_count: Int) {
-  require was.is_well_formed(item_count), identical(now, Queue { ..was, late: now.late })
-  require now.late.is_well_formed(), now.late.start == was.late.start
-  require now.late.end() == was.late.end() + 1 <= item_count, now.late.size() == was.late.size() + 1
-  require every other: Int {
-    now.late.has(other) == (was.late.has(other) or other == was.late.end())
-  }
-
-  claim now.is_well_formed(item_count)
-}
-
-proof fn one_has_left(was: Queue, now: Queue, position: Int, item_count: Int) {
-  require was.is_well_formed(item_count), was.late.has(position), now.gone == was.gone + [position]
-  require identical(now.early, was.early), now.early_drawn == was.early_drawn, now.held == was.held
-  require now.late.is_well_formed(), now.late.start == was.late.start
-  require now.late.end() == was.late.end(), now.late.size() == was.late.size() - 1
-  require every other: Int {
-    now.late.has(other) == (was.late.has(other) and other != position)
-  }
-
-  claim now.is_well_formed(item_count)
-}
-
 proof fn line_has_moved(was: Queue, now: Queue, item_count: Int) {
   require was.is_well_formed(item_count),
     identical(now.early, was.early),
@@ -59,16 +36,6 @@ proof fn line_has_moved(was: Queue, now: Queue, item_count: Int) {
   }
 }
 
-proof fn one_is_held(was: Queue, now: Queue, item_count: Int) {
-  require was.is_well_formed(item_count),
-    identical(now.early, was.early),
-    identical(now.late, was.late)
-  require now.early_drawn == was.early_drawn, was.gone.size > 0
-  require now.gone == was.gone[..was.gone.size - 1]
-  require now.held == was.held + [was.gone[was.gone.size - 1]]
-  claim now.is_well_formed(item_count)
-}
-
 // The front of the line is ahead of the rest of it.
 proof fn front_is_first<T: Exact>(items: [T], all: Queue, other: Int, before: fn(T, T) -> Bool) {
   require is_valid_order(items, before), all.is_well_formed(items.size), all.agrees(items, before)
@@ -80,11 +47,9 @@ proof fn front_is_first<T: Exact>(items: [T], all: Queue, other: Int, before: fn
 
   if all.held.is_empty() {
     early = items[..all.late.start]
-    ranks.part_is_valid(items, all.late.start, before)
     orders.found_is_right(early, all.early, before)
     ranks.rank_in_range(early, other, before)
     ranks.rank_has_one_position(early, other, before)
-    prove rank_of(early, other, before) >= all.early_drawn
     if all.front() is some(position) {
       ranks.position_has_rank(early, all.early_drawn, before)
       ranks.ranks_compare(early, position, other, before)
@@ -114,11 +79,8 @@ proof fn first_of_both<T: Exact>(
   claim every other in 0..items.size {
     other == first or all.gone.has(other) or is_ahead(items, first, other, before)
   } by {
-    if all.late.has(other) {
-      ranks.ahead_chains(items, first, winner, other, before)
-    } else if not all.gone.has(other) {
+    if not all.late.has(other) and not all.gone.has(other) {
       front_is_first(items, all, other, before)
-      ranks.ahead_chains(items, first, front, other, before)
     }
   }
 }
@@ -127,8 +89,6 @@ proof fn first_of_both<T: Exact>(
 pub proof fn still_agrees<T: Exact>(had: [T], items: [T], all: Queue, before: fn(T, T) -> Bool) {
   require had.is_prefix_of(items), all.agrees(had, before)
   claim all.agrees(items, before)
-
-  prove identical(items[..all.late.start], had[..all.late.start])
 
   tournament.still_agrees(had, items, all.late, all.late, before)
 }

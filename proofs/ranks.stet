@@ -46,13 +46,6 @@ pub proof fn ranks_compare<T: Exact>(items: [T], a: Int, b: Int, before: fn(T, T
   }
 }
 
-pub proof fn ahead_chains<T: Exact>(items: [T], a: Int, b: Int, c: Int, before: fn(T, T) -> Bool) {
-  require is_valid_order(items, before)
-  claim if is_ahead(items, a, b, before) and is_ahead(items, b, c, before) {
-    is_ahead(items, a, c, before)
-  }
-}
-
 pub proof fn rank_in_range<T: Exact>(items: [T], position: Int, before: fn(T, T) -> Bool) {
   require is_valid_order(items, before), 0 <= position < items.size
   claim 0 <= rank_of(items, position, before) < items.size
@@ -242,12 +235,6 @@ pub proof fn all_compare<T: Exact>(items: [T], pivot: Int, before: fn(T, T) -> B
   }
 }
 
-// A valid order is valid for fewer items too.
-pub proof fn part_is_valid<T: Exact>(items: [T], count: Int, before: fn(T, T) -> Bool) {
-  require 0 <= count <= items.size
-  claim if is_valid_order(items, before) { is_valid_order(items[..count], before) }
-}
-
 // Whether the position that was taken at this turn is the first, in a stable sort, of those that
 // were left.
 pub spec fn is_first_left<T: Exact>(
@@ -271,10 +258,6 @@ pub proof fn turns_stay_first<T: Exact>(
   require was.is_prefix_of(now)
   claim every turn in 0..was.size {
     is_first_left(items, now, turn, before) == is_first_left(items, was, turn, before)
-  } by {
-    prove now[..turn] == was[..turn] and now[turn] == was[turn]
-    unfold is_first_left(items, now, turn, before)
-    unfold is_first_left(items, was, turn, before)
   }
 }
 
@@ -292,10 +275,6 @@ pub proof fn turns_are_in_order<T: Exact>(
   require taken.all_distinct(position => position)
   require every position in taken { 0 <= position < items.size }
   claim not before(items[taken[j]], items[taken[i]])
-
-  unfold is_first_left(items, taken, i, before)
-  prove is_ahead(items, taken[i], taken[j], before)
-  ranks_compare(items, taken[i], taken[j], before)
 }
 
 // Taking the ranks in turn always takes the first that's left.
@@ -309,14 +288,8 @@ pub proof fn ranks_are_first_left<T: Exact>(items: [T], taken: [Int], before: fn
         or taken[..turn].has(other)
         or is_ahead(items, taken[turn], other, before)
     } by {
-      rank_in_range(items, other, before)
       rank_has_one_position(items, other, before)
       ranks_compare(items, taken[turn], other, before)
-      if rank_of(items, other, before) < turn {
-        prove taken[..turn][rank_of(items, other, before)] == other
-      }
     }
-
-    unfold is_first_left(items, taken, turn, before)
   }
 }

@@ -84,7 +84,6 @@ proof fn winner_has_entered(all: Tournament, round: Int, at: Int) {
   decreases round
 
   if round > 0 and all.slot_at(round, at) is :winner(_) {
-    prove all.is_fair(round, at)
     winner_has_entered(all, round - 1, 2 * at)
     winner_has_entered(all, round - 1, 2 * at + 1)
   }
@@ -102,10 +101,7 @@ proof fn someone_wins(all: Tournament, round: Int, at: Int) {
 
   decreases all.rounds.size - round
 
-  if round < all.rounds.size - 1 {
-    someone_wins(all, round + 1, at / 2)
-    prove all.is_fair(round + 1, at / 2)
-  }
+  if round < all.rounds.size - 1 { someone_wins(all, round + 1, at / 2) }
 }
 
 proof fn winner_beats_all<T: Exact>(
@@ -128,12 +124,6 @@ proof fn winner_beats_all<T: Exact>(
   if round < all.rounds.size - 1 {
     someone_wins(all, round + 1, at / 2)
     winner_beats_all(items, all, round + 1, at / 2, before)
-    prove all.is_fair(round + 1, at / 2) and all.is_right(items, round + 1, at / 2, before)
-    if last is :winner(a)
-        and all.slot_at(round + 1, at / 2) is :winner(b)
-        and all.slot_at(round, at) is :winner(c) {
-      ranks.ahead_chains(items, a, b, c, before)
-    }
   }
 }
 
@@ -147,12 +137,4 @@ pub proof fn still_agrees<T: Exact>(
 ) {
   require now.follows(was), had.is_prefix_of(items)
   claim if was.agrees(had, before) { now.agrees(items, before) }
-
-  if was.agrees(had, before) {
-    prove every round in 1..now.rounds.size {
-      every at in 0..now.rounds[round].size { now.is_right(items, round, at, before) }
-    } by {
-      if now.slot_at(round, at) is :winner(_) { prove was.is_right(had, round, at, before) }
-    }
-  }
 }
