@@ -7,12 +7,16 @@ None.
 1. Each item that I take is the first, in a stable sort, of those that have arrived and haven't been taken. So if I add nothing, the first k items that I get are exactly the first k of a stable full sort.
 2. Taking some and then more gives me the same as taking them all at once, by copy or by position, whatever else I ask in between, unless I add items there.
 3. The median is the middle of a stable sort of all the items, taken or not and added ones too, and the least and the greatest are all of the items that tie for its ends.
-4. However I mix adding, taking and asking, I never lose an item or get one twice, even if my comparison fails or isn't a valid order.
+4. However I mix adding, looking, taking and asking, I never lose an item or get one twice, even if my comparison fails or isn't a valid order.
 5. Taking k of n items costs me linear time plus k log k, however additions and pages alternate, and a median linear time, even on input that was made to be slow. Adding makes no comparison, and on average costs time in proportion to what's added.
-6. I don't pay again for sorting that an earlier request has done, except that after an addition the requests that take nothing start afresh, apart from my pages.
+6. I don't pay again for sorting that an earlier request has done, except that after an addition the requests about all of the items start afresh, apart from my pages and looks.
 7. Adding items doesn't make my next page pay again for the items that were already there, and nor does any request in between.
+8. A look gives me exactly what taking that many would give at that moment.
+9. Looking never takes an item, even if my comparison fails or isn't a valid order.
+10. A look costs me what taking those items would. Looking at them again, or taking them, whole or in parts, makes no comparison, whatever else I ask in between, unless I add items there.
 
 ## Other rules
+- A look reserves nothing, so a smaller item that I add afterward comes ahead of those that I looked at.
 - My comparison may be given the same item on both sides, as any valid order allows.
 - Items that can't be copied stay in the sort until I end it, even once I've taken their positions.
 - Items that `must finish` are refused by the compiler, though I can sort their indexes.
