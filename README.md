@@ -78,7 +78,7 @@ Three things are traded for that speed:
 - **Taking k of n items in all** still takes O(n + k log k) time, however additions and pages alternate, and on hostile input too.
 - **The next page doesn't pay again** for the items that were there. They keep their splits, and the latecomers play a knockout tournament beside them. The tested limit is the table's first row for each early item, 2 comparisons for each latecomer, and about 2k log₂ k in all. After a page from a million items, 200 rounds of adding 10 and taking 20 make 60,000 comparisons.
 - **The other requests** cost what they would on a new sort of all the items, and remember their work until the next addition. So a median after every addition takes linear time each time. That work is kept apart from the pages', which it neither helps nor undoes.
-- **A page that failed** keeps what it had sorted. Trying again takes one more comparison for each item that it had found.
+- **A page that failed** keeps what it had sorted. Trying again compares none of the items that it had found, or each about once if you've added more since.
 
 Items that are added before the first request cost just what they would in a new sort. Later ones are slower, since the tournament uses no vector instructions or buckets. A first page from two million such records took 50 ms, and reading all of them took over 3 s. From the next page on, each latecomer needs about 18 bytes, and the other requests' memory comes on top of the pages'.
 

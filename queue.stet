@@ -18,6 +18,8 @@ pub type Queue {
   // What was drawn for a page that failed, last first. These are all ahead of the early items that
   // are left, so they join the front of those, and needn't be sorted again.
   held: List<Int>,
+  // How many of those were drawn since the last addition, and so are ahead of the tournament too.
+  ready: Size,
   // The positions of all the items that have been taken, in turn.
   pub readonly gone: ProofOnly<List<Int>>,
 }
@@ -31,7 +33,14 @@ pub fn Queue.new(take early: Order, count: Size, taken: Size) -> Queue {
 
   proof orders.first_found_once(early, taken, count)
   spec gone = early.first_found(taken)
-  Queue { early, early_drawn: taken, late: Tournament(count), held: [], gone: proof_only(gone) }
+  Queue {
+    early,
+    early_drawn: taken,
+    late: Tournament(count),
+    held: [],
+    ready: 0,
+    gone: proof_only(gone),
+  }
 }
 
 // Takes the first `count` of the items that are waiting, and returns their positions. If `before`
@@ -59,6 +68,7 @@ pub fn Queue.next_positions<T, E>(
     invariant if (old self).agrees(items, before) { @agrees(items, before) }
 
     spec was = self
+    @ready = 0
     @late.enter(position)
     proof tournament.still_agrees(items, items, was.late, @late, before)
   }
@@ -102,13 +112,14 @@ fn Queue.draw<T, E>(edit self, items: [T], before: fn(T, T) -> Bool fails E) -> 
   claim terminates
 
   in_line = @first_in_line(items, before)
-  latecomer = @late.winner(items, before)
+  latecomer = if @ready > 0 { none } else { @late.winner(items, before) }
   spec was = self
   proof if in_line is some(a) and latecomer is some(b) { ranks.ranks_compare(items, a, b, before) }
 
   if in_line is some(position)
       and (latecomer is not some(rival) or precedes(items, position, rival, before)) {
     if @held.pop() is none { @early_drawn += 1 }
+    if @ready > 0 { @ready -= 1 }
     @gone = proof_only(@gone + [position])
     proof line_has_moved(was, self, items.size)
     proof if is_valid_order(items, before) and (old self).agrees(items, before) {
@@ -163,6 +174,7 @@ fn Queue.hold(edit self, page: [Int], item_count: ProofOnly<Int>) {
     invariant @is_well_formed(item_count) and @gone == (old @gone)[..kept + at]
 
     @held.push(position)
+    @ready += 1
     @gone = proof_only(@gone[..kept + at])
   }
 }
@@ -176,6 +188,7 @@ pub spec fn Queue.is_well_formed(self, item_count: Int) -> Bool {
   @early.is_well_formed(@late.start)
     and @late.is_well_formed()
     and @early_drawn <= @late.start
+    and @ready <= @held.size
     and @late.end() <= item_count
     and @gone.size + @held.size + @late.size() == @early_drawn + @late.end() - @late.start
     and @gone.all_distinct(position => position)

@@ -226,3 +226,16 @@ test "what a page had found when it failed isn't sorted again, even after an add
   _ = sort.next_items(2000, (a, b) => counted(edit comparisons, a, b))
   expect comparisons <= 2000 + 200
 }
+
+test "what a page had found when it failed is taken with no comparison, if nothing is added" {
+  cards = each(Shape.all).cards(9000)
+  var sort = sort_with_latecomers(cards), trial = copy sort, left = 0
+  page = trial.next_items(100, (a, b) => counted(edit left, a, b))
+  expect sort.next_items(9000, (a, b) => {
+    if left == 0 { fail GaveUp {} }
+    left -= 1
+    is_lower(a, b)
+  }) fails GaveUp {}
+
+  expect sort.next_items(100, (_, _) => fail GaveUp {}) == page
+}
