@@ -158,6 +158,44 @@ pub fn LazySort.next_positions<T, E>(
   found
 }
 
+// A look gives what taking would, at the same cost, but takes nothing. Until something is added,
+// looking at those items again or taking them makes no comparison.
+
+// Returns the item that `next` would hand out.
+pub fn LazySort.peek<T: Copy, E>(edit self, before: fn(T, T) -> Bool fails E) -> T? fails E {
+  if @taken == @items.size { return none }
+  if @queue is not none { return @items[@peek_queued(1, before)[0]] }
+  @items[@position_at(@taken, before)]
+}
+
+// Returns the items that `next_items` would hand out.
+pub fn LazySort.peek_items<T: Copy, E>(
+  edit self,
+  count: Int,
+  before: fn(T, T) -> Bool fails E,
+) -> List<T> fails E {
+  require count >= 0
+
+  if @queue is not none {
+    return @peek_queued(count, before).map(position => @items[position])
+  }
+
+  @items_between(@taken, @taken + min(count, @remaining()), before)
+}
+
+// Returns the positions that `next_positions` would. It copies no item, so it also suits those that
+// are large or can't be copied.
+pub fn LazySort.peek_positions<T, E>(
+  edit self,
+  count: Int,
+  before: fn(T, T) -> Bool fails E,
+) -> List<Int> fails E {
+  require count >= 0
+
+  if @queue is not none { return @peek_queued(count, before) }
+  @positions(@taken, count, before)
+}
+
 // The requests below are about all of the items, taken or not, and take none of them.
 
 // Returns the item that a stable sort would put at this index, or none if there's no such index.
@@ -310,6 +348,15 @@ fn LazySort.take_queued<T, E>(edit self, count: Int, before: fn(T, T) -> Bool fa
   found = queue.next_positions(@items, size, before)
   @taken += size
   found
+}
+
+fn LazySort.peek_queued<T, E>(edit self, count: Int, before: fn(T, T) -> Bool fails E) -> List<Int>
+    fails E {
+  proved require count >= 0, @has_latecomers()
+
+  size = min(count, @remaining())
+  edit queue = @queue else never
+  queue.peek_positions(@items, size, before)
 }
 
 // Goes in from an end until an item doesn't tie, a whole run at a time where that's possible.

@@ -15,8 +15,8 @@ pub type Queue {
   early: Order,
   early_drawn: Size,
   late: Tournament,
-  // What was drawn for a page that failed, last first. These are all ahead of the early items that
-  // are left, so they join the front of those, and needn't be sorted again.
+  // What was drawn for a look or for a page that failed, last first. These are all ahead of the
+  // early items that are left, so they join the front of those, and needn't be sorted again.
   held: List<Int>,
   // How many of those were drawn since the last addition, and so are ahead of the tournament too.
   ready: Size,
@@ -95,6 +95,20 @@ pub fn Queue.next_positions<T, E>(
   page
 }
 
+// Returns what `next_positions` would, and leaves those items ready to be taken.
+pub fn Queue.peek_positions<T, E>(
+  edit self,
+  items: [T],
+  count: Size,
+  before: fn(T, T) -> Bool fails E,
+) -> List<Int> fails E {
+  proved require @is_well_formed(items.size), @gone.size + count <= items.size
+
+  page = @next_positions(items, count, before)
+  @hold(page, proof_only(items.size))
+  page
+}
+
 // Removes the first item that's waiting, and returns its position. There has to be one.
 fn Queue.draw<T, E>(edit self, items: [T], before: fn(T, T) -> Bool fails E) -> Int fails E {
   proved require @is_well_formed(items.size), @gone.size < @late.end() == items.size
@@ -162,7 +176,7 @@ fn Queue.first_in_line<T, E>(edit self, items: [T], before: fn(T, T) -> Bool fai
   @early.position(@early_drawn)
 }
 
-// Takes back the page that was being drawn.
+// Takes back the page that was drawn last, or as much of it as was.
 fn Queue.hold(edit self, page: [Int], item_count: ProofOnly<Int>) {
   spec kept = (old @gone).size - page.size
 
