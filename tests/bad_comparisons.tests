@@ -145,3 +145,46 @@ test "a sort that grows hands out each item once, even if the comparison is rand
   found.append(sort.next_positions(Int.max_value(), (_, _) => rng.below(100) < eagerness))
   expect found.sorted() == sort.items
 }
+
+// The same seed gives the same answers, and fails at the same point.
+fn page_by_chance(edit sort: LazySort<Int>, count: Int, seed: Size, is_look: Bool) -> List<Int>? {
+  var rng = random.new(seed)
+  eagerness = rng.below(101)
+  if is_look {
+    sort.peek_positions(count, (_, _) => answer(edit rng, eagerness)) catch _ { return none }
+  } else {
+    sort.next_positions(count, (_, _) => answer(edit rng, eagerness)) catch _ { return none }
+  }
+}
+
+fn answer(edit rng: random.Rng, eagerness: Int) -> Bool {
+  if rng.below(1000) == 0 { fail GaveUp {} }
+  rng.below(100) < eagerness
+}
+
+test "a look takes nothing and gives what taking would, even if the comparison is random and fails" {
+  set_time_limit(120s)
+  var sort = LazySort(List.filled_by(each(0, 10, 200, 1000), position => position))
+  var found = List<Int>()
+  is_growing = each(true, false)
+  for round in 0..100 {
+    size = sort.items.size
+    if is_growing and round % 3 == 2 { sort.add_items(List.filled_by(round % 50, at => size + at)) }
+
+    var taker = copy sort
+    count = round * 7 % 30
+    seen = page_by_chance(edit sort, count, round, is_look: true)
+    expect seen == page_by_chance(edit taker, count, round, is_look: false)
+    expect sort.taken == found.size
+
+    // Only a part is taken, so that the next look or addition meets the rest.
+    if seen is some(page) {
+      part = page[..page.size / 2]
+      expect sort.next_items(part.size, (_, _) => fail GaveUp {}) == part
+      found.extend(part)
+    }
+  }
+
+  found.append(sort.next_items(Int.max_value(), (a, b) => a < b))
+  expect found.sorted() == sort.items
+}

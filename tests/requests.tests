@@ -34,6 +34,9 @@ type Request =
   | next
   | next_items(u8)
   | next_positions(u8)
+  | peek
+  | peek_items(u8)
+  | peek_positions(u8)
   | nth(u8)
   | smallest(u8)
   | positions(u8, u8)
@@ -72,6 +75,18 @@ fn check<E>(
       found = sort.next_positions(scale * count, before)
       expect found == sorted[taken..].first_items(scale * count).map(card => card.id)
       taken += found.size
+    }
+    :peek => {
+      found = sort.peek(before)
+      expect found == sorted.get(taken)
+    }
+    :peek_items(count) => {
+      found = sort.peek_items(scale * count, before)
+      expect found == sorted[taken..].first_items(scale * count)
+    }
+    :peek_positions(count) => {
+      found = sort.peek_positions(scale * count, before)
+      expect found == sorted[taken..].first_items(scale * count).map(card => card.id)
     }
     :nth(rank) => {
       found = sort.nth(scale * rank, before)
@@ -274,8 +289,12 @@ fn Model.arrive(edit self, values: [Int]) -> List<Card> {
   cards
 }
 
+fn Model.next_page(self, count: Int) -> List<Card> {
+  copy fully_sorted(@waiting).first_items(count)
+}
+
 fn Model.take_page(edit self, count: Int) -> List<Card> {
-  page = copy fully_sorted(@waiting).first_items(count)
+  page = @next_page(count)
   ids = Set.of(page.map(card => card.id))
   @waiting.retain(card => not ids.has(card.id))
   page
@@ -299,6 +318,18 @@ fn Model.check<E>(
     :next_positions(count) => {
       found = sort.next_positions(count, before)
       expect found == @take_page(count).map(card => card.id)
+    }
+    :peek => {
+      found = sort.peek(before)
+      expect found == @next_page(1).first()
+    }
+    :peek_items(count) => {
+      found = sort.peek_items(count, before)
+      expect found == @next_page(count)
+    }
+    :peek_positions(count) => {
+      found = sort.peek_positions(count, before)
+      expect found == @next_page(count).map(card => card.id)
     }
     else => {
       var taken: Int = sort.taken
@@ -367,4 +398,40 @@ test "pages that fail at any two points, with an addition between them, spoil no
 
   model.check(edit sort, :next_items(2), is_lower)
   expect sort.next_items(Int.max_value(), is_lower) == fully_sorted(model.waiting)
+}
+
+// The look comes on top of whatever the earlier requests left. Those that follow it may fail.
+test "what was looked at is looked at again and taken with no comparison, whatever is asked next" (
+  shape: Shape,
+  size: u8,
+  is_long: Bool,
+  added: u8?,
+  count: u8,
+  earlier: List<Request>,
+  later: List<(Request, u8)>,
+) {
+  set_time_limit(120s)
+  cards = shape.cards(if is_long { 257 + Int(size) } else { size })
+  var sort = LazySort(cards), model = Model { arrived: cards, waiting: cards }
+  for request in earlier.first_items(2) { model.check(edit sort, request, is_lower) }
+  sort.add_items(model.arrive(shape.cards(added else 0, 1).map(card => card.value)))
+  model.check(edit sort, :peek_items(count), is_lower)
+  seen_up_to = sort.taken + count
+
+  for (request, allowance) in later.first_items(8) {
+    var left = Int(allowance)
+    model.check(edit sort, request, (a, b) => {
+      if left == 0 { fail GaveUp {} }
+      left -= 1
+      is_lower(a, b)
+    }) catch _ {}
+
+    if sort.taken >= seen_up_to { break }
+    rest = u8(seen_up_to - sort.taken)
+    for again in [Request.peek, :peek_positions(rest), :peek_items(rest / 2), :next] {
+      model.check(edit sort, again, (_, _) => fail GaveUp {})
+    }
+  }
+
+  model.check(edit sort, :next_items(u8(max(0, seen_up_to - sort.taken))), (_, _) => fail GaveUp {})
 }
