@@ -21,18 +21,23 @@ fn Judge.is_ahead(self, a: Int, b: Int) -> Bool {
   (@values[a], a) < (@values[b], b)
 }
 
-// So many items arrive, and then so many are taken.
-data Round { arriving: Size, page_size: Size }
+// So many items arrive, then so many are taken, and then so many more are looked at.
+data Round { arriving: Size, page_size: Size, look_size: Size = 0 }
 
 data WrongPage { round: Int }
 data TooCostly { what: Text, cost: Int, bound: Int }
 
-// Returns each round's page.
+// Returns each round's page, followed by what was looked at.
 fn read(edit sort: LazySort<Int>, edit judge: Judge, rounds: [Round]) -> List<List<Int>> {
   var pages = List<List<Int>>()
   for round in rounds {
     for _ in 0..round.arriving { sort.add(sort.items.size) }
-    pages.push(sort.next_items(round.page_size, (a, b) => judge.before(a, b)))
+    page = sort.next_items(round.page_size, (a, b) => judge.before(a, b))
+    if round.look_size == 0 {
+      pages.push(page)
+    } else {
+      pages.push(page + sort.peek_items(round.look_size, (a, b) => judge.before(a, b)))
+    }
   }
 
   pages
@@ -46,9 +51,16 @@ fn check_pages(judge: Judge, rounds: [Round], pages: [List<Int>]) {
     }
 
     arrived += round.arriving
-    if pages[at].size != min(round.page_size, waiting.size) { fail WrongPage { round: at } }
+    if pages[at].size != min(round.page_size + round.look_size, waiting.size) {
+      fail WrongPage { round: at }
+    }
+
     for position in pages[at] {
       if waiting.pop((a, b) => judge.is_ahead(a, b)) != position { fail WrongPage { round: at } }
+    }
+
+    for position in pages[at][min(round.page_size, pages[at].size)..] {
+      waiting.push(position, (a, b) => judge.is_ahead(a, b))
     }
   }
 }
@@ -101,17 +113,18 @@ fn Judge.new(input: Input, size: Size) -> Judge {
   }
 }
 
-// Reads a few of the early items, and then a page after each batch of the late ones.
-fn check_bound(input: Input, early: Size, late: Size, batch: Size, page_size: Size) {
-  rounds = [Round { arriving: early, page_size: 3 }]
-    + List.filled(late / batch, Round { arriving: batch, page_size })
+// Reads a few of the early items, and then the late ones in rounds. An item that's looked at counts
+// as one that's taken.
+fn check_bound(input: Input, early: Size, late: Size, round: Round) {
+  rounds = [Round { arriving: early, page_size: 3 }] + List.filled(late / round.arriving, round)
   var judge = Judge(input, early + late), sort = LazySort<Int>.new([])
   pages = read(edit sort, edit judge, rounds)
   check_pages(judge, rounds, pages)
 
   for_each_early = if judge.adversary is none { 12 } else { 16 }
-  bound = for_each_early * early + 2 * late + 2 * sort.taken * (1 + sort.taken.bit_width())
-  check_cost("{input} {early} {late} {batch} {page_size}", judge.comparisons, bound)
+  given = pages.sum(page => page.size)
+  bound = for_each_early * early + 2 * late + 2 * given * (1 + given.bit_width())
+  check_cost("{input} {early} {late} {round}", judge.comparisons, bound)
 }
 
 data Usage {}
@@ -125,8 +138,14 @@ fn main() {
     for input in Input.all {
       for early in [0, size / 2] {
         late = size - early
-        for batch in [1, 2, late.isqrt(), late] {
-          for page_size in [1, 20, late] { check_bound(input, early, late, batch, page_size) }
+        for arriving in [1, 2, late.isqrt(), late] {
+          for page_size in [1, 20, late] {
+            check_bound(input, early, late, Round { arriving, page_size })
+          }
+
+          // A job list looks without taking, and a search page looks one page ahead.
+          check_bound(input, early, late, Round { arriving, page_size: 0, look_size: 1 })
+          check_bound(input, early, late, Round { arriving, page_size: 20, look_size: 20 })
         }
       }
     }

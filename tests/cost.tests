@@ -239,3 +239,51 @@ test "what a page had found when it failed is taken with no comparison, if nothi
 
   expect sort.next_items(100, (_, _) => fail GaveUp {}) == page
 }
+
+// A reader is 20 items in, and the last 8,000 of the cards may have arrived since.
+fn partly_read(cards: [Card], has_grown: Bool) -> LazySort<Card> {
+  if has_grown { return sort_with_latecomers(cards) }
+  var sort = LazySort(cards.list())
+  _ = sort.next_items(20, is_lower)
+  sort
+}
+
+test "each kind of look makes as many comparisons as that way of taking" {
+  set_time_limit(120s)
+  var looker = partly_read(each(Shape.all).cards(10_000), each(true, false)), taker = copy looker
+  var in_look = 0, in_take = 0
+  match each(1, 100, 1500) {
+    1 => expect looker.peek((a, b) => counted(edit in_look, a, b))
+      == taker.next((a, b) => counted(edit in_take, a, b))
+    100 => expect looker.peek_items(100, (a, b) => counted(edit in_look, a, b))
+      == taker.next_items(100, (a, b) => counted(edit in_take, a, b))
+    else => expect looker.peek_positions(1500, (a, b) => counted(edit in_look, a, b))
+      == taker.next_positions(1500, (a, b) => counted(edit in_take, a, b))
+  }
+
+  expect in_look == in_take
+}
+
+test "a reader who always looks a page ahead pays what one who only takes does" {
+  set_time_limit(120s)
+  var looker = partly_read(each(Shape.all).cards(10_000), each(true, false)), taker = copy looker
+  var in_looks = 0, in_takes = 0
+  for _ in 0..50 {
+    _ = looker.peek_items(40, (a, b) => counted(edit in_looks, a, b))
+    _ = looker.next_items(20, (_, _) => fail GaveUp {})
+  }
+
+  _ = taker.next_items(51 * 20, (a, b) => counted(edit in_takes, a, b))
+  expect in_looks == in_takes
+}
+
+test "after an addition, what was looked at costs about one comparison for each that's asked for" {
+  set_time_limit(120s)
+  cards = each(Shape.all).cards(10_000)
+  var sort = partly_read(cards, each(true, false)), comparisons = 0
+  _ = sort.peek_items(2000, is_lower)
+  sort.add(Card { value: each(-100_000, 100_000), id: cards.size })
+  count = each(20, 2000)
+  _ = sort.next_items(count, (a, b) => counted(edit comparisons, a, b))
+  expect comparisons <= count + 2 * cards.size.bit_width()
+}
