@@ -43,6 +43,9 @@ pub type LazySort<T> {
       and @has_latecomers() == (old self).has_latecomers()
   }
 
+  // Nor does one change which item has a turn, once that's known.
+  claim every method except [add, add_items, prepare_to_add] { @keeps_line_of(old self) }
+
   // What's taken stays taken.
   claim every pub method {
     (old self).taken_positions().is_prefix_of(@taken_positions())
@@ -163,6 +166,11 @@ pub fn LazySort.next_positions<T, E>(
 
 // Returns the item that `next` would hand out.
 pub fn LazySort.peek<T: Copy, E>(edit self, before: fn(T, T) -> Bool fails E) -> T? fails E {
+  claim @taken == old @taken
+  claim if (old self).is_sorting_by(before) { @is_sorting_by(before) }
+  claim if succeeds { (result is not none) == (@taken < @items.size) }
+  claim if succeeds and result is some(item) { @has_lined_up(@taken, [item]) }
+
   if @taken == @items.size { return none }
   if @queue is not none { return @items[@peek_queued(1, before)[0]] }
   @items[@position_at(@taken, before)]
@@ -175,6 +183,11 @@ pub fn LazySort.peek_items<T: Copy, E>(
   before: fn(T, T) -> Bool fails E,
 ) -> List<T> fails E {
   require count >= 0
+  claim @taken == old @taken
+  claim if (old self).is_sorting_by(before) { @is_sorting_by(before) }
+  claim if succeeds {
+    result.size == min(count, @items.size - @taken) and @has_lined_up(@taken, result)
+  }
 
   if @queue is not none {
     return @peek_queued(count, before).map(position => @items[position])
@@ -191,9 +204,18 @@ pub fn LazySort.peek_positions<T, E>(
   before: fn(T, T) -> Bool fails E,
 ) -> List<Int> fails E {
   require count >= 0
+  claim @taken == old @taken
+  claim if (old self).is_sorting_by(before) { @is_sorting_by(before) }
+  claim if succeeds {
+    result.size == min(count, @items.size - @taken) and every at, position in result {
+      0 <= position < @items.size and @due(@taken + at) == position
+    }
+  }
 
   if @queue is not none { return @peek_queued(count, before) }
-  @positions(@taken, count, before)
+  found = @positions(@taken, count, before)
+  proof orders.first_found_once(@order, @taken + found.size, @items.size)
+  found
 }
 
 // The requests below are about all of the items, taken or not, and take none of them.
@@ -353,6 +375,13 @@ fn LazySort.take_queued<T, E>(edit self, count: Int, before: fn(T, T) -> Bool fa
 fn LazySort.peek_queued<T, E>(edit self, count: Int, before: fn(T, T) -> Bool fails E) -> List<Int>
     fails E {
   proved require count >= 0, @has_latecomers()
+  claim @taken == old @taken
+  claim if (old self).is_sorting_by(before) { @is_sorting_by(before) }
+  claim if succeeds {
+    result.size == min(count, @items.size - @taken) and every at, position in result {
+      0 <= position < @items.size and @due(@taken + at) == position
+    }
+  }
 
   size = min(count, @remaining())
   edit queue = @queue else never
@@ -506,6 +535,26 @@ pub spec fn LazySort.has_settled(self, from: Int, found: [T]) -> Bool {
   }
 }
 
+// The position of the item that has this turn, if it's been taken or is known to be coming. Only an
+// addition can change one that's coming.
+pub spec fn LazySort.due(self, turn: Int) -> Int? {
+  if @queue is some(queue) { queue.due(turn, @items.size) } else { @order.found(turn) }
+}
+
+// Whether these are the items that are due from this turn on, right or wrong.
+pub spec fn LazySort.has_lined_up(self, from: Int, found: [T]) -> Bool {
+  every at in 0..found.size {
+    @due(from + at) is some(position)
+      and 0 <= position < @items.size
+      and identical(found[at], @items[position])
+  }
+}
+
+// Whether all that was due is still due at the same turn.
+pub spec fn LazySort.keeps_line_of(self, was: LazySort<T>) -> Bool {
+  every turn in 0..@items.size { was.due(turn) is none or @due(turn) == was.due(turn) }
+}
+
 // Whether each item that was taken from this turn on was the first, in a stable sort, of those that
 // were left.
 pub spec fn LazySort.has_taken_in_order(self, from: Int, before: fn(T, T) -> Bool) -> Bool {
@@ -551,6 +600,7 @@ internal spec fn LazySort.follows(self, was: LazySort<T>) -> Bool {
     and @order.follows(was.order, @items.size)
     and @has_latecomers() == was.has_latecomers()
     and was.taken_positions().is_prefix_of(@taken_positions())
+    and @keeps_line_of(was)
 }
 
 // No item has been taken twice, whatever the comparisons did.

@@ -32,6 +32,9 @@ pub type Request =
   | next
   | next_items(Count)
   | next_positions(Count)
+  | peek
+  | peek_items(Count)
+  | peek_positions(Count)
   | nth(Int)
   | smallest(Count)
   | positions(Count, Count)
@@ -64,6 +67,9 @@ pub fn ask<E>(
     :next_positions(count) => {
       return sort.next_positions(count, before).map(position => sort.items[position])
     }
+    :peek => _ = sort.peek(before)
+    :peek_items(count) => _ = sort.peek_items(count, before)
+    :peek_positions(count) => _ = sort.peek_positions(count, before)
     :nth(rank) => _ = sort.nth(rank, before)
     :smallest(count) => _ = sort.smallest(count, before)
     :positions(from, count) => _ = sort.positions(from, count, before)
@@ -215,4 +221,100 @@ pub fn two_pages(
   }
 
   (first, second)
+}
+
+// The three ways to look at what's next, or to take it.
+pub type Way = item | items(Count) | positions(Count)
+
+spec fn Way.page_size(self, sort: LazySort<Int>) -> Int {
+  match self {
+    :item => min(1, sort.items.size - sort.taken)
+    :items(count) | :positions(count) => min(count, sort.items.size - sort.taken)
+  }
+}
+
+// Whether the page has what's due from this turn on, as items or as positions.
+spec fn Way.is_due(self, sort: LazySort<Int>, from: Int, page: [Int]) -> Bool {
+  every at in 0..page.size {
+    sort.due(from + at) is some(position)
+      and 0 <= position < sort.items.size
+      and page[at] == if self is :positions(_) { position } else { sort.items[position] }
+  }
+}
+
+fn Way.look(self, edit sort: LazySort<Int>, before: fn(Int, Int) -> Bool) -> List<Int> {
+  claim sort.follows(old sort) and sort.taken == old sort.taken
+  claim result.size == @page_size(old sort) and @is_due(sort, sort.taken, result)
+  claim if (old sort).is_sorting_by(before) { sort.is_sorting_by(before) }
+
+  match self {
+    :item => if sort.peek(before) is some(item) { [item] } else { [] }
+    :items(count) => sort.peek_items(count, before)
+    :positions(count) => sort.peek_positions(count, before)
+  }
+}
+
+fn Way.take_page(self, edit sort: LazySort<Int>, before: fn(Int, Int) -> Bool) -> List<Int> {
+  claim sort.follows(old sort) and sort.taken == old sort.taken + result.size
+  claim result.size == @page_size(old sort) and @is_due(sort, old sort.taken, result)
+  claim if (old sort).is_sorting_by(before) { sort.has_taken_in_order(old sort.taken, before) }
+
+  match self {
+    :item => if sort.next(before) is some(item) { [item] } else { [] }
+    :items(count) => sort.next_items(count, before)
+    :positions(count) => sort.next_positions(count, before)
+  }
+}
+
+// A look gives what taking would have given in its place, and leaves that as it was.
+pub fn look_is_take(sort: LazySort<Int>, way: Way, before: fn(Int, Int) -> Bool) -> Bool {
+  claim if sort.is_sorting_by(before) { result }
+
+  var looker = copy sort, taker = copy sort
+  seen = way.look(edit looker, before)
+  afterward = way.take_page(edit looker, before)
+  instead = way.take_page(edit taker, before)
+  proof if sort.is_sorting_by(before) {
+    lazysort.none_is_taken_twice(sort)
+    lazysort.none_is_taken_twice(looker)
+    lazysort.none_is_taken_twice(taker)
+    ranks.turns_are_alike(
+      sort.items,
+      looker.taken_positions(),
+      taker.taken_positions(),
+      sort.taken,
+      before,
+    )
+  }
+
+  seen == instead and afterward == instead
+}
+
+// A reader never gets something other than what was shown, however the page is split up, whatever
+// is asked in between, and even if the comparison isn't a valid order, is swapped or then fails.
+pub fn look_then_ask<E>(
+  edit sort: LazySort<Int>,
+  way: Way,
+  requests: [Request],
+  before: fn(Int, Int) -> Bool,
+  later: fn(Int, Int) -> Bool fails E,
+) -> (List<Int>, List<Int>) {
+  spec from = old sort.taken
+
+  claim result.0.size == way.page_size(old sort) and result.1.size == sort.taken - from
+  claim every at in 0..min(result.0.size, result.1.size) {
+    result.0[at]
+      == if way is :positions(_) { sort.taken_positions()[from + at] } else { result.1[at] }
+  }
+
+  seen = way.look(edit sort, before)
+  var found = List<Int>()
+  for request in requests {
+    invariant sort.items == old sort.items and way.is_due(sort, from, seen)
+    invariant found.size == sort.taken - from and sort.has_settled(from, found)
+
+    found.append(ask(edit sort, request, later) catch _ { [] })
+  }
+
+  (seen, found)
 }

@@ -59,6 +59,23 @@ test "a later page has nothing that belongs on an earlier one" (
   expect first.all(shown => second.all(later => not is_lower_tenth(later, shown)))
 }
 
+test "a look shows what's then taken" (
+  shape: Shape,
+  length: Length,
+  size: u8,
+  steps: List<Step>,
+  way: Way,
+  requests: List<Request>,
+) {
+  set_time_limit(120s)
+  var sort = sort_after(some_items(shape, length, size), steps.first_items(4), is_lower_tenth)
+  expect look_is_take(sort, way, is_lower_tenth)
+
+  (seen, found) = look_then_ask(edit sort, way, requests, is_lower_tenth, is_no_order)
+  shown = if way is :positions(_) { seen.map(position => sort.items[position]) } else { seen }
+  expect shown.first_items(found.size) == found.first_items(shown.size)
+}
+
 // The second page goes past the first piece, which divides the rest among buckets.
 const past_the_first_piece: List<Request> = [
   :next_items(20),

@@ -52,9 +52,10 @@ pub fn Queue.next_positions<T, E>(
   before: fn(T, T) -> Bool fails E,
 ) -> List<Int> fails E {
   proved require @is_well_formed(items.size), @gone.size + count <= items.size
-  claim @is_well_formed(items.size)
+  claim @is_well_formed(items.size) and @keeps_line_of(old self, items.size)
   claim if fails { @gone == old @gone }
   claim if succeeds { result.size == count and @gone == old @gone + result }
+  claim @late.end() == items.size
   claim if is_valid_order(items, before) and (old self).agrees(items, before) {
     @agrees(items, before)
       and every turn in old @gone.size..@gone.size { is_first_left(items, @gone, turn, before) }
@@ -65,6 +66,7 @@ pub fn Queue.next_positions<T, E>(
 
   for position in @late.end()..items.size {
     invariant @is_well_formed(items.size) and @late.end() == position and @gone == old @gone
+    invariant @keeps_line_of(old self, items.size)
     invariant if (old self).agrees(items, before) { @agrees(items, before) }
 
     spec was = self
@@ -77,6 +79,7 @@ pub fn Queue.next_positions<T, E>(
   page.reserve(count)
   for drawn in 0..count {
     invariant page.size == drawn and @gone == old @gone + page
+    invariant @keeps_line_of(old self, items.size)
     invariant if is_valid_order(items, before) and (old self).agrees(items, before) {
       @agrees(items, before)
         and every turn in old @gone.size..@gone.size { is_first_left(items, @gone, turn, before) }
@@ -103,9 +106,27 @@ pub fn Queue.peek_positions<T, E>(
   before: fn(T, T) -> Bool fails E,
 ) -> List<Int> fails E {
   proved require @is_well_formed(items.size), @gone.size + count <= items.size
+  claim @is_well_formed(items.size) and @keeps_line_of(old self, items.size) and @gone == old @gone
+  claim if succeeds {
+    result.size == count and every at, position in result {
+      0 <= position < items.size and @due(@gone.size + at, items.size) == position
+    }
+  }
+
+  claim if is_valid_order(items, before) and (old self).agrees(items, before) {
+    @agrees(items, before)
+  }
+
+  claim never panics except ["deep recursion"]
+  claim terminates
 
   page = @next_positions(items, count, before)
+  spec drawn = self
   @hold(page, proof_only(items.size))
+  proof if is_valid_order(items, before) and (old self).agrees(items, before) {
+    held_page_agrees(items, drawn, self, before)
+  }
+
   page
 }
 
@@ -113,6 +134,7 @@ pub fn Queue.peek_positions<T, E>(
 fn Queue.draw<T, E>(edit self, items: [T], before: fn(T, T) -> Bool fails E) -> Int fails E {
   proved require @is_well_formed(items.size), @gone.size < @late.end() == items.size
   claim @is_well_formed(items.size) and @late.end() == items.size
+  claim @keeps_line_of(old self, items.size)
   claim @gone == if succeeds { old @gone + [result] } else { old @gone }
   claim if is_valid_order(items, before) and (old self).agrees(items, before) {
     @agrees(items, before)
@@ -182,10 +204,12 @@ fn Queue.hold(edit self, page: [Int], item_count: ProofOnly<Int>) {
 
   proved require @is_well_formed(item_count), page.size <= @gone.size
   proved require @gone[@gone.size - page.size..] == page
-  claim @is_well_formed(item_count) and @gone == (old @gone)[..kept]
+  claim @is_well_formed(item_count) and @gone == (old @gone)[..kept] and @has_put_back(old self)
+  claim if @late.end() == item_count { @keeps_line_of(old self, item_count) }
 
   for at, position in reverse page {
     invariant @is_well_formed(item_count) and @gone == (old @gone)[..kept + at]
+    invariant @has_put_back(old self)
 
     @held.push(position)
     @ready += 1
@@ -224,9 +248,32 @@ pub spec fn Queue.agrees<T: Exact>(self, items: [T], before: fn(T, T) -> Bool) -
     and (every j in 0..@held.size {
       every i in 0..j { is_ahead(items, @held[j], @held[i], before) }
     })
+    and (every i in max(0, @held.size - @ready)..@held.size {
+      every other in @late.start..@late.end() {
+        not @late.has(other) or is_ahead(items, @held[i], other, before)
+      }
+    })
     and every position in @held {
       every other in 0..@late.start { @is_out(other) or is_ahead(items, position, other, before) }
     }
+}
+
+// The position that has this turn, if it's gone or ready.
+pub spec fn Queue.due(self, turn: Int, item_count: Int) -> Int? {
+  if 0 <= turn < @gone.size { return @gone[turn] }
+  place = turn - @gone.size
+  if @late.end() == item_count and 0 <= place < min(@ready, @held.size) {
+    @held[@held.size - 1 - place]
+  } else {
+    none
+  }
+}
+
+// Whether each turn that was known still goes to the same position.
+pub spec fn Queue.keeps_line_of(self, was: Queue, item_count: Int) -> Bool {
+  every turn in 0..item_count {
+    was.due(turn, item_count) is none or @due(turn, item_count) == was.due(turn, item_count)
+  }
 }
 
 // Whether it has done nothing since it was given this order of `count` items.

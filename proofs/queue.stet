@@ -19,6 +19,21 @@ spec fn Queue.front(self) -> Int? {
   if @early_drawn < @late.start { @early.found(@early_drawn) } else { none }
 }
 
+// Whether all that has changed is that the last few that were gone are now held, and ready.
+spec fn Queue.has_put_back(self, was: Queue) -> Bool {
+  count = was.gone.size - @gone.size
+  identical(@early, was.early)
+    and identical(@late, was.late)
+    and @early_drawn == was.early_drawn
+    and @gone.is_prefix_of(was.gone)
+    and @ready == was.ready + count
+    and @held.size == was.held.size + count
+    and was.held.is_prefix_of(@held)
+    and every at in was.held.size..@held.size {
+      @held[at] == was.gone[was.gone.size - 1 - (at - was.held.size)]
+    }
+}
+
 proof fn line_has_moved(was: Queue, now: Queue, item_count: Int) {
   require was.is_well_formed(item_count),
     identical(now.early, was.early),
@@ -26,6 +41,7 @@ proof fn line_has_moved(was: Queue, now: Queue, item_count: Int) {
   require was.front() is some(position) and now.gone == was.gone + [position]
   require now.held == was.held[..max(0, was.held.size - 1)]
   require now.early_drawn == was.early_drawn + Int(was.held.is_empty())
+  require now.ready == max(0, was.ready - 1)
   claim now.is_well_formed(item_count)
 
   if was.held.is_empty() {
@@ -82,6 +98,32 @@ proof fn first_of_both<T: Exact>(
     if not all.late.has(other) and not all.gone.has(other) {
       front_is_first(items, all, other, before)
     }
+  }
+}
+
+// Each item of a page was ahead of all that were left, so it's ahead of them when it's put back.
+proof fn held_page_agrees<T: Exact>(items: [T], was: Queue, now: Queue, before: fn(T, T) -> Bool) {
+  require was.is_well_formed(items.size), now.is_well_formed(items.size)
+  require was.agrees(items, before), now.has_put_back(was)
+  require every turn in now.gone.size..was.gone.size {
+    is_first_left(items, was.gone, turn, before)
+  }
+
+  claim now.agrees(items, before)
+
+  // Naming each one's turn saves a long search.
+  prove every at in was.held.size..now.held.size {
+    every other in 0..items.size {
+      was.gone.has(other) or is_ahead(items, now.held[at], other, before)
+    }
+  } by {
+    prove is_first_left(items, was.gone, was.gone.size - 1 - (at - was.held.size), before)
+  }
+
+  prove every j in was.held.size..now.held.size {
+    every i in was.held.size..j { is_ahead(items, now.held[j], now.held[i], before) }
+  } by {
+    prove is_first_left(items, was.gone, was.gone.size - 1 - (j - was.held.size), before)
   }
 }
 

@@ -277,6 +277,33 @@ pub proof fn turns_are_in_order<T: Exact>(
   claim not before(items[taken[j]], items[taken[i]])
 }
 
+// Two readers who start alike, and always take the first that's left, take the same.
+pub proof fn turns_are_alike<T: Exact>(
+  items: [T],
+  a: [Int],
+  b: [Int],
+  from: Int,
+  before: fn(T, T) -> Bool,
+) {
+  require is_valid_order(items, before), 0 <= from <= a.size == b.size, a[..from] == b[..from]
+  require a.all_distinct(position => position), b.all_distinct(position => position)
+  require every turn in from..a.size {
+    0 <= a[turn] < items.size
+      and 0 <= b[turn] < items.size
+      and is_first_left(items, a, turn, before)
+      and is_first_left(items, b, turn, before)
+  }
+
+  claim a == b
+  decreases a.size - from
+
+  if from < a.size {
+    ranks_compare(items, a[from], b[from], before)
+    prove a[from] == b[from]
+    turns_are_alike(items, a, b, from + 1, before)
+  }
+}
+
 // Taking the ranks in turn always takes the first that's left.
 pub proof fn ranks_are_first_left<T: Exact>(items: [T], taken: [Int], before: fn(T, T) -> Bool) {
   require is_valid_order(items, before), taken.size <= items.size
