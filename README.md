@@ -112,6 +112,6 @@ The proofs are checked for items of Int, with any comparison that has no effects
 - **Other types of item.** Generated requests on records are compared with std's sorts. callers/mixed.stet does that for numbers and Texts in an optimized build, and callers/large.stet for two million records.
 
 ## What's checked at run time
-`stet add` says that the package has 114 unproved guards, and that its claims may rule those out. They do, as far as the proofs above reach. Most are indexes, such as that a stored position is an item's. An importer's check doesn't use a generic package's claims, so the guards stay in the build. Only a negative `count` or `from` can make one fail. There's no call of `panic`, and no loop that isn't known to end.
+`stet add` says that the package has 121 unproved guards, and that its claims may rule those out. They do, as far as the proofs above reach. Most are indexes, such as that a stored position is an item's. An importer's check doesn't use a generic package's claims, so the guards stay in the build. Only a negative `count` or `from` can make one fail. There's no call of `panic`, and no loop that isn't known to end.
 
 Adding the package takes about three minutes, and so can your first release, which proves some of its claims again for your types. A program that says `must not panic` can't call it, because of those guards and the recursion. One that says `must only panic explicitly` can.
