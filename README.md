@@ -1,5 +1,5 @@
 # lazysort
-Sorts items of any type only as far as you read them. Use it when you want the first few in order and can't tell in advance how many, or when you want a median or everything that ties for least or greatest. You can add more items while you read. Every answer agrees with a stable full sort.
+Sorts items of any type only as far as you read them. Use it when you want the first few in order and can't tell in advance how many, or when you want a median or everything that ties for least or greatest. You can add more items while you read, and look at what's next without taking it. Every answer agrees with a stable full sort.
 
 Add it to your project with `stet add PATH/TO/lazysort local/lazysort`, and then:
 
@@ -28,6 +28,7 @@ demo/main.stet pages through search results, some of which arrive late, and sums
 | `next(before)` | The smallest item that hasn't been taken, or none |
 | `next_items(count, before)` | The next `count` of those |
 | `next_positions(count, before)` | The same, as indexes into `items` |
+| `peek(before)`, `peek_items(count, before)`, `peek_positions(count, before)` | What `next`, `next_items` and `next_positions` would give now, but they take nothing |
 | `smallest(count, before)` | The first `count` items of the sorted order |
 | `nth(rank, before)` | The item at that index of the sorted order, or none |
 | `median(before)` | The `lower` and `upper` middle items, or none if there are no items |
@@ -36,12 +37,13 @@ demo/main.stet pages through search results, some of which arrive late, and sums
 | `items`, `taken`, `remaining()` | The items in order of arrival, and how many have and haven't been taken |
 | `into_items()` | All of the items back, in order of arrival. It ends the sort |
 
-- **Only `next`, `next_items` and `next_positions` take items,** and you can mix them. The other requests are about all of the items, taken or not, and answer as a new sort of them would.
+- **Only `next`, `next_items` and `next_positions` take items,** and you can mix them. The three `peek` calls look at what they would take. The other requests are about all of the items, taken or not, and answer as a new sort of them would.
+- **The page that you've looked at is the page that you get,** whole or in parts, unless you add items first. A look reserves nothing, so a smaller latecomer still comes ahead of it.
 - **You can add at any time,** also to a sort that's empty or used up. Old positions stay good, and what's taken stays taken. Adding an empty list changes nothing.
-- **You always take the smallest items that are waiting now,** and ties go to the earlier position. So a latecomer that's smaller than what you've taken comes ahead of every larger item that's left. Ranks shift when items arrive, so page by `next_positions`, and not by `positions`.
+- **You always take the smallest items that are waiting now,** and ties go to the earlier position. So a latecomer that's smaller than what you've taken comes ahead of every larger item that's left. Ranks shift when items arrive, so page by `next_positions` and look ahead by `peek`, and not by `positions` or `nth`.
 - **A count that's too large gives what there is.** A negative `count` or `from` is a mistake, and panics.
 - **An odd count's median** has the same item as `lower` and `upper`. For the usual median of numbers, take their mean.
-- **Results are copies.** For items that are large or can't be copied, use `next_positions` or `positions`, and then `into_items` if you need to own them.
+- **Results are copies.** For items that are large or can't be copied, use `next_positions`, `peek_positions` or `positions`, and then `into_items` if you need to own them.
 - **`before(a, b)`** returns true if `a` should come before `b`, as for `sort_with`. Write it with `<` or `>`, and not `<=`. Pass the same one to every call on a sort, since nothing checks that.
 - **If `before` fails,** so does the call. It takes nothing, what you added is still there, and you can try it again.
 - **If `before` isn't a valid order,** the order is unspecified, but each item is still handed out once. `<` isn't valid on floats that include a NaN, so filter those out first: a single one can spoil the median, with no warning.
@@ -84,11 +86,19 @@ Items that are added before the first request cost just what they would in a new
 
 A program that never adds pays little for this: up to a tenth more time to add the package and build it, and about 5 ns for each sort.
 
+### Looking
+- **A look makes the comparisons that taking those items would,** and you only pay once. Looking at them again, or taking them, makes none, even with other requests or failed calls in between. A longer look only pays for the extra items.
+- **An addition ends that,** since the new items may belong among those that you saw. They aren't sorted again, but each costs about one more comparison when you next look at it or take it.
+- **In the limits above, count each item that a look gives as one taken.** So a job list that looks after every addition makes up to about log₂ n comparisons each time, as it would if it took a job.
+
+Once there are latecomers, each item that you've looked at and not taken needs 8 bytes more. A program that never looks is as fast as it was without these calls.
+
 ## What's proved
 The proofs are about the code that callers run, for lists of every length.
 
 If every call is given the same comparison, which is a valid order on the items and can't fail:
 - **Each item that you take is the first, in a stable sort, of those that have arrived and haven't been taken,** however you mix additions and requests. If nothing is added, the first k taken are the first k of a stable full sort.
+- **A look gives exactly what taking that many would have given at that moment,** in each of the three ways.
 - **Each other request returns exactly its part of a stable full sort of all the items,** whichever calls came before it. That order is the one that std's `sorted_indexes` gives.
 - **Taking some and then more gives the same as taking them all at once,** with any other requests in between, in a sort that has nothing added.
 - **`least` and `greatest` have every item that ties for their end,** and no other.
@@ -96,9 +106,10 @@ If every call is given the same comparison, which is a valid order on the items 
 
 For any comparison, even one that fails or isn't a valid order:
 - **Taking all of the items hands out each exactly once,** by copy or by position, whatever is added or asked along the way.
+- **A look takes nothing, and what it gave is what you take next,** whole or in parts, whatever you ask in between, if you add nothing there.
 - **Every request and addition ends, and none panics** unless it's given a negative `count` or `from`. That leaves out a panic in `before`, running out of memory, and running out of stack, where the recursion is at most about log₂ n deep.
 - No request changes the items, an addition puts its own after them, and `into_items` gives them all back. Only the three calls that take items change `taken`, by the right amount, and not at all if `before` fails.
-- `next`, `nth` and `median` return none exactly when there's no such item, and `positions` and `next_positions` return the right number of them.
+- `next`, `peek`, `nth` and `median` return none exactly when there's no such item, and `positions`, `next_positions`, `peek_items` and `peek_positions` return the right number of them.
 - Each split of a listed run of over 64 leaves at most seven eighths of it on either side (rounded up). The passes over sets of bits aim at a rank, or fill buckets, so they aren't balanced.
 
 The proofs are checked for items of Int, with any comparison that has no effects, and for the calls that the demo makes on its records. They cover the source, so that the vector instructions do the same is only tested.
@@ -106,6 +117,8 @@ The proofs are checked for items of Int, with any comparison that has no effects
 ## What's only tested
 - **The time bounds.** Tests count comparisons, and the runs that a long list is cut into, but not the other work. callers/costs.stet checks the table above, and callers/growing.stet the limit after additions, on up to 200,000 items. Their adversary isn't the worst possible, so those numbers aren't a guarantee.
 - **That later requests reuse earlier work, and that an addition doesn't make a page pay again,** also by counting comparisons.
+- **That a look costs what taking would, and that looking again or taking then compares nothing,** in the same way, on up to 200,000 items.
+- **That a look gives what taking in its place would have** if the comparison fails or isn't a valid order.
 - **That a call fails if its comparison does, and that later answers are still right,** on lists of up to 20,000, which is enough for buckets.
 - **That pages of `positions` have each item once** if the comparison fails or isn't a valid order.
 - **Comparisons that have effects,** such as one that answers at random, on lists of up to 20,000.
