@@ -275,7 +275,6 @@ pub fn look_is_take(sort: LazySort<Int>, way: Way, before: fn(Int, Int) -> Bool)
   afterward = way.take_page(edit looker, before)
   instead = way.take_page(edit taker, before)
   proof if sort.is_sorting_by(before) {
-    lazysort.none_is_taken_twice(sort)
     lazysort.none_is_taken_twice(looker)
     lazysort.none_is_taken_twice(taker)
     ranks.turns_are_alike(

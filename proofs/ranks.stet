@@ -299,7 +299,6 @@ pub proof fn turns_are_alike<T: Exact>(
 
   if from < a.size {
     ranks_compare(items, a[from], b[from], before)
-    prove a[from] == b[from]
     turns_are_alike(items, a, b, from + 1, before)
   }
 }
