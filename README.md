@@ -94,7 +94,9 @@ A program that never adds pays little for this: up to a tenth more time to add t
 Once there are latecomers, each item that you've looked at and not taken needs 8 bytes more. A program that never looks is as fast as it was without these calls.
 
 ## What's proved
-The proofs are about the code that callers run, for lists of every length.
+The proofs cover lists of every length. They're checked for items of Int, with any comparison that has no effects, and for the calls that the demo makes on its records. They're about the source, so it's only tested that an optimized build's vector instructions give the same answers.
+
+A comparison is a *valid order* if you could give each item a score, so that `before(a, b)` is true exactly when a has the lower score.
 
 If every call is given the same comparison, which is a valid order on the items and can't fail:
 - **Each item that you take is the first, in a stable sort, of those that have arrived and haven't been taken,** however you mix additions and requests. If nothing is added, the first k taken are the first k of a stable full sort.
@@ -102,23 +104,23 @@ If every call is given the same comparison, which is a valid order on the items 
 - **Each other request returns exactly its part of a stable full sort of all the items,** whichever calls came before it. That order is the one that std's `sorted_indexes` gives.
 - **Taking some and then more gives the same as taking them all at once,** with any other requests in between, in a sort that has nothing added.
 - **`least` and `greatest` have every item that ties for their end,** and no other.
-- The median of medians has about three tenths of its run on each side.
 
-For any comparison, even one that fails or isn't a valid order:
+Even if the comparison fails or isn't a valid order:
 - **Taking all of the items hands out each exactly once,** by copy or by position, whatever is added or asked along the way.
 - **A look takes nothing, and what it gave is what you take next,** whole or in parts, whatever you ask in between, if you add nothing there.
-- **Every request and addition ends, and none panics** unless it's given a negative `count` or `from`. That leaves out a panic in `before`, running out of memory, and running out of stack, where the recursion is at most about log₂ n deep.
+- **Every request and addition ends, and none panics** unless it's given a negative `count` or `from`. That leaves out a `before` that panics or never returns, and running out of memory or stack. The recursion should be only about log₂ n deep, but that isn't proved.
 - No request changes the items, an addition puts its own after them, and `into_items` gives them all back. Only the three calls that take items change `taken`, by the right amount, and not at all if `before` fails.
 - `next`, `peek`, `nth` and `median` return none exactly when there's no such item, and `positions`, `next_positions`, `peek_items` and `peek_positions` return the right number of them.
-- Each split of a listed run of over 64 leaves at most seven eighths of it on either side (rounded up). The passes over sets of bits aim at a rank, or fill buckets, so they aren't balanced.
 
-The proofs are checked for items of Int, with any comparison that has no effects, and for the calls that the demo makes on its records. They cover the source, so that the vector instructions do the same is only tested.
+**None of the costs is proved.** Just two facts behind them are, and neither covers the first passes over a list, while it's still a set of bits:
+- Splitting a list of over 64 positions leaves at most seven eighths of it on either side (rounded up), whatever the comparison answers.
+- For a valid order, the median of medians has at least about three tenths of its list on each side.
 
 ## What's only tested
 - **The time bounds.** Tests count comparisons, and the runs that a long list is cut into, but not the other work. callers/costs.stet checks the table above, and callers/growing.stet the limit after additions, on up to 200,000 items. Their adversary isn't the worst possible, so those numbers aren't a guarantee.
 - **That later requests reuse earlier work, and that an addition doesn't make a page pay again,** also by counting comparisons.
 - **That a look costs what taking would, and that looking again or taking then compares nothing,** in the same way, on up to 200,000 items.
-- **That a look gives what taking in its place would have** if the comparison fails or isn't a valid order.
+- **That looking and taking would have given the same page,** if the comparison fails or isn't a valid order. That you then take what you saw is proved.
 - **That a call fails if its comparison does, and that later answers are still right,** on lists of up to 20,000, which is enough for buckets.
 - **That pages of `positions` have each item once** if the comparison fails or isn't a valid order.
 - **Comparisons that have effects,** such as one that answers at random, on lists of up to 20,000.
