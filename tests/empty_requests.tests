@@ -1,0 +1,122 @@
+// A request has nothing to give if the sort is empty, its count is zero, or it starts past the end.
+import lazysort { LazySort }
+import random
+import sim
+import tasks
+
+fn is_less(a: Int, b: Int) -> Bool { a < b }
+
+fn shuffled(size: Size) -> List<Int> {
+  var rng = random.new(1), numbers = List.filled_by(size, number => number)
+  rng.shuffle(edit numbers)
+  numbers
+}
+
+// Returns the next page, and how many comparisons it took.
+fn counted_page(edit sort: LazySort<Int>, count: Int) -> (List<Int>, Int) {
+  var comparisons = 0
+  page = sort.next_items(count, (a, b) => {
+    comparisons += 1
+    a < b
+  })
+
+  (page, comparisons)
+}
+
+type Request =
+  | next
+  | next_items
+  | next_positions
+  | peek
+  | peek_items
+  | peek_positions
+  | nth
+  | smallest
+  | positions
+  | median
+  | least
+  | greatest
+
+fn Request.gives_nothing(self, edit sort: LazySort<Int>) -> Bool {
+  match self {
+    :next => sort.next(is_less) is none
+    :next_items => sort.next_items(20, is_less).is_empty()
+    :next_positions => sort.next_positions(20, is_less).is_empty()
+    :peek => sort.peek(is_less) is none
+    :peek_items => sort.peek_items(20, is_less).is_empty()
+    :peek_positions => sort.peek_positions(20, is_less).is_empty()
+    :nth => sort.nth(0, is_less) is none
+    :smallest => sort.smallest(20, is_less).is_empty()
+    :positions => sort.positions(0, 20, is_less).is_empty()
+    :median => sort.median(is_less) is none
+    :least => sort.least(is_less).is_empty()
+    :greatest => sort.greatest(is_less).is_empty()
+  }
+}
+
+test "items that arrive after an empty sort was asked anything cost what they do in a new sort" {
+  set_time_limit(120s)
+  numbers = shuffled(200_000)
+  var fresh = LazySort(numbers)
+  first = counted_page(edit fresh, 20)
+  rest = counted_page(edit fresh, numbers.size)
+
+  // Each request is tried alone, and then all of them in turn.
+  for requests in Request.all.map(request => List.filled(1, request)) + [Request.all.list()] {
+    var sort = LazySort<Int>.new([])
+    for request in requests { expect request.gives_nothing(edit sort) }
+    sort.add_items(numbers)
+    expect counted_page(edit sort, 20) == first
+    expect counted_page(edit sort, numbers.size) == rest
+  }
+}
+
+test "so do those that arrive after requests for no items, or for those past the end" {
+  var sort = LazySort<Int>.new([1, 2, 3])
+  expect sort.next_items(0, is_less).is_empty() and sort.peek_items(0, is_less).is_empty()
+  expect sort.next_positions(0, is_less).is_empty() and sort.peek_positions(0, is_less).is_empty()
+  expect sort.smallest(0, is_less).is_empty()
+  expect sort.positions(1, 0, is_less).is_empty() and sort.positions(3, 5, is_less).is_empty()
+  sort.add_items(shuffled(200_000))
+
+  var fresh = LazySort(copy sort.items)
+  expect counted_page(edit sort, 20) == counted_page(edit fresh, 20)
+}
+
+test "a sort that began with an empty page still takes latecomers in their turn" {
+  var sort = LazySort<Int>.new([])
+  expect sort.next_items(20, is_less).is_empty()
+  sort.add_items([50, 20, 40, 10, 30])
+  expect sort.next_items(2, is_less) == [10, 20]
+  expect sort.peek_items(0, is_less).is_empty()
+  sort.add_items([5, 35])
+  expect sort.next_items(10, is_less) == [5, 30, 35, 40, 50] and sort.taken == 7
+}
+
+test "once the sorting has begun, an empty request on either side of an addition loses none of it" {
+  var plain = LazySort(shuffled(5000))
+  _ = plain.peek_items(20, is_less)
+  var asked = copy plain
+  expect asked.next_items(0, is_less).is_empty()
+  asked.add(7)
+  plain.add(7)
+  expect asked.smallest(0, is_less).is_empty() and asked.peek_items(0, is_less).is_empty()
+
+  (page, comparisons) = counted_page(edit asked, 20)
+  expect (page, comparisons) == counted_page(edit plain, 20) and comparisons <= 20
+}
+
+test "a negative count is a mistake, also in a sort of nothing" {
+  sim.allow_panics(1)
+  way = each(0..5)
+  expect tasks.isolated(() => {
+    var sort = LazySort<Int>.new([])
+    _ = match way {
+      0 => sort.next_items(-1, is_less)
+      1 => sort.next_positions(-1, is_less)
+      2 => sort.smallest(-1, is_less)
+      3 => sort.positions(0, -1, is_less)
+      else => sort.positions(-1, 0, is_less)
+    }
+  }) fails tasks.StopReport { .. }
+}
