@@ -66,6 +66,7 @@ pub fn LazySort.add(edit self, take item: T) {
   claim identical(@items, old @items + [item])
     and @taken == old @taken
     and @has_grown_from(old self)
+  claim if (old self).is_unsorted() { @is_unsorted() }
 
   @prepare_to_add()
   @items.push(item)
@@ -75,6 +76,7 @@ pub fn LazySort.add(edit self, take item: T) {
 pub fn LazySort.add_items(edit self, take items: List<T>) {
   claim identical(@items, old @items + items) and @taken == old @taken and @has_grown_from(old self)
   claim if items.is_empty() { identical(self, old self) }
+  claim if (old self).is_unsorted() { @is_unsorted() }
 
   if items.is_empty() { return }
   @prepare_to_add()
@@ -88,6 +90,7 @@ pub fn LazySort.remaining(self) -> Size { @items.size - @taken }
 pub fn LazySort.next<T: Copy, E>(edit self, before: fn(T, T) -> Bool fails E) -> T? fails E {
   claim @taken == if succeeds { min(old @taken + 1, @items.size) } else { old @taken }
   claim if (old self).is_sorting_by(before) { @is_sorting_by(before) }
+  claim if (old self).is_unsorted() and @items.is_empty() { @is_unsorted() }
   claim if succeeds { (result is not none) == (old @taken < @items.size) }
   claim if succeeds and result is some(item) { @has_settled(old @taken, [item]) }
   claim if (old self).is_sorting_by(before) { @has_taken_in_order(old @taken, before) }
@@ -113,6 +116,7 @@ pub fn LazySort.next_items<T: Copy, E>(
   require count >= 0
   claim @taken == if succeeds { min(old @taken + count, @items.size) } else { old @taken }
   claim if (old self).is_sorting_by(before) { @is_sorting_by(before) }
+  claim if (old self).is_unsorted() and min(count, @items.size) == 0 { @is_unsorted() }
   claim if succeeds {
     result.size == @taken - old @taken and @has_settled(old @taken, result)
   }
@@ -143,6 +147,7 @@ pub fn LazySort.next_positions<T, E>(
   require count >= 0
   claim @taken == if succeeds { min(old @taken + count, @items.size) } else { old @taken }
   claim if (old self).is_sorting_by(before) { @is_sorting_by(before) }
+  claim if (old self).is_unsorted() and min(count, @items.size) == 0 { @is_unsorted() }
   claim if succeeds { result == @taken_positions()[old @taken..] }
   claim if succeeds {
     every position in result { 0 <= position < @items.size }
@@ -168,6 +173,7 @@ pub fn LazySort.next_positions<T, E>(
 pub fn LazySort.peek<T: Copy, E>(edit self, before: fn(T, T) -> Bool fails E) -> T? fails E {
   claim @taken == old @taken
   claim if (old self).is_sorting_by(before) { @is_sorting_by(before) }
+  claim if (old self).is_unsorted() and @items.is_empty() { @is_unsorted() }
   claim if succeeds { (result is not none) == (@taken < @items.size) }
   claim if succeeds and result is some(item) { @has_lined_up(@taken, [item]) }
 
@@ -185,6 +191,7 @@ pub fn LazySort.peek_items<T: Copy, E>(
   require count >= 0
   claim @taken == old @taken
   claim if (old self).is_sorting_by(before) { @is_sorting_by(before) }
+  claim if (old self).is_unsorted() and min(count, @items.size) == 0 { @is_unsorted() }
   claim if succeeds {
     result.size == min(count, @items.size - @taken) and @has_lined_up(@taken, result)
   }
@@ -206,6 +213,7 @@ pub fn LazySort.peek_positions<T, E>(
   require count >= 0
   claim @taken == old @taken
   claim if (old self).is_sorting_by(before) { @is_sorting_by(before) }
+  claim if (old self).is_unsorted() and min(count, @items.size) == 0 { @is_unsorted() }
   claim if succeeds {
     result.size == min(count, @items.size - @taken) and every at, position in result {
       0 <= position < @items.size and @due(@taken + at) == position
@@ -225,6 +233,7 @@ pub fn LazySort.nth<T: Copy, E>(edit self, rank: Int, before: fn(T, T) -> Bool f
     fails E {
   claim @taken == old @taken
   claim if (old self).is_sorting_by(before) { @is_sorting_by(before) }
+  claim if (old self).is_unsorted() and not (0 <= rank < @items.size) { @is_unsorted() }
   claim if succeeds { (result is not none) == (0 <= rank < @items.size) }
   claim if succeeds and (old self).is_sorting_by(before) and result is some(item) {
     identical(item, @sorted(before)[rank])
@@ -243,6 +252,7 @@ pub fn LazySort.smallest<T: Copy, E>(
   require count >= 0
   claim @taken == old @taken
   claim if (old self).is_sorting_by(before) { @is_sorting_by(before) }
+  claim if (old self).is_unsorted() and min(count, @items.size) == 0 { @is_unsorted() }
   claim if succeeds and (old self).is_sorting_by(before) {
     identical(result, @sorted(before)[..min(count, @items.size)])
   }
@@ -255,6 +265,7 @@ pub fn LazySort.median<T: Copy, E>(edit self, before: fn(T, T) -> Bool fails E) 
     fails E {
   claim @taken == old @taken
   claim if (old self).is_sorting_by(before) { @is_sorting_by(before) }
+  claim if (old self).is_unsorted() and @items.is_empty() { @is_unsorted() }
   claim if succeeds { (result is none) == @items.is_empty() }
   claim if succeeds and (old self).is_sorting_by(before) and result is some(middle) {
     identical(middle.lower, @sorted(before)[(@items.size - 1) / 2])
@@ -271,6 +282,7 @@ pub fn LazySort.median<T: Copy, E>(edit self, before: fn(T, T) -> Bool fails E) 
 pub fn LazySort.least<T: Copy, E>(edit self, before: fn(T, T) -> Bool fails E) -> List<T> fails E {
   claim @taken == old @taken
   claim if (old self).is_sorting_by(before) { @is_sorting_by(before) }
+  claim if (old self).is_unsorted() and @items.is_empty() { @is_unsorted() }
   claim if succeeds and (old self).is_sorting_by(before) {
     result.size <= @items.size
       and identical(result, @sorted(before)[..result.size])
@@ -290,6 +302,7 @@ pub fn LazySort.greatest<T: Copy, E>(edit self, before: fn(T, T) -> Bool fails E
     fails E {
   claim @taken == old @taken
   claim if (old self).is_sorting_by(before) { @is_sorting_by(before) }
+  claim if (old self).is_unsorted() and @items.is_empty() { @is_unsorted() }
   claim if succeeds and (old self).is_sorting_by(before) {
     result.size <= @items.size
       and identical(result, @sorted(before)[@items.size - result.size..])
@@ -318,6 +331,7 @@ pub fn LazySort.positions<T, E>(
   require from >= 0, count >= 0
   claim @taken == old @taken
   claim if (old self).is_sorting_by(before) { @is_sorting_by(before) }
+  claim if (old self).is_unsorted() and (count == 0 or from >= @items.size) { @is_unsorted() }
   claim if succeeds { result.size == max(0, min(count, @items.size - from)) }
   claim if succeeds {
     every rank in from..from + result.size { @order.found(rank) == result[rank - from] }
@@ -345,6 +359,7 @@ pub fn LazySort.into_items(take self) -> List<T> {
 fn LazySort.prepare_to_add(edit self) {
   claim identical(@items, old @items) and @taken == old @taken and @has_forgotten(old self)
   claim @taken_positions() == (old self).taken_positions()
+  claim if (old self).is_unsorted() { @is_unsorted() }
 
   @tie_counts = [none, none]
   if @order is :blank { return }
@@ -457,6 +472,7 @@ fn LazySort.items_between<T: Copy, E>(
   require 0 <= from <= to <= @items.size
   claim @taken == old @taken
   claim if (old self).is_sorting_by(before) { @is_sorting_by(before) }
+  claim if (old self).is_unsorted() and from == to { @is_unsorted() }
   claim if succeeds {
     result.size == to - from and @order.are_copied(@items, from, result)
   }
@@ -506,7 +522,8 @@ pub spec fn LazySort.is_sorting_by(self, before: fn(T, T) -> Bool) -> Bool {
     and if @tie_counts[1] is some(count) { is_tie_count(@items, :greatest, count, before) }
 }
 
-// Whether nothing has been sorted yet, so that `is_sorting_by` holds of any valid order.
+// Whether it's just as a new sort of its items would be, so that `is_sorting_by` holds of any valid
+// order.
 pub spec fn LazySort.is_unsorted(self) -> Bool {
   @order is :blank and @queue is none and every known in @tie_counts { known is none }
 }
@@ -516,6 +533,15 @@ pub proof fn unsorted_is_sorting_by<T>(sort: LazySort<T>, before: fn(T, T) -> Bo
   claim if is_strict_weak_order(sort.items, before) { sort.is_sorting_by(before) }
 
   if is_valid_order(sort.items, before) { orders.unsorted_agrees(sort.items, sort.order, before) }
+}
+
+// An unsorted sort has no trace of how it came by its items, so nothing can cost more for that.
+internal proof fn unsorted_are_alike<T>(a: LazySort<T>, b: LazySort<T>) {
+  require a.is_unsorted(), b.is_unsorted(), identical(a.items, b.items)
+  claim identical(a, b)
+
+  prove a.taken == 0 by { prove a.order.found(0) is none }
+  prove b.taken == 0 by { prove b.order.found(0) is none }
 }
 
 // Whether items were added after the sorting began. If not, the nth item taken has the nth rank.

@@ -37,6 +37,7 @@ pub fn Order.settle<T, E>(
     every rank in from..to { @found(rank) is not none }
   }
 
+  claim if from == to and (old self) is :blank { self is :blank }
   claim never panics except ["deep recursion"]
   claim terminates
 

@@ -42,6 +42,17 @@ pub type Request =
   | least
   | greatest
 
+// Whether a sort of this many items is empty, or the count is zero, or it starts outside them.
+fn Request.has_nothing_to_give(self, item_count: Size) -> Bool {
+  item_count == 0 or match self {
+    :next_items(count) | :next_positions(count) | :smallest(count) => count == 0
+    :peek_items(count) | :peek_positions(count) => count == 0
+    :nth(rank) => rank < 0 or rank >= item_count
+    :positions(from, count) => count == 0 or from >= item_count
+    :next | :peek | :median | :least | :greatest => false
+  }
+}
+
 // Makes any request, and returns the items that it took.
 pub fn ask<E>(
   edit sort: LazySort<Int>,
@@ -54,6 +65,9 @@ pub fn ask<E>(
   claim sort.follows(old sort)
   claim sort.taken == (old sort).taken + if succeeds { result.size } else { 0 }
   claim if succeeds { sort.has_settled(old sort.taken, result) }
+  claim if (old sort).is_unsorted() and request.has_nothing_to_give(sort.items.size) {
+    sort.is_unsorted()
+  }
 
   claim if (old sort).is_sorting_by(before) { sort.is_sorting_by(before) }
   claim if (old sort).is_sorting_by(before) { sort.has_taken_in_order(old sort.taken, before) }
@@ -156,6 +170,33 @@ pub fn sort_after(items: [Int], steps: [Step], before: fn(Int, Int) -> Bool) -> 
   }
 
   sort
+}
+
+// Takes these steps, except for any request that has something to give, and also makes a new sort
+// of all the items. Nothing tells the two apart, so whatever is done next costs the same in each.
+pub fn idle_and_new<E>(
+  items: [Int],
+  steps: [Step],
+  before: fn(Int, Int) -> Bool fails E,
+) -> (LazySort<Int>, LazySort<Int>) {
+  claim identical(result.0, result.1)
+
+  var idle = LazySort(items.list())
+  for step in steps {
+    invariant idle.is_unsorted()
+
+    match step {
+      :add(item) => idle.add(item)
+      :add_items(added) => idle.add_items(added)
+      :ask(request) => if request.has_nothing_to_give(idle.items.size) {
+        _ = ask(edit idle, request, before) catch _ { [] }
+      }
+    }
+  }
+
+  fresh = LazySort(copy idle.items)
+  proof lazysort.unsorted_are_alike(idle, fresh)
+  (idle, fresh)
 }
 
 // No item is lost or repeated, even if the comparison fails, isn't a valid order, or is swapped for

@@ -76,6 +76,32 @@ test "a look shows what's then taken" (
   expect shown.first_items(found.size) == found.first_items(shown.size)
 }
 
+fn cost_of(edit sort: LazySort<Int>, request: Request) -> Int {
+  var comparisons = 0
+  _ = ask(edit sort, request, (a, b) => {
+    comparisons += 1
+    is_lower_tenth(a, b)
+  })
+
+  comparisons
+}
+
+test "requests that had nothing to give don't change what any later one costs" (
+  early: List<Int>,
+  steps: List<Step>,
+  shape: Shape,
+  length: Length,
+  size: u8,
+  requests: List<Request>,
+) {
+  set_time_limit(120s)
+  arrivals = steps + [Step.add_items(some_items(shape, length, size))]
+  var sorts = idle_and_new(early, arrivals, is_lower_tenth)
+  for request in requests {
+    expect cost_of(edit sorts.0, request) == cost_of(edit sorts.1, request)
+  }
+}
+
 // The second page goes past the first piece, which divides the rest among buckets.
 const past_the_first_piece: List<Request> = [
   :next_items(20),
