@@ -14,6 +14,7 @@ None.
 8. A look gives me exactly what taking that many would give at that moment.
 9. Looking never takes an item, even if my comparison fails or isn't a valid order.
 10. A look costs me what taking those items would. Looking at them again, or taking them, whole or in parts, makes no comparison, whatever else I ask in between, unless I add items there.
+11. A request has nothing to give if the sort is empty, its count is zero, or it starts past the end. While a sort has had only such requests, the items that I add cost exactly what they would in a new sort of all the items.
 
 ## Other rules
 - A look reserves nothing, so a smaller item that I add afterward comes ahead of those that I looked at.

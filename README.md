@@ -82,7 +82,7 @@ Three things are traded for that speed:
 - **The other requests** cost what they would on a new sort of all the items, and remember their work until the next addition. So a median after every addition takes linear time each time. That work is kept apart from the pages', which it neither helps nor undoes.
 - **A page that failed** keeps what it had sorted. Trying again compares none of the items that it had found, or each about once if you've added more since.
 
-Items that are added before the first request cost just what they would in a new sort. Later ones are slower, since the tournament uses no vector instructions or buckets. A first page from two million such records took 50 ms, and reading all of them took over 3 s. From the next page on, each latecomer needs about 18 bytes, and the other requests' memory comes on top of the pages'.
+Items that are added before the sorting begins cost just what they would in a new sort. It begins with the first request that has something to give, even if that fails. A request has nothing to give if the sort is empty, its count is zero, or it starts past the end, so you can ask for a page before your results arrive. Later items are slower, since the tournament uses no vector instructions or buckets. A first page from two million such records took 50 ms, and reading all of them took over 3 s. From the next page on, each latecomer needs about 18 bytes, and the other requests' memory comes on top of the pages'.
 
 A program that never adds pays little for this: up to a tenth more time to add the package and build it, and about 5 ns for each sort.
 

@@ -42,6 +42,8 @@ pub fn Order.settle<T, E>(
   claim terminates
 
   if self is :blank {
+    // While it's blank, items that are added needn't be latecomers, which are much slower.
+    if from == to { return }
     self = Order(items.size)
     proof if is_valid_order(items, before) { unsorted_agrees(items, self, before) }
   }

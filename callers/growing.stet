@@ -121,9 +121,12 @@ fn check_bound(input: Input, early: Size, late: Size, round: Round) {
   pages = read(edit sort, edit judge, rounds)
   check_pages(judge, rounds, pages)
 
+  // An empty first page doesn't begin the sorting, so then the next round's items are early.
+  early_count = if early == 0 { round.arriving } else { early }
+  late_count = early + late - early_count
   for_each_early = if judge.adversary is none { 12 } else { 16 }
   given = pages.sum(page => page.size)
-  bound = for_each_early * early + 2 * late + 2 * given * (1 + given.bit_width())
+  bound = for_each_early * early_count + 2 * late_count + 2 * given * (1 + given.bit_width())
   check_cost("{input} {early} {late} {round}", judge.comparisons, bound)
 }
 
@@ -136,7 +139,7 @@ fn main() {
   check_falling()
   while size >= 2 {
     for input in Input.all {
-      for early in [0, size / 2] {
+      for early in [0, 1, size / 2] {
         late = size - early
         for arriving in [1, 2, late.isqrt(), late] {
           for page_size in [1, 20, late] {

@@ -146,7 +146,7 @@ test "ties that had to be read one by one aren't counted again either" {
   expect comparisons == 0
 }
 
-// The items that arrive late are the last 8,000 of these.
+// The items that arrive late are the last 8,000 of these. There have to be others ahead of them.
 fn sort_with_latecomers(cards: [Card]) -> LazySort<Card> {
   var sort = LazySort(cards[..cards.size - 8000].list())
   _ = sort.next_items(20, is_lower)
@@ -156,7 +156,7 @@ fn sort_with_latecomers(cards: [Card]) -> LazySort<Card> {
 
 test "a page after an addition pays once for each new item, and not again for the old ones" {
   set_time_limit(120s)
-  cards = each(Shape.all).cards(each(8000, 16_000))
+  cards = each(Shape.all).cards(each(8001, 16_000))
   var sort = sort_with_latecomers(cards), first = 0, again = 0
   _ = sort.next_items(20, (a, b) => counted(edit first, a, b))
   expect first <= 8000 + 500
