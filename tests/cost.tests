@@ -69,6 +69,20 @@ test "ordinary input: the median of 8,000 takes three comparisons an item" {
   expect comparisons <= 3 * size
 }
 
+test "a million readings that are all zero but for the last two keep to the README's limit" {
+  set_time_limit(120s)
+  readings = List.filled(999_998, 0) + [2, 1]
+  count = each(17_000, 20_000)
+  var sort = LazySort(readings), comparisons = 0
+  found = sort.next_positions(count, (a, b) => {
+    comparisons += 1
+    a < b
+  })
+
+  expect found == positions(count)
+  expect comparisons <= 12 * readings.size + count * (count.bit_width() - 1)
+}
+
 test "reading in pages makes no more comparisons than reading all at once" {
   cards = each(Shape.all).cards(2000)
   var paged = LazySort(cards), whole = LazySort(cards), in_pages = 0, at_once = 0
