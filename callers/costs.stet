@@ -20,7 +20,23 @@ fn Shape.values(self, size: Size) -> List<Int> {
   })
 }
 
-type Input = ordinary(Shape) | hostile(Direction)
+// What a sensor reads after a long time at zero. The buckets can't divide the zeros, and a check
+// that they're in order only fails when it's nearly done.
+type Burst = two | small | around_zero | fading
+
+fn Burst.values(self, size: Size) -> List<Int> {
+  var rng = random.new(size)
+  burst: List<Int> = match self {
+    :two => [2, 1]
+    :small => List.filled_by(100, _ => 1 + rng.below(9))
+    :around_zero => List.filled_by(size / 70, _ => rng.below(19) - 9)
+    :fading => List.filled_by(size / 50, at => size / 50 - at)
+  }
+
+  List.filled(max(0, size - burst.size), 0) + burst.last_items(size)
+}
+
+type Input = ordinary(Shape) | mostly_zero(Burst) | hostile(Direction)
 
 type Answers = values(List<Int>) | adversary(Adversary)
 
@@ -30,6 +46,7 @@ type Judge { answers: Answers, comparisons: Int = 0 }
 fn Judge.new(input: Input, size: Size) -> Judge {
   match input {
     :ordinary(shape) => Judge { answers: :values(shape.values(size)) }
+    :mostly_zero(burst) => Judge { answers: :values(burst.values(size)) }
     :hostile(direction) => Judge { answers: :adversary(Adversary(size, direction)) }
   }
 }
@@ -55,7 +72,7 @@ fn readings_of(size: Size) -> List<Reading> {
   var readings: List<Reading> = [:median, :least, :greatest]
 
   // A reader who stops just past the first piece has paid for all of the buckets.
-  for count in [1, min(size, 3), 1 + size / 50, 1 + size / 8] {
+  for count in [1, min(size, 3), min(size, 7), 1 + size / 50, 1 + size / 8] {
     readings.extend([:first(count), :last(count), :scattered_ranks(count)])
   }
 
@@ -109,8 +126,10 @@ fn Reading.bound(self, input: Input, size: Size) -> Int {
 data TooCostly { size: Size, input: Input, reading: Reading, cost: Int, bound: Int }
 
 fn check(size: Size) {
-  ordinary = Shape.all.map(shape => Input.ordinary(shape))
-  for input in ordinary + Direction.all.map(direction => Input.hostile(direction)) {
+  inputs = Shape.all.map(shape => Input.ordinary(shape))
+    + Burst.all.map(burst => Input.mostly_zero(burst))
+    + Direction.all.map(direction => Input.hostile(direction))
+  for input in inputs {
     for reading in readings_of(size) {
       cost = reading.cost(input, size)
       bound = reading.bound(input, size)
