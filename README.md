@@ -51,15 +51,15 @@ demo/main.stet pages through search results, some of which arrive late, and sums
 ## Cost
 The first k of n items take O(n + k log k) time, however you divide them among calls. A median or any other single rank takes O(n). `least` and `greatest` take one pass over the part of a long list that's still a set of bits (see below), and elsewhere cost as much as reading their ties and one more item. Asking for them again compares nothing.
 
-These limits on the comparisons for each item are tested at every size up to 1,000, and at others up to a million. The cost for each item stops growing at about half a million.
+These limits on the comparisons for each item are tested at every size up to 1,000, and at others up to a million. The cost for each item stops growing at about half a million. **Neither column is a guarantee,** not even the one for ordinary input: each is a limit on the inputs that were tried, and yours may cost more. The costliest ordinary input that we know is a long run of one value with a few others at its end, as a sensor gives.
 
 | A new sort is asked for | Ordinary input | An adversary that tries to spoil each pivot |
 |-|-|-|
-| The first k, or the last k from the end, besides about k log₂ k in all | 12 | 16 |
+| The first k, or the last k from the end, besides about k log₂ k in all | 14 | 16 |
 | The median, or any one rank | 10 | 15 |
 | `least` or `greatest`, of up to 256 items | 10 | 15 |
 | `least` or `greatest`, of more | 3 | 5 |
-| m scattered ranks | 13 + log₂ m | 17 + log₂ m |
+| m scattered ranks | 15 + log₂ m | 17 + log₂ m |
 
 Besides the items, a first page or a median of a long list usually needs under a byte for each, and reading them all needs about 5 (9 if there are over 2³² items). A request whose sample misleads it needs about 12 for a while. Hostile input can force that, and it happens by chance to one or two in a hundred requests for a rank such as the 95th percentile. Any sort takes 400 to 800 bytes to begin with.
 
@@ -117,7 +117,7 @@ Even if the comparison fails or isn't a valid order:
 - For a valid order, the median of medians has at least about three tenths of its list on each side.
 
 ## What's only tested
-- **The time bounds.** Tests count comparisons, and the runs that a long list is cut into, but not the other work. callers/costs.stet checks the table above, and callers/growing.stet the limit after additions, on up to 200,000 items. Their adversary isn't the worst possible, so those numbers aren't a guarantee.
+- **The time bounds.** Tests count comparisons, and the runs that a long list is cut into, but not the other work. callers/costs.stet checks the table above, and callers/growing.stet the limit after additions, on up to 200,000 items. Their ordinary inputs are only some of those that occur, and their adversary isn't the worst possible, so none of those numbers is a guarantee.
 - **That later requests reuse earlier work, and that an addition doesn't make a page pay again,** also by counting comparisons.
 - **That a look costs what taking would, and that looking again or taking then compares nothing,** in the same way, on up to 200,000 items.
 - **That looking and taking would have given the same page,** if the comparison fails or isn't a valid order. That you then take what you saw is proved.

@@ -105,8 +105,8 @@ fn Reading.cost(self, input: Input, size: Size) -> Int {
 // How many comparisons an item are allowed, on ordinary input and against the adversary.
 fn Reading.allowance(self, size: Size) -> (Int, Int) {
   match self {
-    :first(_) | :last(_) => (12, 16)
-    :scattered_ranks(count) => (12 + count.bit_width(), 16 + count.bit_width())
+    :first(_) | :last(_) => (14, 16)
+    :scattered_ranks(count) => (14 + count.bit_width(), 16 + count.bit_width())
     :least | :greatest if size > 256 => (3, 5)
     :rank(_) | :median | :least | :greatest => (10, 15)
   }
@@ -114,7 +114,13 @@ fn Reading.allowance(self, size: Size) -> (Int, Int) {
 
 fn Reading.bound(self, input: Input, size: Size) -> Int {
   (ordinary, hostile) = @allowance(size)
-  for_each = if input is :hostile(_) { hostile } else { ordinary }
+  for_each = match input {
+    :hostile(_) => hostile
+    // Only the bursts need the last two of these, so the shapes are held to less.
+    :ordinary(_) if self is :first(_) | :last(_) | :scattered_ranks(_) => ordinary - 2
+    else => ordinary
+  }
+
   k = match self {
     :first(count) | :last(count) => count
     else => 0

@@ -80,7 +80,22 @@ test "a million readings that are all zero but for the last two keep to the READ
   })
 
   expect found == positions(count)
-  expect comparisons <= 12 * readings.size + count * (count.bit_width() - 1)
+  expect comparisons <= 14 * readings.size + count * (count.bit_width() - 1)
+}
+
+// The second rank is just past the piece that the first cut off, so it pays for the buckets.
+test "so do four ranks of readings that are zero until a burst at the end" {
+  set_time_limit(120s)
+  readings = List.filled(756_182, 0) + List.filled_by(13_411, at => 13_411 - at)
+  var sort = LazySort(readings), comparisons = 0
+  for rank in [readings.size - 1, readings.size - 14_000, 0, readings.size / 2] {
+    _ = sort.nth(rank, (a, b) => {
+      comparisons += 1
+      a < b
+    })
+  }
+
+  expect comparisons <= (15 + 2) * readings.size
 }
 
 test "reading in pages makes no more comparisons than reading all at once" {
