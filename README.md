@@ -45,7 +45,7 @@ demo/main.stet pages through search results, some of which arrive late, and sums
 - **An odd count's median** has the same item as `lower` and `upper`. For the usual median of numbers, take their mean.
 - **Results are copies.** For items that are large or can't be copied, use `next_positions`, `peek_positions` or `positions`, and then `into_items` if you need to own them.
 - **`before(a, b)`** returns true if `a` should come before `b`, as for `sort_with`. Write it with `<` or `>`, and not `<=`. Pass the same one to every call on a sort, since nothing checks that.
-- **If `before` fails,** so does the call. It takes nothing, what you added is still there, and you can try it again.
+- **If `before` fails,** so does the call. It takes nothing, what you added is still there, and you can try it again. It may have to repeat some work, as "When a call fails" says below.
 - **If `before` isn't a valid order,** the order is unspecified, but each item is still handed out once. `<` isn't valid on floats that include a NaN, so filter those out first: a single one can spoil the median, with no warning.
 
 ## Cost
@@ -63,7 +63,7 @@ These limits on the comparisons for each item are tested at every size up to 1,0
 
 Besides the items, a first page or a median of a long list usually needs under a byte for each, and reading them all needs about 5 (9 if there are over 2³² items). A request whose sample misleads it needs about 12 for a while. Hostile input can force that, and it happens by chance to one or two in a hundred requests for a rank such as the 95th percentile. Any sort takes 400 to 800 bytes to begin with.
 
-It's an incremental quickselect. Each split is remembered, so a request only works on the unsorted run that holds its answer.
+It's an incremental quickselect. Each finished split is remembered, so a request only works on the unsorted run that holds its answer.
 - **A long list** starts as a bit for each item. Pivots from a sample cut out a small piece around the wanted rank, in one pass that uses vector instructions for plain numbers. A reader who goes past that piece has the rest divided among up to 256 buckets.
 - **A list of up to 256** is narrowed down in the same way, with its bits in registers.
 - **What's left** is split as a list of positions. In a run of over 64, a pivot that leaves less than an eighth on one side is replaced by the median of medians, which keeps the bounds on hostile input.
@@ -80,7 +80,6 @@ Three things are traded for that speed:
 - **Taking k of n items in all** still takes O(n + k log k) time, however additions and pages alternate, and on hostile input too.
 - **The next page doesn't pay again** for the items that were there. They keep their splits, and the latecomers play a knockout tournament beside them. The tested limit is the table's first row for each early item, 2 comparisons for each latecomer, and about 2k log₂ k in all. After a page from a million items, 200 rounds of adding 10 and taking 20 make 60,000 comparisons.
 - **The other requests** cost what they would on a new sort of all the items, and remember their work until the next addition. So a median after every addition takes linear time each time. That work is kept apart from the pages', which it neither helps nor undoes.
-- **A page that failed** keeps what it had sorted. Trying again compares none of the items that it had found, or each about once if you've added more since.
 
 Items that are added before the sorting begins cost just what they would in a new sort. It begins with the first request that has something to give, even if that fails. A request has nothing to give if the sort is empty, its count is zero, or it starts past the end, so you can ask for a page before your results arrive. Later items are slower, since the tournament uses no vector instructions or buckets. A first page from two million such records took 50 ms, and reading all of them took over 3 s. From the next page on, each latecomer needs about 18 bytes, and the other requests' memory comes on top of the pages'.
 
@@ -92,6 +91,14 @@ A program that never adds pays little for this: up to a tenth more time to add t
 - **In the limits above, count each item that a look gives as one taken.** So a job list that looks after every addition makes up to about log₂ n comparisons each time, as it would if it took a job.
 
 Once there are latecomers, each item that you've looked at and not taken needs 8 bytes more. A program that never looks is as fast as it was without these calls.
+
+### When a call fails
+A call works in steps. A step is one match between two latecomers, or it splits one unsorted run, sorts a short one or finds a run's ties.
+- **A failed call keeps every step that it finished,** and all that earlier calls had sorted. Trying a page again compares none of the items that it had found, or each about once if you've added more since.
+- **It loses all of the step that it was in,** from choosing the pivots on, including any pass whose pivot it had rejected. A new sort's first step compares every item, and a later one can take 8 or more comparisons for each.
+- **It also forgets** that a sample had misled it, and how many ties `least` or `greatest` had counted. So the next try may repeat a pass that didn't help, or compare each tie once more.
+- **A small quota may never succeed.** If `before` fails after so many calls in each try, and a step needs more, every try loses that same step. A look at 20 of 100,000 shuffled numbers needs about 105,000 comparisons, and with 50,000 a try it fails forever.
+- **A quota of 20n + 2k log₂ k is enough** for any call to succeed in one try, whatever was asked or failed before. Here n is `items.size`, and k is how many items the call gives, which for `least` and `greatest` can be n. For that look it's 2,000,173. Like the table, this is tested, also against the adversary, and isn't a guarantee. If you have to be sure, double the quota after each failure.
 
 ## What's proved
 The proofs cover lists of every length. They're checked for items of Int, with any comparison that has no effects, and for the calls that the demo makes on its records. They're about the source, so it's only tested that an optimized build's vector instructions give the same answers.
@@ -122,6 +129,7 @@ Even if the comparison fails or isn't a valid order:
 - **That a look costs what taking would, and that looking again or taking then compares nothing,** in the same way, on up to 200,000 items.
 - **That looking and taking would have given the same page,** if the comparison fails or isn't a valid order. That you then take what you saw is proved.
 - **That a call fails if its comparison does, and that later answers are still right,** on lists of up to 20,000, which is enough for buckets.
+- **What a failed call keeps, and that the quota above is enough,** by counting comparisons. callers/costs.stet checks the quota after failures at random points, on the table's inputs and sizes.
 - **That pages of `positions` have each item once** if the comparison fails or isn't a valid order.
 - **Comparisons that have effects,** such as one that answers at random, on lists of up to 20,000.
 - **Other types of item.** Generated requests on records are compared with std's sorts. callers/mixed.stet does that for numbers and Texts in an optimized build, and callers/large.stet for two million records.

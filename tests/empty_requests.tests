@@ -1,16 +1,10 @@
 // A request has nothing to give if the sort is empty, its count is zero, or it starts past the end.
 import lazysort { LazySort }
-import random
 import sim
 import tasks
+import ./helpers { shuffled }
 
 fn is_less(a: Int, b: Int) -> Bool { a < b }
-
-fn shuffled(size: Size) -> List<Int> {
-  var rng = random.new(1), numbers = List.filled_by(size, number => number)
-  rng.shuffle(edit numbers)
-  numbers
-}
 
 // Returns the next page, and how many comparisons it took.
 fn counted_page(edit sort: LazySort<Int>, count: Int) -> (List<Int>, Int) {

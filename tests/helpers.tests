@@ -9,6 +9,13 @@ pub fn cards_of(values: [Int]) -> List<Card> {
   List.filled_by(values.size, id => Card { value: values[id], id })
 }
 
+// The numbers from 0 up to `size`, in no order.
+pub fn shuffled(size: Size) -> List<Int> {
+  var rng = random.new(1), numbers = List.filled_by(size, number => number)
+  rng.shuffle(edit numbers)
+  numbers
+}
+
 // The plain version that every answer is checked against.
 pub fn fully_sorted(cards: [Card]) -> List<Card> {
   var sorted = copy cards
