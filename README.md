@@ -45,6 +45,7 @@ demo/main.stet pages through search results, some of which arrive late, and sums
 - **An odd count's median** has the same item as `lower` and `upper`. For the usual median of numbers, take their mean.
 - **Results are copies.** For items that are large or can't be copied, use `next_positions`, `peek_positions` or `positions`, and then `into_items` if you need to own them.
 - **`before(a, b)`** returns true if `a` should come before `b`, as for `sort_with`. Write it with `<` or `>`, and not `<=`. Pass the same one to every call on a sort, since nothing checks that.
+- **`before` may be given the same item on both sides,** unlike with `sort_with`, and then it has to return false. So one that fails on equal items, to catch duplicates, can fail when there are none. It wouldn't catch them all anyway, since a lazy sort leaves most neighbors uncompared. Look for duplicates separately.
 - **If `before` fails,** so does the call. It takes nothing, what you added is still there, and you can try it again. It may have to repeat some work, as "When a call fails" says below.
 - **If `before` isn't a valid order,** the order is unspecified, but each item is still handed out once. `<` isn't valid on floats that include a NaN, so filter those out first: a single one can spoil the median, with no warning.
 

@@ -2,6 +2,7 @@
 // still comes out once, and in good time.
 import lazysort { LazySort }
 import random
+import ./helpers { Card }
 
 fn check_each_comes_out_once(size: Size, before: fn(Int, Int) -> Bool) {
   positions = List.filled_by(size, position => position)
@@ -90,6 +91,18 @@ test "a comparison that's bad from the start loses nothing from a list of that l
 }
 
 type GaveUp {}
+
+test "a comparison that fails on ties works on distinct items, if it says no to an item and itself" {
+  size = each(1, 15, 16, 100, 256, 257, 1000)
+  var sort = LazySort(List.filled_by(size, id => Card { value: id, id }))
+  expect sort.least(refusing_ties).map(card => card.id) == [0]
+  expect sort.next_positions(size, refusing_ties) == List.filled_by(size, position => position)
+}
+
+fn refusing_ties(a: Card, b: Card) -> Bool fails GaveUp {
+  if a.id != b.id and a.value == b.value { fail GaveUp {} }
+  a.value < b.value
+}
 
 // Items that can't be copied are only read this way. A page that fails is asked for again.
 test "pages of positions have each item once, even if the comparison is random and fails" {
