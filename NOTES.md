@@ -19,5 +19,4 @@ None.
 
 ## Other rules
 - A look reserves nothing, so a smaller item that I add afterward comes ahead of those that I looked at.
-- Items that can't be copied stay in the sort until I end it, even once I've taken their positions.
 - Items that `must finish` are refused by the compiler, though I can sort their indexes.

@@ -49,6 +49,38 @@ demo/main.stet pages through search results, some of which arrive late, and sums
 - **If `before` fails,** so does the call. It takes nothing, what you added is still there, and you can try it again. It may have to repeat some work, as "When a call fails" says below.
 - **If `before` isn't a valid order,** the order is unspecified, but each item is still handed out once. `<` isn't valid on floats that include a NaN, so filter those out first: a single one can spoil the median, with no warning.
 
+## A program that runs for long
+**Taken items stay in memory** until the sort ends, since the median and the positions need them. So a job list grows with every job that it has ever had: five million short jobs hold over 400 MB, even if none is waiting. To free them, move the waiting items to a new sort now and then:
+
+```stet
+import local/lazysort { LazySort }
+
+data Job { name: Text, priority: Int }
+
+fn is_sooner(a: Job, b: Job) -> Bool { a.priority < b.priority }
+
+fn main() {
+  var jobs = LazySort<Job>.new([Job { name: "tidy up", priority: 9 }])
+  for round in 0..100_000 {
+    jobs.add(Job { name: "job {round}", priority: round % 5 })
+    _ = jobs.next(is_sooner)
+
+    // A move sorts all that are waiting, so it's put off until as many have been taken.
+    if jobs.taken >= max(1000, jobs.remaining()) {
+      jobs = LazySort(jobs.next_items(jobs.remaining(), is_sooner))
+    }
+  }
+
+  Console.print("{jobs.items.size} held, {jobs.remaining()} waiting")  // 1 held, 1 waiting
+}
+```
+
+- **Positions start again from 0,** with the moved items in sorted order, and `taken` is 0. Any position that you kept from the old sort is no longer good.
+- **Ties keep their order,** and the moved items stay ahead of any that you add later and that tie with them. So you take the same items in the same order as if you hadn't moved.
+- **The median forgets the taken items.** It covers only those that moved and those that you add later, so it can change. So can `nth`, `smallest`, `least`, `greatest` and `positions`.
+- **If `before` fails,** nothing has moved, and the old sort still has every item.
+- **For items that can't be copied,** get the waiting positions from `next_positions`. Then go through `into_items()`, and add the items at those positions to a new sort. They keep their order of arrival, so ties do too.
+
 ## Cost
 The first k of n items take O(n + k log k) time, however you divide them among calls. A median or any other single rank takes O(n). `least` and `greatest` take one pass over the part of a long list that's still a set of bits (see below), and elsewhere cost as much as reading their ties and one more item. Asking for them again compares nothing.
 
@@ -74,7 +106,7 @@ On a long list, a first page takes about one comparison for each item, and a med
 Three things are traded for that speed:
 - A costly comparison, such as that of Texts, gains little on lists of 20 to 10,000 items, and can take twice as long as a plain quickselect would.
 - A reader who stops soon after the first 1/64 of a long list has paid for all of the buckets, which can also take twice as long.
-- Each place where you call a request gets its own copy of the code. The example above builds to 1.2 MB, and its first optimized build can take a minute.
+- Each place where you call a request gets its own copy of the code. The first example above builds to 1.2 MB, and its first optimized build can take a minute.
 
 ### After an addition
 - **Adding** takes time in proportion to what's added, on average.
@@ -133,6 +165,7 @@ Even if the comparison fails or isn't a valid order:
 - **What a failed call keeps, and that the quota above is enough,** by counting comparisons. callers/costs.stet checks the quota after failures at random points, on the table's inputs and sizes.
 - **That pages of `positions` have each item once** if the comparison fails or isn't a valid order.
 - **Comparisons that have effects,** such as one that answers at random, on lists of up to 20,000.
+- **That moving the waiting items to a new sort keeps their turns.** test/readme.sh also runs the examples on this page.
 - **Other types of item.** Generated requests on records are compared with std's sorts. callers/mixed.stet does that for numbers and Texts in an optimized build, and callers/large.stet for two million records.
 
 ## What's checked at run time
