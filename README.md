@@ -45,7 +45,7 @@ demo/main.stet pages through search results, some of which arrive late, and sums
 - **An odd count's median** has the same item as `lower` and `upper`. For the usual median of numbers, take their mean.
 - **Results are copies.** For items that are large or can't be copied, use `next_positions`, `peek_positions` or `positions`, and then `into_items` if you need to own them.
 - **`before(a, b)`** returns true if `a` should come before `b`, as for `sort_with`. Write it with `<` or `>`, and not `<=`. Pass the same one to every call on a sort, since nothing checks that.
-- **`before` may be given the same item on both sides,** unlike with `sort_with`, and then it has to return false. So one that fails on equal items, to catch duplicates, can fail when there are none. It wouldn't catch them all anyway, since a lazy sort leaves most neighbors uncompared. Look for duplicates separately.
+- **`before` may be given the same item on both sides,** unlike with `sort_with`, and then it has to return false. So one that fails on equal items, to catch duplicates, can fail when there are none. It wouldn't catch them all anyway, since a lazy sort may never compare the two. Look for duplicates separately.
 - **If `before` fails,** so does the call. It takes nothing, what you added is still there, and you can try it again. It may have to repeat some work, as "When a call fails" says below.
 - **If `before` isn't a valid order,** the order is unspecified, but each item is still handed out once. `<` isn't valid on floats that include a NaN, so filter those out first: a single one can spoil the median, with no warning.
 
@@ -148,11 +148,12 @@ If every call is given the same comparison, which is a valid order on the items 
 Even if the comparison fails or isn't a valid order:
 - **Taking all of the items hands out each exactly once,** by copy or by position, whatever is added or asked along the way.
 - **A look takes nothing, and what it gave is what you take next,** whole or in parts, whatever you ask in between, if you add nothing there.
+- **Requests that have nothing to give leave no trace on a sort that has had no others.** After any mix of them and additions, it's identical to a new sort of all its items, so later calls do the same work in both.
 - **Every request and addition ends, and none panics** unless it's given a negative `count` or `from`. That leaves out a `before` that panics or never returns, and running out of memory or stack. The recursion should be only about log₂ n deep, but that isn't proved.
 - No request changes the items, an addition puts its own after them, and `into_items` gives them all back. Only the three calls that take items change `taken`, by the right amount, and not at all if `before` fails.
 - `next`, `peek`, `nth` and `median` return none exactly when there's no such item, and `positions`, `next_positions`, `peek_items` and `peek_positions` return the right number of them.
 
-**None of the costs is proved.** Just two facts behind them are, and neither covers the first passes over a list, while it's still a set of bits:
+**None of the limits on cost is proved.** Just two facts behind them are, and neither covers the first passes over a list, while it's still a set of bits:
 - Splitting a list of over 64 positions leaves at most seven eighths of it on either side (rounded up), whatever the comparison answers.
 - For a valid order, the median of medians has at least about three tenths of its list on each side.
 

@@ -44,3 +44,6 @@ Points 1 to 3 above still stand. None of these is a wrong answer, and each follo
 5. **A comparison that refuses ties can fail on items that are all different,** because it's given the same item on both sides. With one that fails on equal numbers, as a check for duplicate ids would, `next` and `median` of 0, 1, …, n − 1 failed for 241 of the sizes up to 1,000, and `least` for 985. None failed below 16 items, so a caller's small tests would pass. `sort_with` never did this on those numbers, shuffled. NOTES.md allows it, but README.md doesn't mention it, and says that `before` is "as for `sort_with`".
 6. **Looking at an empty sort makes all of its later items slow.** A search page might ask for a page before its results arrive. After `peek_items(20)` on an empty sort, the first page of two million floats took 46 ms in place of 2 ms, and reading them all took 4.0 s in place of 0.16 s. README.md says that items added after the first request are slower, but a reader may not expect a request that found nothing to count.
 7. **A running median takes quadratic time.** Adding a measurement and asking for the median each time took 0.08 s for 10,000, 5 s for 100,000 and 41 s for 300,000. README.md says that each such median takes linear time.
+
+## What the owner decided
+The ticket "An empty page slows all later results, and the README misses four limits" settled all seven points. Point 6 is fixed, the limit in point 4 is raised, and README.md now explains points 1, 2 and 5. Points 3 and 7 stay as they are.
