@@ -87,3 +87,32 @@ test "borrowed items can be added too" {
   words.add_items(text[15..].words().list())
   expect words.next_items(5, (a, b) => a < b) == ["apple", "kiwi", "pear"]
 }
+
+test "a copy of a sort with latecomers goes its own way" {
+  var sort = LazySort<Int>.new([50, 20, 40])
+  expect sort.next(is_less) == 20
+  sort.add(30)
+  expect sort.peek_items(2, is_less) == [30, 40]
+
+  var other = copy sort
+  other.add(10)
+  expect other.next_items(10, is_less) == [10, 30, 40, 50]
+  expect sort.taken == 1
+  expect sort.next_items(10, is_less) == [30, 40, 50]
+}
+
+test "a copy of a sort's own items can be added to it" {
+  var sort = LazySort<Int>.new([2, 1])
+  expect sort.next(is_less) == 1
+  sort.add_items(copy sort.items)
+  expect sort.next_positions(10, is_less) == [3, 0, 2]
+  expect sort.taken == 4 and sort.least(is_less) == [1, 1]
+}
+
+test "items that all tie are known to tie for both ends, until others are added" {
+  var sort = LazySort<Int>.new([7, 7, 7])
+  expect sort.least(is_less) == [7, 7, 7]
+  expect sort.greatest((_, _) => fail GaveUp {}) == [7, 7, 7]
+  sort.add_items([9, 5])
+  expect sort.least(is_less) == [5] and sort.greatest(is_less) == [9]
+}

@@ -114,3 +114,15 @@ test "a negative count is a mistake, also in a sort of nothing" {
     }
   }) fails tasks.StopReport { .. }
 }
+
+test "a negative count is still a mistake once there are latecomers" {
+  sim.allow_panics(1)
+  is_look = each(true, false)
+  var sort = LazySort<Int>.new([2, 1])
+  expect sort.next(is_less) == 1
+  sort.add(3)
+  expect tasks.isolated(() => {
+    var own = copy sort
+    _ = if is_look { own.peek_positions(-1, is_less) } else { own.next_positions(-1, is_less) }
+  }) fails tasks.StopReport { .. }
+}

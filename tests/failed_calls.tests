@@ -55,3 +55,15 @@ test "a look that fails keeps every match that the latecomers had played" {
   for _ in 0..9 { expect look_within(edit sort, 1, 100) fails OverQuota {} }
   expect look_within(edit sort, 1, 100).1 == 99
 }
+
+test "a request that fails still begins the sorting, so what's added next arrives late" {
+  var sort = LazySort<Int>.new([2, 1]), made = 0
+  expect sort.next((_, _) => fail OverQuota {}) fails OverQuota {}
+  sort.add_items(List.filled_by(1000, at => 3 + at))
+  expect sort.next_positions(1, (a, b) => {
+    made += 1
+    a < b
+  }) == [1]
+
+  expect made == 1001
+}

@@ -60,3 +60,21 @@ test "items that can't be copied are moved by their positions" {
 
   expect moved.next_positions(10, is_cheaper).map(at => moved.items[at].holder) == ["d", "a", "c"]
 }
+
+type GaveUp {}
+
+fn move_waiting<E>(edit sort: LazySort<Int>, before: fn(Int, Int) -> Bool fails E) fails E {
+  sort = LazySort(sort.next_items(sort.remaining(), before))
+}
+
+test "a move that fails leaves the old sort as it was, and can be tried again" {
+  var sort = LazySort<Int>.new([8, 6, 4, 2])
+  expect sort.next((a, b) => a < b) == 2
+  sort.add_items([5, 1])
+  expect move_waiting(edit sort, (_, _) => fail GaveUp {}) fails GaveUp {}
+  expect sort.items == [8, 6, 4, 2, 5, 1] and sort.taken == 1
+
+  move_waiting(edit sort, (a, b) => a < b)
+  expect sort.items == [1, 4, 5, 6, 8] and sort.taken == 0
+  expect sort.median((a, b) => a < b) == Median { lower: 5, upper: 5 }
+}

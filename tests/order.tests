@@ -121,3 +121,18 @@ test "a single request needs no variable" {
   numbers: List<Int> = [3, 1, 2]
   expect LazySort(numbers).smallest(2, (a, b) => a < b) == [1, 2]
 }
+
+test "a comparison by greater-than puts the largest first, and ties still keep their order" {
+  var sort = LazySort<Int>.new([2, 9, 5, 9, 2])
+  expect sort.next_positions(3, (a, b) => a > b) == [1, 3, 2]
+  expect sort.least((a, b) => a > b) == [9, 9] and sort.greatest((a, b) => a > b) == [2, 2]
+  expect sort.median((a, b) => a > b) == Median { lower: 5, upper: 5 }
+}
+
+test "the infinities go to the ends, and the two zeros tie" {
+  minus_zero = F64.from_bits(1 << 63)
+  var sort = LazySort<F64>.new([0.0, F64.infinity(), minus_zero, -F64.infinity(), 0.0])
+  expect sort.positions(0, 5, (a, b) => a < b) == [3, 0, 2, 4, 1]
+  median = try sort.median((a, b) => a < b)
+  expect median.lower.bits() == minus_zero.bits() and median.upper.bits() == minus_zero.bits()
+}
