@@ -30,9 +30,20 @@ pub inline fn sampled_pivot<T, P: Position, E>(
   middle_of(items, run, picks[0], picks[1], picks[2], before)
 }
 
-// One sample comes from each ninth of `from..from + size`, each at a different offset. Evenly
+// Returns an index from each ninth of `from..from + size`, each at a different offset. Evenly
 // spaced ones would all hit the same part of a pattern that repeats, such as sorted batches of
 // equal size.
+pub inline fn nine_places(from: Size, size: Size) -> [Int; 9] {
+  proved require size > 0
+  claim every place in result { from <= place < from + size }
+
+  ninth = size / 9
+  var places = [0; 9]
+  for i in 0..9 { places[i] = from + i * ninth + i * i * ninth / 81 }
+  places
+}
+
+// Returns the index of the middle one of three middles, from nine samples in `from..from + size`.
 fn middle_of_nine<T, P: Position, E>(
   items: [T],
   run: [P],
@@ -46,9 +57,7 @@ fn middle_of_nine<T, P: Position, E>(
   claim terminates
   claim if succeeds { 0 <= result < run.size }
 
-  ninth = size / 9
-  var at = [0; 9]
-  for i in 0..9 { at[i] = from + i * ninth + i * i * ninth / 81 }
+  at = nine_places(from, size)
   left = middle_of(items, run, at[0], at[3], at[6], before)
   center = middle_of(items, run, at[1], at[4], at[7], before)
   right = middle_of(items, run, at[2], at[5], at[8], before)

@@ -8,7 +8,7 @@ import ./buckets
 import ./ends { End }
 import ./listed { Listing }
 import ./marked
-import ./partition { is_balanced }
+import ./fallback { is_balanced }
 import ./positions { Position }
 import ./proofs/listings
 import ./proofs/parts { are_lower_parts, are_nested, has_ranks, is_lower_part }

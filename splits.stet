@@ -5,7 +5,7 @@
 // before it moves anything, so one that fails changes nothing.
 
 import ./bits
-import ./partition { is_balanced, sure_pivot }
+import ./fallback { is_balanced, sure_pivot }
 import ./pivots { sampled_pivot }
 import ./positions { Position }
 import ./proofs/listings { are_items, is_splittable, is_true_cut }

@@ -6,8 +6,8 @@
 
 part proofs/tournament
 
-import ./partition { precedes }
 import ./proofs/ranks { is_ahead, is_valid_order }
+import ./stable { precedes }
 
 // Its entrants are the items from the position `start` on. The first round has a slot for each of
 // them, and the slot at i of a later round is for the match between 2i and 2i + 1 of the one

@@ -11,7 +11,7 @@ fn check_median_of_medians(cards: [Card]) {
 }
 
 test "the median of medians has three tenths of the run on each side" {
-  check_median_of_medians(each(Shape.all).cards(each(short_run + 1..120)))
+  check_median_of_medians(each(Shape.all).cards(each(max_for_insertion + 1..120)))
 }
 
 test "so it does for any values" (start: [Int; 9], rest: List<Int>) {

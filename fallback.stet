@@ -1,15 +1,21 @@
 // The fallback for a bad pivot: the median of medians, and the plain quickselect that it needs. The
 // items never move. Each step rearranges a run of their positions.
+//
+// It can't use the quickselect in listed.stet, nor that one's pivots or short sort. Those need each
+// run's positions to be rising, so that an index breaks a tie. Here positions are swapped in place,
+// so every comparison goes through `precedes`.
 
+import ./pivots { nine_places }
 import ./proofs/cuts { are_positions, is_cut, is_in_place, is_rising }
 import ./proofs/medians { is_central, starts_with_medians }
 import ./proofs/ranks { is_valid_order, rank_of }
+import ./stable { precedes }
 
-// A run of up to this many is quicker to sort than to split.
-const short_run = 8
+// A run of up to this many gets an insertion sort, and isn't split.
+const max_for_insertion = 8
 
 // From this many on, a better pivot is worth sampling nine items instead of three.
-const long_run = 64
+const min_for_nine_samples = 64
 
 // Returns one of these positions, whose item has about three tenths or more of the others on
 // each side of it in a stable sort, whatever the input. It takes linear time.
@@ -18,7 +24,7 @@ pub fn sure_pivot<T, E>(
   take positions: List<Int>,
   before: fn(T, T) -> Bool fails E,
 ) -> Int fails E {
-  require positions.size > short_run
+  require positions.size > max_for_insertion
   proved require are_positions(positions, items.size)
   claim never panics except ["deep recursion"]
   claim terminates
@@ -32,23 +38,7 @@ pub fn sure_pivot<T, E>(
   run[pivot_at]
 }
 
-// Whether the item at position a is ahead of the one at b in a stable sort. No two positions tie,
-// so equal items need no special care anywhere else.
-pub inline fn precedes<T, E>(items: [T], a: Int, b: Int, before: fn(T, T) -> Bool fails E) -> Bool
-    fails E {
-  proved require 0 <= a < items.size, 0 <= b < items.size
-  claim if succeeds and is_valid_order(items, before) {
-    result == (rank_of(items, a, before) < rank_of(items, b, before))
-  }
-
-  proof ranks.ranks_compare(items, a, b, before)
-
-  // The earlier item stays ahead unless the later one comes before it, so one comparison is enough.
-  before(items[max(a, b)], items[min(a, b)]) != (a < b)
-}
-
-// An insertion sort.
-fn sort_short<T, E>(items: [T], edit run: [Int], before: fn(T, T) -> Bool fails E) fails E {
+fn insertion_sort<T, E>(items: [T], edit run: [Int], before: fn(T, T) -> Bool fails E) fails E {
   proved require are_positions(run, items.size)
   claim is_permutation(run, old run)
   claim if succeeds and is_valid_order(items, before) { is_rising(items, run, before) }
@@ -84,7 +74,7 @@ fn sort_short<T, E>(items: [T], edit run: [Int], before: fn(T, T) -> Bool fails 
 // the rest to its right. It takes linear time, and leaves an eighth or more of the run on each
 // side.
 fn split<T, E>(items: [T], edit run: [Int], before: fn(T, T) -> Bool fails E) -> Int fails E {
-  require run.size > short_run
+  require run.size > max_for_insertion
   proved require are_positions(run, items.size)
   claim is_permutation(run, old run)
   claim if succeeds { 0 <= result < run.size }
@@ -92,7 +82,7 @@ fn split<T, E>(items: [T], edit run: [Int], before: fn(T, T) -> Bool fails E) ->
   claim if succeeds and is_valid_order(items, before) { is_in_place(items, run, result, before) }
   decreases (run.size, 1)
 
-  guess = split_around(items, edit run, sampled_pivot(items, run, before), before)
+  guess = split_around(items, edit run, guess_pivot(items, run, before), before)
   if is_balanced(guess, run.size) { return guess }
 
   // allow(deep-input): each level of this recursion has a fifth of the items of the last.
@@ -154,30 +144,27 @@ fn split_around<T, E>(
   ahead
 }
 
-// Returns the index of an item that's usually near the middle of the run's order.
-fn sampled_pivot<T, E>(items: [T], run: [Int], before: fn(T, T) -> Bool fails E) -> Int fails E {
-  require run.size > short_run
+// Returns the index of the pivot that `split` tries first, from three samples or nine.
+fn guess_pivot<T, E>(items: [T], run: [Int], before: fn(T, T) -> Bool fails E) -> Int fails E {
+  require run.size > max_for_insertion
   proved require are_positions(run, items.size)
   claim if succeeds { 0 <= result < run.size }
 
-  if run.size < long_run {
+  if run.size < min_for_nine_samples {
     quarter = run.size / 4
-    return middle_of(items, run, quarter, 2 * quarter, 3 * quarter, before)
+    return median_of_three(items, run, quarter, 2 * quarter, 3 * quarter, before)
   }
 
-  // One sample comes from each ninth of the run, each at a different offset. Evenly spaced ones
-  // would all hit the same part of a pattern that repeats, such as sorted batches of equal size.
-  ninth = run.size / 9
-  var at = [0; 9]
-  for i in 0..9 { at[i] = i * ninth + i * i * ninth / 81 }
-  left = middle_of(items, run, at[0], at[3], at[6], before)
-  center = middle_of(items, run, at[1], at[4], at[7], before)
-  right = middle_of(items, run, at[2], at[5], at[8], before)
-  middle_of(items, run, left, center, right, before)
+  at = nine_places(0, run.size)
+  left = median_of_three(items, run, at[0], at[3], at[6], before)
+  center = median_of_three(items, run, at[1], at[4], at[7], before)
+  right = median_of_three(items, run, at[2], at[5], at[8], before)
+  median_of_three(items, run, left, center, right, before)
 }
 
-// Returns whichever of three indexes has the item that's between the other two.
-fn middle_of<T, E>(
+// Returns whichever of three indexes, in any order, has the item that's between the other two. It
+// skips the third comparison if it can.
+fn median_of_three<T, E>(
   items: [T],
   run: [Int],
   a: Int,
@@ -197,7 +184,7 @@ fn middle_of<T, E>(
 // whatever the input. It's the median of the medians of groups of five.
 fn median_of_medians<T, E>(items: [T], edit run: [Int], before: fn(T, T) -> Bool fails E) -> Int
     fails E {
-  require run.size > short_run
+  require run.size > max_for_insertion
   proved require are_positions(run, items.size)
   claim is_permutation(run, old run)
   claim if succeeds { 0 <= result < run.size }
@@ -216,7 +203,7 @@ fn median_of_medians<T, E>(items: [T], edit run: [Int], before: fn(T, T) -> Bool
 
     start = 5 * group
     spec was = run
-    sort_short(items, edit run[start..start + 5], before)
+    insertion_sort(items, edit run[start..start + 5], before)
     proof cuts.reordering_keeps_positions(was, run, start, start + 5, items.size)
     prove if is_valid_order(items, before) {
       every rank in 0..items.size {
@@ -254,7 +241,7 @@ fn select<T, E>(items: [T], edit sample: [Int], wanted: Int, before: fn(T, T) ->
   decreases (sample.size, 2)
 
   var from = 0, to = sample.size
-  while to - from > short_run {
+  while to - from > max_for_insertion {
     invariant 0 <= from <= wanted < to <= sample.size
     invariant are_positions(sample, items.size) and is_permutation(sample, old sample)
     invariant if is_valid_order(items, before) {
@@ -269,7 +256,7 @@ fn select<T, E>(items: [T], edit sample: [Int], wanted: Int, before: fn(T, T) ->
   }
 
   spec unsorted = sample
-  sort_short(items, edit sample[from..to], before)
+  insertion_sort(items, edit sample[from..to], before)
   proof cuts.sorted_run_is_all_cuts(items, sample[from..to], before)
   proof cuts.cuts_combine(items, unsorted, sample, from, to, before)
 }
