@@ -5,6 +5,7 @@
 // run's positions to be rising, so that an index breaks a tie. Here positions are swapped in place,
 // so every comparison goes through `precedes`.
 
+import ./balance { is_balanced }
 import ./pivots { nine_places }
 import ./proofs/cuts { are_positions, is_cut, is_in_place, is_rising }
 import ./proofs/medians { is_central, starts_with_medians }
@@ -100,8 +101,6 @@ fn split<T, E>(items: [T], edit run: [Int], before: fn(T, T) -> Bool fails E) ->
   // There's no right order to find then, and a cut in the middle still makes good progress.
   run.size / 2
 }
-
-pub fn is_balanced(pivot_at: Int, size: Size) -> Bool { size / 8 <= pivot_at < size - size / 8 }
 
 // Splits a run as `split` does, around the item at the index `pivot_at`.
 fn split_around<T, E>(

@@ -7,8 +7,8 @@ part proofs/queue
 
 import ./order as orders { Order }
 import ./proofs/ranks { is_ahead, is_first_left, is_valid_order }
-import ./tournament { Tournament }
 import ./stable { precedes }
+import ./tournament { Tournament }
 
 pub type Queue {
   // The order of the items before `late.start`, and how many of its ranks have been drawn.

@@ -3,12 +3,12 @@
 
 part proofs/runs
 
+import ./balance { is_balanced, max_side }
 import ./bits
 import ./buckets
 import ./ends { End }
 import ./listed { Listing }
 import ./marked
-import ./fallback { is_balanced }
 import ./positions { Position }
 import ./proofs/listings
 import ./proofs/parts { are_lower_parts, are_nested, has_ranks, is_lower_part }
@@ -29,14 +29,15 @@ type Run<P: Position> { start: Size, size: Size, form: Form<P> }
 // before another is aimed near its ends.
 type Form<P: Position> = marked(List<u64>, Int) | listed(Listing<P>)
 
-// A run with less than this fraction of the items isn't worth a pass over all of them.
-const marked_share = 8
+// A pass goes through all of the items, which isn't worth it if there are more than this many for
+// each of a run's members. This has nothing to do with the eighth in balance.stet.
+const max_items_per_member = 8
 
 // Nor is a shorter run than this worth sampling.
 const min_marked = 256
 
 fn is_worth_a_pass(size: Size, item_count: Size) -> Bool {
-  size >= max(min_marked, item_count / marked_share)
+  size >= max(min_marked, item_count / max_items_per_member)
 }
 
 pub fn Runs.new(size: Size) -> Runs<P> {
@@ -206,7 +207,7 @@ fn Runs.list_around<P: Position, T, E>(
     decreases size
 
     at = @find(rank)
-    is_hostile = @runs[at].size >= size - size / 8
+    is_hostile = @runs[at].size >= max_side(size)
     if is_hostile { break }
     size = @runs[at].size
   }
@@ -262,7 +263,7 @@ fn Runs.aim<P: Position, T, E>(
 
     spec was = self
     spec part = ahead
-    @split(at, ahead, size - size / 8)
+    @split(at, ahead, max_side(size))
     proof run_is_split(was, self, at, part, items.size)
     proof split_agrees(items, was, self, at, part, before)
     proof if pieces.last() is some(next) {

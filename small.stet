@@ -5,6 +5,7 @@
 part proofs/small
 
 import cpu/simd512
+import ./balance { is_lopsided }
 import ./bits
 import ./blocks
 import ./listed
@@ -175,7 +176,7 @@ simd fn Small.list_around<T, E>(edit self, items: [T], rank: Int, before: fn(T, 
     cut = run.start + ahead.count()
     if cut == run.start { break }
     if cut >= run.end { break }  // Only a `before` that puts the pivot ahead of itself does this.
-    @bad_splits += Int(8 * min(cut - run.start, run.end - cut) < run.end - run.start)
+    @bad_splits += Int(is_lopsided(cut - run.start, run.end - cut))
 
     spec whole = self
     (kept, other) = run.split(ahead, cut, rank)

@@ -4,8 +4,9 @@
 // reads the items in the order that they're stored. A split also makes all of its comparisons
 // before it moves anything, so one that fails changes nothing.
 
+import ./balance { is_balanced }
 import ./bits
-import ./fallback { is_balanced, sure_pivot }
+import ./fallback { sure_pivot }
 import ./pivots { sampled_pivot }
 import ./positions { Position }
 import ./proofs/listings { are_items, is_splittable, is_true_cut }
