@@ -18,6 +18,9 @@ const min_samples = 16
 // That adds little to the pass, and often saves the reader another.
 const end_share = 64
 
+// A search for ties starts from the least of about this many members.
+const samples_for_ties = 64
+
 // Returns the positions of one or two pivots, lower first, that probably leave this rank of the run
 // in a small piece (Floyd and Rivest, 1975). It returns none of them if the run is too short.
 pub fn pivots_around<T, E>(
@@ -267,7 +270,7 @@ simd fn least_ties<T, E>(
   // Starting from the least of a sample, even falling items seldom give a new least.
   prove is_member(members, sets.members_of(members)[0])
   var least = bits.first_from(members, 0)
-  for position in sample_of(members, size, end_share) {
+  for position in sample_of(members, size, samples_for_ties) {
     invariant is_member(members, least)
 
     if before(items[position], items[least]) { least = position }

@@ -24,10 +24,13 @@ pub data Ties { count: Size, fills_run: Bool } where count > 0
 
 type Run<P: Position> { start: Size, size: Size, form: Form<P> }
 
-// An aimed split costs a whole pass and may leave nearly all of its run, so the time bounds depend
-// on not making one after another. A marked run's number is a size that it has to shrink below
-// before another is aimed near its ends.
-type Form<P: Position> = marked(List<u64>, Int) | listed(Listing<P>)
+// A split that's aimed near an end costs a whole pass and leaves nearly all of its run, so the time
+// bounds depend on not making one after another. It's only made if the run is shorter than its
+// `aim_limit`, which each aimed split sets to the most that a good one would have left.
+type Form<P: Position> = marked(members: List<u64>, aim_limit: Int) | listed(Listing<P>)
+
+// A run that has had no aimed split may have one anywhere.
+const no_aim_limit = Int.max_value()
 
 // A pass goes through all of the items, which isn't worth it if there are more than this many for
 // each of a run's members. This has nothing to do with the eighth in balance.stet.
@@ -50,7 +53,7 @@ pub fn Runs.new(size: Size) -> Runs<P> {
   members = bits.all_below(size)
   proof sets.size_is_within(members, size)
   proof sets.count_fills(members, size)
-  Runs { runs: [Run { start: 0, size, form: :marked(members, size + 1) }] }
+  Runs { runs: [Run { start: 0, size, form: :marked(members, no_aim_limit) }] }
 }
 
 // Finds the position of each rank in `from..to`, sorting only what that needs.
@@ -240,9 +243,10 @@ fn Runs.aim<P: Position, T, E>(
   claim never panics except ["deep recursion"]
   claim terminates
 
-  :marked(members, limit) = @runs[at].form else return false
+  :marked(members, aim_limit) = @runs[at].form else return false
   size = @runs[at].size
-  if is_read_on(rank, size, limit) or not is_worth_a_pass(size, items.size) { return false }
+  if is_being_read_through(rank, size, aim_limit) { return false }
+  if not is_worth_a_pass(size, items.size) { return false }
   pivots = marked.pivots_around(items, members, size, rank, before)
   if pivots.is_empty() { return false }
 
@@ -263,7 +267,7 @@ fn Runs.aim<P: Position, T, E>(
 
     spec was = self
     spec part = ahead
-    @split(at, ahead, max_side(size))
+    @split(at, ahead, aim_limit: max_side(size))
     proof run_is_split(was, self, at, part, items.size)
     proof split_agrees(items, was, self, at, part, before)
     proof if pieces.last() is some(next) {
@@ -274,9 +278,11 @@ fn Runs.aim<P: Position, T, E>(
   true
 }
 
-// Whether a rank is near an end of a run that has only had small pieces cut off.
-fn is_read_on(rank: Int, size: Size, limit: Int) -> Bool {
-  size >= limit and not is_balanced(rank, size)
+// Whether the reader seems to be going on through a run: the last aimed split cut little off it,
+// and this rank is near one of its ends. If so, `aim` declines, since a pass for each small piece
+// would take quadratic time, and `list` divides the whole run among buckets if it's long enough.
+fn is_being_read_through(rank: Int, size: Size, aim_limit: Int) -> Bool {
+  size >= aim_limit and not is_balanced(rank, size)
 }
 
 // Lists a run, if it's marked. A reader who is going on through it gets buckets. `is_hostile` says
@@ -301,9 +307,9 @@ fn Run.list<P: Position, T, E>(
   claim never panics except ["deep recursion"]
   claim terminates
 
-  :marked(members, limit) = @form else return
+  :marked(members, aim_limit) = @form else return
   if not is_hostile
-      and is_read_on(rank, @size, limit)
+      and is_being_read_through(rank, @size, aim_limit)
       and buckets.levels_for(@size) is some(levels) {
     @form = :listed(buckets.list(items, members, @size, levels, before))
     return
@@ -346,7 +352,7 @@ pub fn Runs.settle_ties<P: Position, T, E>(
   rank = end.rank_at(depth, items.size)
   at = @find(rank)
   size = @runs[at].size
-  :marked(members, limit) = @runs[at].form else return none
+  :marked(members, aim_limit) = @runs[at].form else return none
   if rank != @runs[at].start + end.rank_at(0, size) { return none }
   if not is_worth_a_pass(size, items.size) { return none }
 
@@ -371,7 +377,7 @@ pub fn Runs.settle_ties<P: Position, T, E>(
   }
 
   spec part = ahead
-  @split(at, ahead, limit)
+  @split(at, ahead, aim_limit)
   proof run_is_split(old self, self, at, part, items.size)
   proof split_agrees(items, old self, self, at, part, before)
 
@@ -383,8 +389,8 @@ pub fn Runs.settle_ties<P: Position, T, E>(
 }
 
 // Gives some of a marked run's members a run of their own, ahead of the rest. If that's none of
-// them or all, it stays whole.
-fn Runs.split(edit self, at: Int, take ahead: List<u64>, limit: Int) {
+// them or all, it stays whole. Whatever runs result have this `aim_limit`.
+fn Runs.split(edit self, at: Int, take ahead: List<u64>, aim_limit: Int) {
   require 0 <= at < @runs.size
   proved require @runs[at].form is :marked(_, _), is_subset(ahead, @runs[at].members())
   proved require @runs[at].size == size_of(@runs[at].members()), @runs[at].end() <= 1 << 56
@@ -397,12 +403,12 @@ fn Runs.split(edit self, at: Int, take ahead: List<u64>, limit: Int) {
   edit run = @runs[at]
   start = run.start
   if edit run.form is :marked(members, own_limit) {
-    own_limit = limit
+    own_limit = aim_limit
     if count == 0 or count >= run.size { return }
     bits.remove_all(edit members, ahead)
     run.start += count
     run.size -= count
-    @runs.insert(at, Run { start, size: count, form: :marked(ahead, limit) })
+    @runs.insert(at, Run { start, size: count, form: :marked(ahead, aim_limit) })
   }
 }
 

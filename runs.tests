@@ -61,7 +61,7 @@ test "a second page of 2,000 divides the rest of 20,000 among buckets" {
   runs.settle(cards, 0, 20, is_lower)
   last = runs.runs[runs.runs.size - 1]
   expect last.start < 2020 and buckets.levels_for(last.size) is not none
-  expect last.form is :marked(_, limit) and is_read_on(0, last.size, limit)
+  expect last.form is :marked(_, aim_limit) and is_being_read_through(0, last.size, aim_limit)
 }
 
 type GaveUp {}
