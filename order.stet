@@ -18,6 +18,18 @@ fn Order.new(size: Size) -> Order {
   if size <= u32.max_value() { :narrow(Runs(size)) } else { :wide(Runs(size)) }
 }
 
+// Gives a blank order the form that suits this many items, and leaves any other alone.
+inline fn Order.begin(edit self, item_count: Size) {
+  claim self is not :blank
+  claim if (old self) is :blank {
+    @is_well_formed(item_count) and @is_unsorted(item_count)
+  } else {
+    identical(self, old self)
+  }
+
+  if self is :blank { self = Order(item_count) }
+}
+
 // Finds the position of each rank in `from..to`, sorting only what that needs.
 pub fn Order.settle<T, E>(
   edit self,
@@ -41,11 +53,11 @@ pub fn Order.settle<T, E>(
   claim never panics except ["deep recursion"]
   claim terminates
 
-  if self is :blank {
-    // While it's blank, items that are added needn't be latecomers, which are much slower.
-    if from == to { return }
-    self = Order(items.size)
-    proof if is_valid_order(items, before) { unsorted_agrees(items, self, before) }
+  // While it stays blank, items that are added needn't be latecomers, which are much slower.
+  if from == to { return }
+  @begin(items.size)
+  proof if (old self) is :blank and is_valid_order(items, before) {
+    unsorted_agrees(items, self, before)
   }
 
   match edit self {
@@ -118,13 +130,14 @@ pub fn Order.settle_ties<T, E>(
     found.are_true(items, end, depth, before)
   }
 
-  if self is :blank {
-    self = Order(items.size)
-    proof if is_valid_order(items, before) { unsorted_agrees(items, self, before) }
+  @begin(items.size)
+  proof if (old self) is :blank and is_valid_order(items, before) {
+    unsorted_agrees(items, self, before)
   }
 
   match edit self {
-    :blank | :small(_) => none
+    :blank => never
+    :small(_) => none
     :narrow(runs) => runs.settle_ties(items, end, depth, before)
     :wide(runs) => runs.settle_ties(items, end, depth, before)
   }
