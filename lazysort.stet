@@ -7,7 +7,7 @@
 pub module
 
 import ./order as orders { Order }
-import ./ends { End, is_further_out }
+import ./ends { End, TieCounts, is_further_out }
 import ./proofs/moves
 import ./proofs/parts
 import ./proofs/ranks { is_first_left, is_valid_order, position_of, stable_sort }
@@ -23,7 +23,7 @@ pub type LazySort<T> {
   // If items were added after the sorting began, they're taken from here and not by `order`.
   queue: Box<Queue>? = none,
   // How many items tie for each end, once a request has found out.
-  tie_counts: [Size?; 2] = [none, none],
+  tie_counts: TieCounts = TieCounts {},
   // How many items `next`, `next_items` and `next_positions` have handed out.
   pub readonly taken: Size,
 } where taken <= items.size
@@ -34,7 +34,7 @@ pub type LazySort<T> {
     every rank in 0..@taken { @order.found(rank) is not none }
   }
 
-  claim every known in @tie_counts { (known else 0) <= @items.size }
+  claim (@tie_counts.least else 0) <= @items.size and (@tie_counts.greatest else 0) <= @items.size
 
   // No request changes the items, or moves one that's settled, whatever the comparison does.
   claim every method except [add, add_items, prepare_to_add] {
@@ -361,7 +361,7 @@ fn LazySort.prepare_to_add(edit self) {
   claim @taken_positions() == (old self).taken_positions()
   claim if (old self).is_unsorted() { @is_unsorted() }
 
-  @tie_counts = [none, none]
+  @tie_counts = TieCounts {}
   if @order is :blank { return }
   order = replace(edit @order, :blank)
   if @queue is none { @queue = Box.of(Queue(order, @items.size, @taken)) }
@@ -417,10 +417,7 @@ fn LazySort.count_ties<T, E>(edit self, end: End, before: fn(T, T) -> Bool fails
   claim never panics except ["deep recursion"]
   claim terminates
 
-  if @tie_counts[Int(end)] is some(known) {
-    prove if end is :least { @tie_counts[0] == known } else { @tie_counts[1] == known }
-    return known
-  }
+  if @tie_counts.at(end) is some(known) { return known }
 
   size = @items.size
   var count: Size = 0, outermost = 0
@@ -459,7 +456,7 @@ fn LazySort.count_ties<T, E>(edit self, end: End, before: fn(T, T) -> Bool fails
     if not group.fills_run { break }
   }
 
-  if count == size { @tie_counts = [count, count] } else { @tie_counts[Int(end)] = count }
+  @tie_counts.remember(end, count, size)
   count
 }
 
@@ -518,14 +515,14 @@ pub spec fn LazySort.is_sorting_by(self, before: fn(T, T) -> Bool) -> Bool {
   is_valid_order(@items, before)
     and @order.agrees(@items, before)
     and (if @queue is some(queue) { queue.agrees(@items, before) })
-    and (if @tie_counts[0] is some(count) { is_tie_count(@items, :least, count, before) })
-    and if @tie_counts[1] is some(count) { is_tie_count(@items, :greatest, count, before) }
+    and (if @tie_counts.least is some(count) { is_tie_count(@items, :least, count, before) })
+    and if @tie_counts.greatest is some(count) { is_tie_count(@items, :greatest, count, before) }
 }
 
 // Whether it's just as a new sort of its items would be, so that `is_sorting_by` holds of any valid
 // order.
 pub spec fn LazySort.is_unsorted(self) -> Bool {
-  @order is :blank and @queue is none and every known in @tie_counts { known is none }
+  @order is :blank and @queue is none and @tie_counts == TieCounts {}
 }
 
 pub proof fn unsorted_is_sorting_by<T>(sort: LazySort<T>, before: fn(T, T) -> Bool) {
@@ -604,7 +601,7 @@ pub spec fn LazySort.has_grown_from(self, was: LazySort<T>) -> Bool {
 // Whether it knows no ranks, and nothing else that `was` didn't.
 spec fn LazySort.has_forgotten(self, was: LazySort<T>) -> Bool {
   @order is :blank
-    and (every known in @tie_counts { known is none })
+    and @tie_counts == TieCounts {}
     and (identical(@queue, was.queue)
       or (@queue is some(queue) and queue.goes_on_from(was.order, was.items.size)))
 }
