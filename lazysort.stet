@@ -3,8 +3,12 @@
 // Each request takes `before(a, b)`, which returns true if a should come before b, as it does for
 // `sort_with`. Pass the same one to every call on a LazySort. An item's position is its index in
 // the order of arrival, and its rank is its index in the sorted order. Both count from 0.
+//
+// The terms that the claims use, such as `is_sorting_by`, are defined in proofs/terms.stet.
 
 pub module
+
+part proofs/terms, proofs/lazysort
 
 import ./order as orders { Order }
 import ./ends { End, TieCounts, is_further_out }
@@ -92,7 +96,7 @@ pub fn LazySort.next<T: Copy, E>(edit self, before: fn(T, T) -> Bool fails E) ->
   claim if (old self).is_sorting_by(before) { @is_sorting_by(before) }
   claim if (old self).is_unsorted() and @items.is_empty() { @is_unsorted() }
   claim if succeeds { (result is not none) == (old @taken < @items.size) }
-  claim if succeeds and result is some(item) { @has_settled(old @taken, [item]) }
+  claim if succeeds and result is some(item) { @has_handed_out(old @taken, [item]) }
   claim if (old self).is_sorting_by(before) { @has_taken_in_order(old @taken, before) }
   claim if succeeds and (old self).is_sorting_by(before) and result is some(item) {
     @has_latecomers() or identical(item, @sorted(before)[old @taken])
@@ -118,7 +122,7 @@ pub fn LazySort.next_items<T: Copy, E>(
   claim if (old self).is_sorting_by(before) { @is_sorting_by(before) }
   claim if (old self).is_unsorted() and min(count, @items.size) == 0 { @is_unsorted() }
   claim if succeeds {
-    result.size == @taken - old @taken and @has_settled(old @taken, result)
+    result.size == @taken - old @taken and @has_handed_out(old @taken, result)
   }
 
   claim if (old self).is_sorting_by(before) { @has_taken_in_order(old @taken, before) }
@@ -503,146 +507,4 @@ fn LazySort.position_at<T, E>(edit self, rank: Int, before: fn(T, T) -> Bool fai
   proof orders.found_once(@order, rank, rank, @items.size)
   proof if (old self).is_sorting_by(before) { orders.found_is_right(@items, @order, before) }
   @order.position(rank)
-}
-
-// The claims above are written in terms of these definitions, which are never compiled.
-
-// The items as a stable full sort leaves them.
-pub spec fn LazySort.sorted(self, before: fn(T, T) -> Bool) -> [T] { stable_sort(@items, before) }
-
-// Whether `before` is a valid order, and all of the sorting so far agrees with it.
-pub spec fn LazySort.is_sorting_by(self, before: fn(T, T) -> Bool) -> Bool {
-  is_valid_order(@items, before)
-    and @order.agrees(@items, before)
-    and (if @queue is some(queue) { queue.agrees(@items, before) })
-    and (if @tie_counts.least is some(count) { is_tie_count(@items, :least, count, before) })
-    and if @tie_counts.greatest is some(count) { is_tie_count(@items, :greatest, count, before) }
-}
-
-// Whether it's just as a new sort of its items would be, so that `is_sorting_by` holds of any valid
-// order.
-pub spec fn LazySort.is_unsorted(self) -> Bool {
-  @order is :blank and @queue is none and @tie_counts == TieCounts {}
-}
-
-pub proof fn unsorted_is_sorting_by<T>(sort: LazySort<T>, before: fn(T, T) -> Bool) {
-  require sort.is_unsorted()
-  claim if is_strict_weak_order(sort.items, before) { sort.is_sorting_by(before) }
-
-  if is_valid_order(sort.items, before) { orders.unsorted_agrees(sort.items, sort.order, before) }
-}
-
-// An unsorted sort has no trace of how it came by its items, so nothing can cost more for that.
-internal proof fn unsorted_are_alike<T>(a: LazySort<T>, b: LazySort<T>) {
-  require a.is_unsorted(), b.is_unsorted(), identical(a.items, b.items)
-  claim identical(a, b)
-
-  prove a.taken == 0 by { prove a.order.found(0) is none }
-  prove b.taken == 0 by { prove b.order.found(0) is none }
-}
-
-// Whether items were added after the sorting began. If not, the nth item taken has the nth rank.
-pub spec fn LazySort.has_latecomers(self) -> Bool { @queue is not none }
-
-// The positions of the items that have been taken, in turn.
-pub spec fn LazySort.taken_positions(self) -> [Int] {
-  if @queue is some(queue) { queue.gone } else { @order.first_found(@taken) }
-}
-
-// Whether these are the items that it has handed out from this turn on, right or wrong.
-pub spec fn LazySort.has_settled(self, from: Int, found: [T]) -> Bool {
-  every at in 0..found.size {
-    @taken_positions().get(from + at) is some(position)
-      and 0 <= position < @items.size
-      and identical(found[at], @items[position])
-  }
-}
-
-// The position of the item that has this turn, if it's been taken or is known to be coming. Only an
-// addition can change one that's coming.
-pub spec fn LazySort.due(self, turn: Int) -> Int? {
-  if @queue is some(queue) { queue.due(turn, @items.size) } else { @order.found(turn) }
-}
-
-// Whether these are the items that are due from this turn on, right or wrong.
-pub spec fn LazySort.has_lined_up(self, from: Int, found: [T]) -> Bool {
-  every at in 0..found.size {
-    @due(from + at) is some(position)
-      and 0 <= position < @items.size
-      and identical(found[at], @items[position])
-  }
-}
-
-// Whether all that was due is still due at the same turn.
-pub spec fn LazySort.keeps_line_of(self, was: LazySort<T>) -> Bool {
-  every turn in 0..@items.size { was.due(turn) is none or @due(turn) == was.due(turn) }
-}
-
-// Whether each item that was taken from this turn on was the first, in a stable sort, of those that
-// were left.
-pub spec fn LazySort.has_taken_in_order(self, from: Int, before: fn(T, T) -> Bool) -> Bool {
-  every turn in from..@taken { is_first_left(@items, @taken_positions(), turn, before) }
-}
-
-proof fn ranks_are_in_order<T>(sort: LazySort<T>, before: fn(T, T) -> Bool) {
-  require sort.is_sorting_by(before), not sort.has_latecomers()
-  claim sort.has_taken_in_order(0, before)
-
-  orders.found_is_right(sort.items, sort.order, before)
-  ranks.ranks_are_first_left(sort.items, sort.taken_positions(), before)
-}
-
-// Whether it's what an addition makes of `was`, so that `is_sorting_by` still holds of any order
-// that's valid for the new items too.
-pub spec fn LazySort.has_grown_from(self, was: LazySort<T>) -> Bool {
-  identical(self, was) or (was.items.is_prefix_of(@items) and @has_forgotten(was))
-}
-
-// Whether it knows no ranks, and nothing else that `was` didn't.
-spec fn LazySort.has_forgotten(self, was: LazySort<T>) -> Bool {
-  @order is :blank
-    and @tie_counts == TieCounts {}
-    and (identical(@queue, was.queue)
-      or (@queue is some(queue) and queue.goes_on_from(was.order, was.items.size)))
-}
-
-pub proof fn grown_is_sorting_by<T>(was: LazySort<T>, now: LazySort<T>, before: fn(T, T) -> Bool) {
-  require now.has_grown_from(was)
-  claim if was.is_sorting_by(before) and is_strict_weak_order(now.items, before) {
-    now.is_sorting_by(before)
-  }
-
-  if was.is_sorting_by(before) and is_valid_order(now.items, before) and not identical(now, was) {
-    if now.queue is some(queue) { queues.still_agrees(was.items, now.items, queue, before) }
-  }
-}
-
-// Whether all that `was` had settled or handed out is where it was.
-internal spec fn LazySort.follows(self, was: LazySort<T>) -> Bool {
-  identical(@items, was.items)
-    and @order.follows(was.order, @items.size)
-    and @has_latecomers() == was.has_latecomers()
-    and was.taken_positions().is_prefix_of(@taken_positions())
-    and @keeps_line_of(was)
-}
-
-// No item has been taken twice, whatever the comparisons did.
-pub proof fn none_is_taken_twice<T>(sort: LazySort<T>) {
-  spec positions = sort.taken_positions()
-
-  claim positions.size == sort.taken and positions.all_distinct(position => position)
-  claim every position in positions { 0 <= position < sort.items.size }
-
-  if sort.queue is none {
-    orders.first_found_once(sort.order, sort.taken, sort.items.size)
-  }
-}
-
-// Once there have been as many turns as items, each item has had one of them.
-internal proof fn all_are_settled_once<T>(sort: LazySort<T>, found: [T]) {
-  require found.size == sort.items.size == sort.taken, sort.has_settled(0, found)
-  claim is_permutation(found, sort.items)
-
-  none_is_taken_twice(sort)
-  moves.picks_are_permutation(sort.items, found, sort.taken_positions())
 }

@@ -64,7 +64,7 @@ pub fn ask<E>(
   claim terminates
   claim sort.follows(old sort)
   claim sort.taken == (old sort).taken + if succeeds { result.size } else { 0 }
-  claim if succeeds { sort.has_settled(old sort.taken, result) }
+  claim if succeeds { sort.has_handed_out(old sort.taken, result) }
   claim if (old sort).is_unsorted() and request.has_nothing_to_give(sort.items.size) {
     sort.is_unsorted()
   }
@@ -140,7 +140,7 @@ pub fn carry_out<E>(
   claim sort.items == (old sort).items + step.added()
   claim (old sort).taken_positions().is_prefix_of(sort.taken_positions())
   claim sort.taken == (old sort).taken + if succeeds { result.size } else { 0 }
-  claim if succeeds { sort.has_settled(old sort.taken, result) }
+  claim if succeeds { sort.has_handed_out(old sort.taken, result) }
 
   claim if (old sort).is_sorting_by(before) and is_valid_order(sort.items, before) {
     sort.is_sorting_by(before) and sort.has_taken_in_order(old sort.taken, before)
@@ -214,13 +214,13 @@ pub fn take_all<E>(
   var sort = LazySort(items.list()), found = List<Int>()
   for at, step in steps {
     invariant sort.items == items + steps[..at].flat_map(each => each.added())
-    invariant found.size == sort.taken and sort.has_settled(0, found)
+    invariant found.size == sort.taken and sort.has_handed_out(0, found)
 
     found.append(carry_out(edit sort, step, before) catch _ { [] })
   }
 
   found.append(sort.next_items(sort.remaining(), at_last))
-  proof lazysort.all_are_settled_once(sort, found)
+  proof lazysort.all_are_handed_out_once(sort, found)
   found
 }
 
@@ -351,7 +351,7 @@ pub fn look_then_ask<E>(
   var found = List<Int>()
   for request in requests {
     invariant sort.items == old sort.items and way.is_due(sort, from, seen)
-    invariant found.size == sort.taken - from and sort.has_settled(from, found)
+    invariant found.size == sort.taken - from and sort.has_handed_out(from, found)
 
     found.append(ask(edit sort, request, later) catch _ { [] })
   }
