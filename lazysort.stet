@@ -12,6 +12,7 @@ part proofs/terms, proofs/lazysort
 
 import ./order as orders { Order }
 import ./ends { End, TieCounts, is_further_out }
+import ./page as pages { Page }
 import ./proofs/moves
 import ./proofs/parts
 import ./proofs/ranks { is_first_left, is_valid_order, position_of, stable_sort }
@@ -103,11 +104,8 @@ pub fn LazySort.next<T: Copy, E>(edit self, before: fn(T, T) -> Bool fails E) ->
   }
 
   if @taken == @items.size { return none }
-  if @queue is not none { return @items[@take_queued(1, before)[0]] }
-  position = @position_at(@taken, before)
-  @taken += 1
-  proof if (old self).is_sorting_by(before) { ranks_are_in_order(self, before) }
-  @items[position]
+  page = @next_page(1, :taking, before)
+  @items[page.first(@order)]
 }
 
 // Hands out the next `count` items in order, or all that remain if there are fewer. If `before`
@@ -130,15 +128,8 @@ pub fn LazySort.next_items<T: Copy, E>(
     @has_latecomers() or identical(result, @sorted(before)[old @taken..@taken])
   }
 
-  if @queue is not none {
-    return @take_queued(count, before).map(position => @items[position])
-  }
-
-  end = @taken + min(count, @remaining())
-  found = @items_between(@taken, end, before)
-  @taken = end
-  proof if (old self).is_sorting_by(before) { ranks_are_in_order(self, before) }
-  found
+  page = @next_page(count, :taking, before)
+  page.copies(@order, @items)
 }
 
 // Takes the next `count` items as `next_items` does, but returns their positions. It copies no
@@ -162,12 +153,8 @@ pub fn LazySort.next_positions<T, E>(
     every i, position in result { position == position_of(@items, old @taken + i, before) }
   }
 
-  if @queue is not none { return @take_queued(count, before) }
-  found = @positions(@taken, count, before)
-  @taken += found.size
-  proof orders.first_found_once(@order, @taken, @items.size)
-  proof if (old self).is_sorting_by(before) { ranks_are_in_order(self, before) }
-  found
+  page = @next_page(count, :taking, before)
+  page.into_positions(@order)
 }
 
 // A look gives what taking would, at the same cost, but takes nothing. Until something is added,
@@ -182,8 +169,8 @@ pub fn LazySort.peek<T: Copy, E>(edit self, before: fn(T, T) -> Bool fails E) ->
   claim if succeeds and result is some(item) { @has_lined_up(@taken, [item]) }
 
   if @taken == @items.size { return none }
-  if @queue is not none { return @items[@peek_queued(1, before)[0]] }
-  @items[@position_at(@taken, before)]
+  page = @next_page(1, :looking, before)
+  @items[page.first(@order)]
 }
 
 // Returns the items that `next_items` would hand out.
@@ -200,11 +187,8 @@ pub fn LazySort.peek_items<T: Copy, E>(
     result.size == min(count, @items.size - @taken) and @has_lined_up(@taken, result)
   }
 
-  if @queue is not none {
-    return @peek_queued(count, before).map(position => @items[position])
-  }
-
-  @items_between(@taken, @taken + min(count, @remaining()), before)
+  page = @next_page(count, :looking, before)
+  page.copies(@order, @items)
 }
 
 // Returns the positions that `next_positions` would. It copies no item, so it also suits those that
@@ -224,10 +208,8 @@ pub fn LazySort.peek_positions<T, E>(
     }
   }
 
-  if @queue is not none { return @peek_queued(count, before) }
-  found = @positions(@taken, count, before)
-  proof orders.first_found_once(@order, @taken + found.size, @items.size)
-  found
+  page = @next_page(count, :looking, before)
+  page.into_positions(@order)
 }
 
 // The requests below are about all of the items, taken or not, and take none of them.
@@ -371,40 +353,56 @@ fn LazySort.prepare_to_add(edit self) {
   if @queue is none { @queue = Box.of(Queue(order, @items.size, @taken)) }
 }
 
-fn LazySort.take_queued<T, E>(edit self, count: Int, before: fn(T, T) -> Bool fails E) -> List<Int>
-    fails E {
-  proved require count >= 0, @has_latecomers()
-  claim @taken == if succeeds { min(old @taken + count, @items.size) } else { old @taken }
-  claim @taken_positions() == (old self).taken_positions() + if succeeds { result } else { [] }
-  claim if succeeds {
-    every position in result { 0 <= position < @items.size }
-  }
+type Purpose = taking | looking
 
+// Finds the first `count` of the items that are waiting, or all of them if there are fewer. Every
+// call that takes or looks comes through here.
+inline fn LazySort.next_page<T, E>(
+  edit self,
+  count: Int,
+  purpose: Purpose,
+  before: fn(T, T) -> Bool fails E,
+) -> Page fails E {
+  spec from = old @taken
+
+  proved require count >= 0
+  claim @taken == if succeeds and purpose is :taking { from + result.size() } else { from }
   claim if (old self).is_sorting_by(before) {
-    @is_sorting_by(before) and @has_taken_in_order(old @taken, before)
+    @is_sorting_by(before) and @has_taken_in_order(from, before)
   }
 
-  size = min(count, @remaining())
-  edit queue = @queue else never
-  found = queue.next_positions(@items, size, before)
-  @taken += size
-  found
-}
-
-fn LazySort.peek_queued<T, E>(edit self, count: Int, before: fn(T, T) -> Bool fails E) -> List<Int>
-    fails E {
-  proved require count >= 0, @has_latecomers()
-  claim @taken == old @taken
-  claim if (old self).is_sorting_by(before) { @is_sorting_by(before) }
+  claim if (old self).is_unsorted() and min(count, @items.size) == 0 { @is_unsorted() }
   claim if succeeds {
-    result.size == min(count, @items.size - @taken) and every at, position in result {
-      0 <= position < @items.size and @due(@taken + at) == position
+    result.size() == min(count, @items.size - from)
+      and result.is_well_formed(@order, @items.size)
+      and every at in 0..result.size() { @due(from + at) == result.position(@order, at) }
+  }
+
+  claim if succeeds and (old self).is_sorting_by(before) and not @has_latecomers() {
+    every at in 0..result.size() {
+      result.position(@order, at) == position_of(@items, from + at, before)
     }
   }
 
   size = min(count, @remaining())
-  edit queue = @queue else never
-  queue.peek_positions(@items, size, before)
+  page: Page = if edit @queue is some(queue) {
+    :drawn(match purpose {
+      :taking => queue.next_positions(@items, size, before)
+      :looking => queue.peek_positions(@items, size, before)
+    })
+  } else {
+    @order.settle(@items, @taken, @taken + size, before)
+    proof orders.first_found_once(@order, @taken + size, @items.size)
+    proof if (old self).is_sorting_by(before) { orders.found_is_right(@items, @order, before) }
+    :ranks(@taken, @taken + size)
+  }
+
+  if purpose is :taking { @taken += size }
+  proof if (old self).is_sorting_by(before) and not @has_latecomers() {
+    ranks_are_in_order(self, before)
+  }
+
+  page
 }
 
 // Goes in from an end until an item doesn't tie, a whole run at a time where that's possible.
