@@ -1,5 +1,5 @@
 import random
-import ./tests/helpers { Card, Shape, is_lower }
+import ./tests/helpers { Card, GaveUp, Shape, is_lower }
 
 // Asks for these ranks, and then for all of them.
 fn check_ranks<P: Position>(cards: [Card], ranks: [u16]) {
@@ -63,8 +63,6 @@ test "a second page of 2,000 divides the rest of 20,000 among buckets" {
   expect last.start < 2020 and buckets.levels_for(last.size) is not none
   expect last.form is :marked(_, aim_limit) and is_being_read_through(0, last.size, aim_limit)
 }
-
-type GaveUp {}
 
 test "a comparison that fails while the dividers or the buckets are worked out changes nothing" {
   set_time_limit(120s)

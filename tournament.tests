@@ -1,4 +1,4 @@
-import ./tests/helpers { Card, Shape, is_lower }
+import ./tests/helpers { Shape, is_lower }
 
 type Step = enter(u8) | leave(u8) | come_back(u8) | play
 

@@ -1,6 +1,5 @@
 import lazysort { LazySort, Median }
-
-fn is_less(a: Int, b: Int) -> Bool { a < b }
+import ./helpers { GaveUp, Ticket, give_up, is_cheaper, is_less }
 
 test "a latecomer is handed out ahead of every larger item that's waiting" {
   var sort = LazySort<Int>.new([50, 20, 40, 10, 30])
@@ -46,10 +45,6 @@ test "items can be added to a sort that's empty or used up" {
   expect sort.taken == 3 and sort.remaining() == 0
 }
 
-unique type Ticket { price: Int }
-
-fn is_cheaper(a: Ticket, b: Ticket) -> Bool { a.price < b.price }
-
 test "items that can't be copied are added, taken by position and given back" {
   var sort = LazySort([9, 4, 6].map(price => Ticket { price }))
   expect sort.next_positions(1, is_cheaper) == [1]
@@ -59,13 +54,11 @@ test "items that can't be copied are added, taken by position and given back" {
   expect sort.into_items().map(ticket => ticket.price) == [9, 4, 6, 2, 6]
 }
 
-type GaveUp {}
-
 test "a comparison that fails takes nothing, and loses no latecomer" {
   var sort = LazySort<Int>.new([8, 6, 4, 2])
   expect sort.next(is_less) == 2
   sort.add_items([5, 1, 7])
-  expect sort.next_items(3, (_, _) => fail GaveUp {}) fails GaveUp {}
+  expect sort.next_items(3, give_up) fails GaveUp {}
   expect sort.taken == 1 and sort.remaining() == 6
   expect sort.next_items(3, is_less) == [1, 4, 5]
 }
@@ -74,7 +67,7 @@ test "after an addition, a count may still be zero or too large" {
   var sort = LazySort<Int>.new([2, 4])
   expect sort.next(is_less) == 2
   sort.add_items([5, 3])
-  expect sort.next_positions(0, (_, _) => fail GaveUp {}).is_empty()
+  expect sort.next_positions(0, give_up).is_empty()
   expect sort.next_positions(Int.max_value(), is_less) == [3, 1, 2]
   expect sort.next_items(Int.max_value(), is_less).is_empty() and sort.taken == 4
 }
@@ -112,7 +105,7 @@ test "a copy of a sort's own items can be added to it" {
 test "items that all tie are known to tie for both ends, until others are added" {
   var sort = LazySort<Int>.new([7, 7, 7])
   expect sort.least(is_less) == [7, 7, 7]
-  expect sort.greatest((_, _) => fail GaveUp {}) == [7, 7, 7]
+  expect sort.greatest(give_up) == [7, 7, 7]
   sort.add_items([9, 5])
   expect sort.least(is_less) == [5] and sort.greatest(is_less) == [9]
 }

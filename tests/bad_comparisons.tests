@@ -2,10 +2,10 @@
 // still comes out once, and in good time.
 import lazysort { LazySort }
 import random
-import ./helpers { Card }
+import ./helpers { Card, GaveUp, give_up, is_less, numbers_below }
 
 fn check_each_comes_out_once(size: Size, before: fn(Int, Int) -> Bool) {
-  positions = List.filled_by(size, position => position)
+  positions = numbers_below(size)
   var sort = LazySort(positions)
   _ = sort.median(before)
   _ = sort.greatest(before)
@@ -57,7 +57,7 @@ test "a comparison that always says yes, or always no, loses nothing" {
 
 // The first page is sorted honestly, so that the second is sure to reach the buckets.
 fn check_buckets_lose_nothing(before: fn(Int, Int) -> Bool) {
-  positions = List.filled_by(20_000, position => position)
+  positions = numbers_below(20_000)
   var sort = LazySort(positions)
   var found = sort.next_items(20, (a, b) => a * 7919 % 20_000 < b * 7919 % 20_000)
   found.append(sort.next_items(2000, before))
@@ -90,13 +90,11 @@ test "a comparison that's bad from the start loses nothing from a list of that l
   check_each_comes_out_once(20_000, (_, _) => rng.below(100) < eagerness)
 }
 
-type GaveUp {}
-
 test "a comparison that fails on ties works on distinct items, if it says no to an item and itself" {
   size = each(1, 15, 16, 100, 256, 257, 1000)
   var sort = LazySort(List.filled_by(size, id => Card { value: id, id }))
   expect sort.least(refusing_ties).map(card => card.id) == [0]
-  expect sort.next_positions(size, refusing_ties) == List.filled_by(size, position => position)
+  expect sort.next_positions(size, refusing_ties) == numbers_below(size)
 }
 
 fn refusing_ties(a: Card, b: Card) -> Bool fails GaveUp {
@@ -107,7 +105,7 @@ fn refusing_ties(a: Card, b: Card) -> Bool fails GaveUp {
 // Items that can't be copied are only read this way. A page that fails is asked for again.
 test "pages of positions have each item once, even if the comparison is random and fails" {
   set_time_limit(120s)
-  positions = List.filled_by(each(10, 200, 1000, 20_000), position => position)
+  positions = numbers_below(each(10, 200, 1000, 20_000))
   eagerness = each(3, 50, 100)
   var sort = LazySort(positions), rng = random.new(1), found = List<Int>()
   while found.size < positions.size {
@@ -144,7 +142,7 @@ fn add_and_ask<E>(
 test "a sort that grows hands out each item once, even if the comparison is random and fails" {
   set_time_limit(120s)
   eagerness = each(0, 3, 50, 100)
-  var sort = LazySort(List.filled_by(each(0, 10, 200, 1000, 20_000), position => position))
+  var sort = LazySort(numbers_below(each(0, 10, 200, 1000, 20_000)))
   var rng = random.new(1), found = List<Int>()
   for round in 0..100 {
     add_and_ask(edit sort, edit found, round, (_, _) => {
@@ -177,7 +175,7 @@ fn answer(edit rng: random.Rng, eagerness: Int) -> Bool {
 
 test "a look takes nothing and gives what taking would, even if the comparison is random and fails" {
   set_time_limit(120s)
-  var sort = LazySort(List.filled_by(each(0, 10, 200, 1000), position => position))
+  var sort = LazySort(numbers_below(each(0, 10, 200, 1000)))
   var found = List<Int>()
   is_growing = each(true, false)
   for round in 0..100 {
@@ -193,11 +191,11 @@ test "a look takes nothing and gives what taking would, even if the comparison i
     // Only a part is taken, so that the next look or addition meets the rest.
     if seen is some(page) {
       part = page[..page.size / 2]
-      expect sort.next_items(part.size, (_, _) => fail GaveUp {}) == part
+      expect sort.next_items(part.size, give_up) == part
       found.extend(part)
     }
   }
 
-  found.append(sort.next_items(Int.max_value(), (a, b) => a < b))
+  found.append(sort.next_items(Int.max_value(), is_less))
   expect found.sorted() == sort.items
 }

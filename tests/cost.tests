@@ -3,9 +3,7 @@
 // small loss. callers/costs.stet checks the README's, which hold at every size.
 import lazysort { LazySort }
 import ./adversary { Adversary, Direction }
-import ./helpers { Card, Shape, fully_sorted, is_lower }
-
-fn positions(size: Size) -> List<Int> { List.filled_by(size, position => position) }
+import ./helpers { Card, GaveUp, Shape, fully_sorted, give_up, is_lower, numbers_below }
 
 fn k_log_k(k: Int) -> Int { k * k.bit_width() }
 
@@ -16,14 +14,14 @@ const hostile_size = 8000
 test "hostile input: the first k of 8,000 take 7 comparisons an item plus k log k, even one at a time" {
   count = each(1, 100, hostile_size / 10, hostile_size)
   var adversary = Adversary(hostile_size, each(Direction.all))
-  var sort = LazySort(positions(hostile_size))
+  var sort = LazySort(numbers_below(hostile_size))
   found = List.filled_by(
     count,
     _ => sort.next((a, b) => adversary.before(a, b)) else panic("too few items"),
   )
   expect adversary.comparisons <= 7 * hostile_size + k_log_k(count)
 
-  var sorted = positions(hostile_size)
+  var sorted = numbers_below(hostile_size)
   sorted.sort_with((a, b) => adversary.is_lower(a, b))
   expect found == sorted[..count]
 }
@@ -33,18 +31,18 @@ test "hostile input: 100, 256 or 20,000 items add at most four an item to that" 
   set_time_limit(120s)
   size = each(100, 256, 20_000)
   count = each(1, size / 10, size)
-  var adversary = Adversary(size, each(Direction.all)), sort = LazySort(positions(size))
+  var adversary = Adversary(size, each(Direction.all)), sort = LazySort(numbers_below(size))
   _ = sort.next_items(count, (a, b) => adversary.before(a, b))
   expect adversary.comparisons <= (7 + 4) * size + k_log_k(count)
 }
 
 test "hostile input: a median takes linear time" {
   size = each(hostile_size / 8, hostile_size)
-  var adversary = Adversary(size, each(Direction.all)), sort = LazySort(positions(size))
+  var adversary = Adversary(size, each(Direction.all)), sort = LazySort(numbers_below(size))
   median = try sort.median((a, b) => adversary.before(a, b))
   expect adversary.comparisons <= 7 * size
 
-  var sorted = positions(size)
+  var sorted = numbers_below(size)
   sorted.sort_with((a, b) => adversary.is_lower(a, b))
   expect median.lower == sorted[size / 2 - 1] and median.upper == sorted[size / 2]
 }
@@ -79,7 +77,7 @@ test "a million readings that are all zero but for the last two keep to the READ
     a < b
   })
 
-  expect found == positions(count)
+  expect found == numbers_below(count)
   expect comparisons <= 14 * readings.size + count * (count.bit_width() - 1)
 }
 
@@ -238,8 +236,6 @@ test "items that are added before any request, or an empty list, cost what they 
   expect in_grown == in_fresh
 }
 
-type GaveUp {}
-
 test "what a page had found when it failed isn't sorted again, even after an addition" {
   cards = each(Shape.all).cards(9000)
   var sort = sort_with_latecomers(cards), trial = copy sort, left = 0, comparisons = 0
@@ -266,7 +262,7 @@ test "what a page had found when it failed is taken with no comparison, if nothi
     is_lower(a, b)
   }) fails GaveUp {}
 
-  expect sort.next_items(100, (_, _) => fail GaveUp {}) == page
+  expect sort.next_items(100, give_up) == page
 }
 
 // A reader is 20 items in, and the last 8,000 of the cards may have arrived since.
@@ -299,7 +295,7 @@ test "a reader who always looks a page ahead pays what one who only takes does" 
   var in_looks = 0, in_takes = 0
   for _ in 0..50 {
     _ = looker.peek_items(40, (a, b) => counted(edit in_looks, a, b))
-    _ = looker.next_items(20, (_, _) => fail GaveUp {})
+    _ = looker.next_items(20, give_up)
   }
 
   _ = taker.next_items(51 * 20, (a, b) => counted(edit in_takes, a, b))

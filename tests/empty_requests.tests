@@ -2,9 +2,7 @@
 import lazysort { LazySort }
 import sim
 import tasks
-import ./helpers { shuffled }
-
-fn is_less(a: Int, b: Int) -> Bool { a < b }
+import ./helpers { is_less, shuffled }
 
 // Returns the next page, and how many comparisons it took.
 fn counted_page(edit sort: LazySort<Int>, count: Int) -> (List<Int>, Int) {

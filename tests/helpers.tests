@@ -9,9 +9,19 @@ pub fn cards_of(values: [Int]) -> List<Card> {
   List.filled_by(values.size, id => Card { value: values[id], id })
 }
 
-// The numbers from 0 up to `size`, in no order.
+pub fn is_less(a: Int, b: Int) -> Bool { a < b }
+
+// An item that can't be copied.
+pub unique type Ticket { pub holder: Text = "", pub price: Int }
+
+pub fn is_cheaper(a: Ticket, b: Ticket) -> Bool { a.price < b.price }
+
+// The numbers from 0 up to `size`, rising. As items, each is its own position.
+pub fn numbers_below(size: Size) -> List<Int> { List.filled_by(size, number => number) }
+
+// The same numbers, in no order.
 pub fn shuffled(size: Size) -> List<Int> {
-  var rng = random.new(1), numbers = List.filled_by(size, number => number)
+  var rng = random.new(1), numbers = numbers_below(size)
   rng.shuffle(edit numbers)
   numbers
 }
@@ -38,3 +48,9 @@ pub fn Shape.cards(self, size: Size, seed: u8 = 0) -> List<Card> {
     :sawtooth => at % (size / 10 + 2)
   }))
 }
+
+// How a comparison fails.
+pub data GaveUp {}
+
+// A comparison that always fails. A call that succeeds with it has compared nothing.
+pub fn give_up<T>(_a: T, _b: T) -> Bool fails GaveUp { fail GaveUp {} }

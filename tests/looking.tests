@@ -2,8 +2,7 @@ import lazysort { LazySort, Median }
 import random
 import sim
 import tasks
-
-fn is_less(a: Int, b: Int) -> Bool { a < b }
+import ./helpers { GaveUp, Ticket, give_up, is_cheaper, is_less, numbers_below }
 
 test "a look gives what's next, and takes nothing" {
   var sort = LazySort<Int>.new([50, 20, 40, 10, 30])
@@ -67,20 +66,12 @@ test "a negative count is a mistake, even if nothing is waiting" {
   }) fails tasks.StopReport { .. }
 }
 
-unique type Ticket { price: Int }
-
-fn is_cheaper(a: Ticket, b: Ticket) -> Bool { a.price < b.price }
-
 test "items that can't be copied are looked at by position" {
   var sort = LazySort([9, 4, 6].map(price => Ticket { price }))
   expect sort.peek_positions(2, is_cheaper) == [1, 2]
   expect sort.next_positions(1, is_cheaper) == [1]
   expect sort.into_items().map(ticket => ticket.price) == [9, 4, 6]
 }
-
-type GaveUp {}
-
-fn give_up(_a: Int, _b: Int) -> Bool fails GaveUp { fail GaveUp {} }
 
 test "a look fails if its comparison does, and can be tried again" {
   var sort = LazySort<Int>.new([8, 6, 4, 2])
@@ -94,7 +85,7 @@ test "a look fails if its comparison does, and can be tried again" {
 
 test "a thousand that were looked at are looked at again, and taken in pages, with no comparison" {
   set_time_limit(120s)
-  var rng = random.new(1), numbers = List.filled_by(100_000, number => number)
+  var rng = random.new(1), numbers = numbers_below(100_000)
   rng.shuffle(edit numbers)
   added = List.filled_by(each(100_000, 0), _ => rng.below(100_000))
   expected = copy (numbers.sorted()[20..] + added).sorted()[..1000]

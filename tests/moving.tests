@@ -1,6 +1,6 @@
 // A program that runs for long moves its waiting items to a new sort, as README.md shows.
 import lazysort { LazySort, Median }
-import ./helpers { Card, Shape, is_lower }
+import ./helpers { Card, GaveUp, Shape, Ticket, give_up, is_cheaper, is_less, is_lower }
 
 data Job { name: Text, priority: Int }
 
@@ -41,10 +41,6 @@ test "moving never changes what's taken later, ties included" (shape: Shape, ste
   }
 }
 
-unique type Ticket { holder: Text, price: Int }
-
-fn is_cheaper(a: Ticket, b: Ticket) -> Bool { a.price < b.price }
-
 test "items that can't be copied are moved by their positions" {
   var tickets = LazySort([("a", 4), ("b", 3), ("c", 4), ("d", 3)].map(((holder, price)) => {
     Ticket { holder, price }
@@ -61,20 +57,18 @@ test "items that can't be copied are moved by their positions" {
   expect moved.next_positions(10, is_cheaper).map(at => moved.items[at].holder) == ["d", "a", "c"]
 }
 
-type GaveUp {}
-
 fn move_waiting<E>(edit sort: LazySort<Int>, before: fn(Int, Int) -> Bool fails E) fails E {
   sort = LazySort(sort.next_items(sort.remaining(), before))
 }
 
 test "a move that fails leaves the old sort as it was, and can be tried again" {
   var sort = LazySort<Int>.new([8, 6, 4, 2])
-  expect sort.next((a, b) => a < b) == 2
+  expect sort.next(is_less) == 2
   sort.add_items([5, 1])
-  expect move_waiting(edit sort, (_, _) => fail GaveUp {}) fails GaveUp {}
+  expect move_waiting(edit sort, give_up) fails GaveUp {}
   expect sort.items == [8, 6, 4, 2, 5, 1] and sort.taken == 1
 
-  move_waiting(edit sort, (a, b) => a < b)
+  move_waiting(edit sort, is_less)
   expect sort.items == [1, 4, 5, 6, 8] and sort.taken == 0
-  expect sort.median((a, b) => a < b) == Median { lower: 5, upper: 5 }
+  expect sort.median(is_less) == Median { lower: 5, upper: 5 }
 }

@@ -1,5 +1,5 @@
 import lazysort { LazySort, Median }
-import ./helpers { Shape, cards_of, fully_sorted, is_lower }
+import ./helpers { Shape, Ticket, cards_of, fully_sorted, is_cheaper, is_less, is_lower }
 
 test "the smallest come first, and ties keep their original order" {
   var words = LazySort<Text>.new(["pear", "fig", "plum", "apple", "yam", "kiwi"])
@@ -41,8 +41,8 @@ test "reading everything gives a full sort" {
 
 test "the median is the middle item of an odd count, and both middle items of an even one" {
   var odd = LazySort<Int>.new([5, 1, 3]), even = LazySort<Int>.new([5, 1, 3, 8])
-  expect odd.median((a, b) => a < b) == Median { lower: 3, upper: 3 }
-  expect even.median((a, b) => a < b) == Median { lower: 3, upper: 5 }
+  expect odd.median(is_less) == Median { lower: 3, upper: 3 }
+  expect even.median(is_less) == Median { lower: 3, upper: 5 }
 }
 
 test "ties at the median are settled by position" {
@@ -75,12 +75,10 @@ test "a page of positions is cut short at the end, however large its numbers are
     .is_empty()
 }
 
-unique type Ticket { holder: Text, price: Int }
-
 test "items that can't be copied are read by their positions" {
   var tickets =
     LazySort<Ticket>.new([Ticket { holder: "Ann", price: 9 }, Ticket { holder: "Bo", price: 4 }])
-  cheapest_first = tickets.positions(0, 2, (a, b) => a.price < b.price)
+  cheapest_first = tickets.positions(0, 2, is_cheaper)
   expect cheapest_first.map(position => tickets.items[position].holder) == ["Bo", "Ann"]
 }
 
@@ -89,7 +87,7 @@ fn redeem(take ticket: Ticket) -> Text { ticket.holder }
 test "the cheapest of some items that can't be copied can be had back, and used up" {
   var tickets =
     LazySort<Ticket>.new([Ticket { holder: "Ann", price: 9 }, Ticket { holder: "Bo", price: 4 }])
-  cheapest = tickets.positions(0, 1, (a, b) => a.price < b.price)[0]
+  cheapest = tickets.positions(0, 1, is_cheaper)[0]
   var unsold = tickets.into_items()
   expect redeem(unsold.remove(cheapest)) == "Bo"
 }
@@ -101,9 +99,7 @@ test "whichever pages were read, each item that can't be copied comes back at it
 ) {
   cards = shape.cards(2 * Int(size))
   var tickets = LazySort(cards.map(card => Ticket { holder: "{card.id}", price: card.value }))
-  for (from, count) in pages {
-    _ = tickets.positions(from, count, (a, b) => a.price < b.price)
-  }
+  for (from, count) in pages { _ = tickets.positions(from, count, is_cheaper) }
 
   var holders = List<Text>()
   for ticket in take tickets.into_items() { holders.push(redeem(ticket)) }
@@ -119,7 +115,7 @@ test "items may be borrowed" {
 
 test "a single request needs no variable" {
   numbers: List<Int> = [3, 1, 2]
-  expect LazySort(numbers).smallest(2, (a, b) => a < b) == [1, 2]
+  expect LazySort(numbers).smallest(2, is_less) == [1, 2]
 }
 
 test "a comparison by greater-than puts the largest first, and ties still keep their order" {

@@ -1,24 +1,26 @@
 import lazysort { LazySort, Median }
 import ./adversary { Adversary, Direction }
-import ./helpers { Card, Shape, cards_of, fully_sorted, is_lower }
+import ./helpers {
+  Card, GaveUp, Shape, cards_of, fully_sorted, give_up, is_less, is_lower, numbers_below,
+}
 
 test "each request carries on where the last one stopped" {
   var numbers = LazySort<Int>.new([40, 10, 50, 30, 20])
-  expect numbers.next((a, b) => a < b) == 10
-  expect numbers.next_items(2, (a, b) => a < b) == [20, 30]
+  expect numbers.next(is_less) == 10
+  expect numbers.next_items(2, is_less) == [20, 30]
   expect numbers.taken == 3 and numbers.remaining() == 2
-  expect numbers.next_items(Int.max_value(), (a, b) => a < b) == [40, 50]
-  expect numbers.next((a, b) => a < b) is none
-  expect numbers.next_items(1, (a, b) => a < b).is_empty() and numbers.taken == 5
+  expect numbers.next_items(Int.max_value(), is_less) == [40, 50]
+  expect numbers.next(is_less) is none
+  expect numbers.next_items(1, is_less).is_empty() and numbers.taken == 5
 }
 
 test "pages of positions and of copies share one place in the order" {
   var numbers = LazySort<Int>.new([40, 10, 50, 30, 20])
-  expect numbers.next_positions(2, (a, b) => a < b) == [1, 4]
-  expect numbers.next((a, b) => a < b) == 30
-  expect numbers.next_positions(0, (a, b) => a < b).is_empty() and numbers.taken == 3
-  expect numbers.next_positions(Int.max_value(), (a, b) => a < b) == [0, 2]
-  expect numbers.next_positions(1, (a, b) => a < b).is_empty() and numbers.taken == 5
+  expect numbers.next_positions(2, is_less) == [1, 4]
+  expect numbers.next(is_less) == 30
+  expect numbers.next_positions(0, is_less).is_empty() and numbers.taken == 3
+  expect numbers.next_positions(Int.max_value(), is_less) == [0, 2]
+  expect numbers.next_positions(1, is_less).is_empty() and numbers.taken == 5
 }
 
 test "pages of any size add up to a full sort" {
@@ -130,8 +132,6 @@ test "any mix of requests agrees with a full sort" (
   }
 }
 
-type GaveUp {}
-
 // Each request has an allowance of comparisons, and the one after those fails.
 test "a comparison that fails takes nothing, and spoils no later answer" (
   shape: Shape,
@@ -156,7 +156,7 @@ test "a comparison that fails takes nothing, and spoils no later answer" (
 
 test "a comparison's failure reaches the caller" {
   var sort = LazySort(cards_of([2, 1]))
-  expect sort.next((_, _) => fail GaveUp {}) fails GaveUp {}
+  expect sort.next(give_up) fails GaveUp {}
   expect sort.remaining() == 2
 }
 
@@ -242,7 +242,7 @@ test "a request fails exactly when one of its comparisons does" (
 // the same request makes the same bad pivots again.
 test "a comparison that fails among the fallbacks fails its call, and spoils no later answer" {
   set_time_limit(120s)
-  positions = List.filled_by(each(100, 300), position => position)
+  positions = numbers_below(each(100, 300))
   rank = each(0, positions.size / 2)
   var adversary = Adversary(positions.size, each(Direction.all)), trial = LazySort(positions)
   _ = trial.nth(rank, (a, b) => adversary.before(a, b))
@@ -272,9 +272,8 @@ test "any request remembers its work, so the same answer again needs no comparis
   for request in requests.first_items(12) {
     check(edit sort, edit taken, request, is_lower)
     match request {
-      :next | :next_items(_) | :next_positions(_) =>
-        _ = sort.smallest(taken, (_, _) => fail GaveUp {})
-      else => check(edit sort, edit taken, request, (_, _) => fail GaveUp {})
+      :next | :next_items(_) | :next_positions(_) => _ = sort.smallest(taken, give_up)
+      else => check(edit sort, edit taken, request, give_up)
     }
   }
 }
@@ -429,9 +428,9 @@ test "what was looked at is looked at again and taken with no comparison, whatev
     if sort.taken >= seen_up_to { break }
     rest = u8(seen_up_to - sort.taken)
     for again in [Request.peek, :peek_positions(rest), :peek_items(rest / 2), :next] {
-      model.check(edit sort, again, (_, _) => fail GaveUp {})
+      model.check(edit sort, again, give_up)
     }
   }
 
-  model.check(edit sort, :next_items(u8(max(0, seen_up_to - sort.taken))), (_, _) => fail GaveUp {})
+  model.check(edit sort, :next_items(u8(max(0, seen_up_to - sort.taken))), give_up)
 }
