@@ -1,5 +1,5 @@
 // The laws are proved, for comparisons that have no effects. These run them on lists of every kind.
-import ./tests/helpers { Shape }
+import ./tests/helpers { Shape, counted }
 
 fn is_lower_tenth(a: Int, b: Int) -> Bool { a / 10 < b / 10 }
 
@@ -76,16 +76,6 @@ test "a look shows what's then taken" (
   expect shown.first_items(found.size) == found.first_items(shown.size)
 }
 
-fn cost_of(edit sort: LazySort<Int>, request: Request) -> Int {
-  var comparisons = 0
-  _ = ask(edit sort, request, (a, b) => {
-    comparisons += 1
-    is_lower_tenth(a, b)
-  })
-
-  comparisons
-}
-
 test "requests that had nothing to give don't change what any later one costs" (
   early: List<Int>,
   steps: List<Step>,
@@ -98,7 +88,8 @@ test "requests that had nothing to give don't change what any later one costs" (
   arrivals = steps + [Step.add_items(some_items(shape, length, size))]
   var sorts = idle_and_new(early, arrivals, is_lower_tenth)
   for request in requests {
-    expect cost_of(edit sorts.0, request) == cost_of(edit sorts.1, request)
+    expect counted(is_lower_tenth, before => ask(edit sorts.0, request, before))
+      == counted(is_lower_tenth, before => ask(edit sorts.1, request, before))
   }
 }
 

@@ -1,5 +1,5 @@
 import random
-import ./tests/helpers { Card, GaveUp, Shape, is_lower }
+import ./tests/helpers { Card, GaveUp, Shape, is_lower, within_quota }
 
 // Asks for these ranks, and then for all of them.
 fn check_ranks<P: Position>(cards: [Card], ranks: [u16]) {
@@ -67,15 +67,16 @@ test "a second page of 2,000 divides the rest of 20,000 among buckets" {
 test "a comparison that fails while the dividers or the buckets are worked out changes nothing" {
   set_time_limit(120s)
   cards = Shape.scattered.cards(20_000)
-  var runs = Runs<u32>.new(cards.size), left = each(0, 30, 1000, 50_000)
+  var runs = Runs<u32>.new(cards.size)
+  quota = each(0, 30, 1000, 50_000)
   runs.settle(cards, 0, 1, is_lower)
   rank = runs.runs[runs.runs.size - 1].start
   was = copy runs
-  expect runs.settle(cards, rank, rank + 1, (a, b) => {
-    if left == 0 { fail GaveUp {} }
-    left -= 1
-    is_lower(a, b)
-  }) fails GaveUp {}
+  expect within_quota(
+    quota,
+    is_lower,
+    before => runs.settle(cards, rank, rank + 1, before),
+  ) fails GaveUp {}
 
   expect runs == was
 }

@@ -1,4 +1,4 @@
-import ./tests/helpers { Shape, is_lower }
+import ./tests/helpers { Shape, counted, is_lower }
 
 type Step = enter(u8) | leave(u8) | come_back(u8) | play
 
@@ -36,13 +36,9 @@ test "the first winner takes a comparison for each entrant, and the rest one for
   var tournament = Tournament(0)
   for position in 0..cards.size { tournament.enter(position) }
   for rank, expected in cards.sorted_indexes(is_lower) {
-    var comparisons = 0
-    expect tournament.winner(cards, (a, b) => {
-      comparisons += 1
-      is_lower(a, b)
-    }) == expected
-
-    expect comparisons <= if rank == 0 { cards.size - 1 } else { cards.size.bit_width() }
+    winner = counted(is_lower, before => tournament.winner(cards, before))
+    expect winner.answer == expected
+    expect winner.cost <= if rank == 0 { cards.size - 1 } else { cards.size.bit_width() }
     tournament.leave(expected)
   }
 

@@ -2,7 +2,7 @@
 // still comes out once, and in good time.
 import lazysort { LazySort }
 import random
-import ./helpers { Card, GaveUp, give_up, is_less, numbers_below }
+import ./helpers { Card, GaveUp, counted, give_up, is_less, numbers_below }
 
 fn check_each_comes_out_once(size: Size, before: fn(Int, Int) -> Bool) {
   positions = numbers_below(size)
@@ -27,17 +27,20 @@ test "floats with NaNs among them are all handed out" {
 
 // A pivot is in one comparison after another, and this liar puts any such item first. No choice of
 // pivot helps against that.
+fn lie(edit previous: (Int, Int), a: Int, b: Int) -> Bool {
+  is_repeated = a == previous.0 or a == previous.1
+  previous = (a, b)
+  is_repeated
+}
+
 test "a comparison that lies about every pivot still takes n log n time" {
   size = 4000
-  var previous = (0, 0), comparisons = 0
-  check_each_comes_out_once(size, (a, b) => {
-    comparisons += 1
-    is_repeated = a == previous.0 or a == previous.1
-    previous = (a, b)
-    is_repeated
-  })
-
-  expect comparisons <= 8 * size * size.bit_width()
+  var previous = (0, 0)
+  reading = counted(
+    (a: Int, b: Int) => lie(edit previous, a, b),
+    before => check_each_comes_out_once(size, before),
+  )
+  expect reading.cost <= 8 * size * size.bit_width()
 }
 
 test "a comparison that answers at random loses nothing from a long list" (

@@ -3,7 +3,10 @@
 // small loss. callers/costs.stet checks the README's, which hold at every size.
 import lazysort { LazySort }
 import ./adversary { Adversary, Direction }
-import ./helpers { Card, GaveUp, Shape, fully_sorted, give_up, is_lower, numbers_below }
+import ./helpers {
+  Card, GaveUp, Shape, counted, fully_sorted, give_up, is_less, is_lower, numbers_below,
+  within_quota,
+}
 
 fn k_log_k(k: Int) -> Int { k * k.bit_width() }
 
@@ -47,38 +50,28 @@ test "hostile input: a median takes linear time" {
   expect median.lower == sorted[size / 2 - 1] and median.upper == sorted[size / 2]
 }
 
-fn counted(edit comparisons: Int, a: Card, b: Card) -> Bool {
-  comparisons += 1
-  is_lower(a, b)
-}
-
 test "ordinary input: the first k of 8,000 take three comparisons an item, plus k log k" {
   size = 8000
   count = each(1, 100, size)
-  var sort = LazySort(each(Shape.all).cards(size)), comparisons = 0
-  _ = sort.next_items(count, (a, b) => counted(edit comparisons, a, b))
-  expect comparisons <= 3 * size + k_log_k(count)
+  var sort = LazySort(each(Shape.all).cards(size))
+  page = counted(is_lower, before => sort.next_items(count, before))
+  expect page.cost <= 3 * size + k_log_k(count)
 }
 
 test "ordinary input: the median of 8,000 takes three comparisons an item" {
   size = 8000
-  var sort = LazySort(each(Shape.all).cards(size)), comparisons = 0
-  _ = sort.median((a, b) => counted(edit comparisons, a, b))
-  expect comparisons <= 3 * size
+  var sort = LazySort(each(Shape.all).cards(size))
+  expect counted(is_lower, before => sort.median(before)).cost <= 3 * size
 }
 
 test "a million readings that are all zero but for the last two keep to the README's limit" {
   set_time_limit(120s)
   readings = List.filled(999_998, 0) + [2, 1]
   count = each(17_000, 20_000)
-  var sort = LazySort(readings), comparisons = 0
-  found = sort.next_positions(count, (a, b) => {
-    comparisons += 1
-    a < b
-  })
-
-  expect found == numbers_below(count)
-  expect comparisons <= 14 * readings.size + count * (count.bit_width() - 1)
+  var sort = LazySort(readings)
+  page = counted(is_less, before => sort.next_positions(count, before))
+  expect page.answer == numbers_below(count)
+  expect page.cost <= 14 * readings.size + count * (count.bit_width() - 1)
 }
 
 // The second rank is just past the piece that the first cut off, so it pays for the buckets.
@@ -87,10 +80,7 @@ test "so do four ranks of readings that are zero until a burst at the end" {
   readings = List.filled(756_182, 0) + List.filled_by(13_411, at => 13_411 - at)
   var sort = LazySort(readings), comparisons = 0
   for rank in [readings.size - 1, readings.size - 14_000, 0, readings.size / 2] {
-    _ = sort.nth(rank, (a, b) => {
-      comparisons += 1
-      a < b
-    })
+    comparisons += counted(is_less, before => sort.nth(rank, before)).cost
   }
 
   expect comparisons <= (15 + 2) * readings.size
@@ -98,22 +88,20 @@ test "so do four ranks of readings that are zero until a burst at the end" {
 
 test "reading in pages makes no more comparisons than reading all at once" {
   cards = each(Shape.all).cards(2000)
-  var paged = LazySort(cards), whole = LazySort(cards), in_pages = 0, at_once = 0
+  var paged = LazySort(cards), whole = LazySort(cards), in_pages = 0
   for _ in 0..50 {
-    _ = paged.next_items(10, (a, b) => counted(edit in_pages, a, b))
+    in_pages += counted(is_lower, before => paged.next_items(10, before)).cost
   }
 
-  _ = whole.next_items(500, (a, b) => counted(edit at_once, a, b))
-  expect in_pages == at_once
+  expect in_pages == counted(is_lower, before => whole.next_items(500, before)).cost
 }
 
 test "a rank that has been found is never worked out again" {
-  var sort = LazySort(each(Shape.all).cards(2000)), comparisons = 0
+  var sort = LazySort(each(Shape.all).cards(2000))
   median = sort.median(is_lower)
   page = sort.next_items(30, is_lower)
-  expect sort.smallest(30, (a, b) => counted(edit comparisons, a, b)) == page
-  expect sort.median((a, b) => counted(edit comparisons, a, b)) == median
-  expect comparisons == 0
+  expect sort.smallest(30, give_up) == page
+  expect sort.median(give_up) == median
 }
 
 test "a median leaves less than half of the items for the first page to look at" {
@@ -131,15 +119,13 @@ test "a median leaves less than half of the items for the first page to look at"
 
 test "the least and the greatest each take about one pass, however many tie, and only once" {
   cards = each(Shape.all).cards(4000)
-  var sort = LazySort(cards), first = 0, again = 0
-  ties = (
-    sort.least((a, b) => counted(edit first, a, b)),
-    sort.greatest((a, b) => counted(edit first, a, b)),
-  )
-  expect first <= 2 * cards.size + cards.size / 4 + ties.0.size + ties.1.size
-  expect sort.least((a, b) => counted(edit again, a, b)) == ties.0
-  expect sort.greatest((a, b) => counted(edit again, a, b)) == ties.1
-  expect again == 0
+  var sort = LazySort(cards)
+  least = counted(is_lower, before => sort.least(before))
+  greatest = counted(is_lower, before => sort.greatest(before))
+  tie_count = least.answer.size + greatest.answer.size
+  expect least.cost + greatest.cost <= 2 * cards.size + cards.size / 4 + tie_count
+  expect sort.least(give_up) == least.answer
+  expect sort.greatest(give_up) == greatest.answer
 }
 
 // What a reader may have done to a list before asking for its ties.
@@ -148,7 +134,7 @@ type Earlier = first_page | last_page | median
 test "the least and the greatest still take one pass after other requests" {
   set_time_limit(120s)
   cards = each(Shape.all_equal, :few_values, :scattered).cards(20_000)
-  var sort = LazySort(cards), comparisons = 0
+  var sort = LazySort(cards)
   match each(Earlier.all) {
     :first_page => _ = sort.next_items(20, is_lower)
     :last_page => _ = sort.positions(cards.size - 20, 20, is_lower)
@@ -156,21 +142,20 @@ test "the least and the greatest still take one pass after other requests" {
   }
 
   ties = match each(true, false) {
-    true => sort.least((a, b) => counted(edit comparisons, a, b))
-    false => sort.greatest((a, b) => counted(edit comparisons, a, b))
+    true => counted(is_lower, before => sort.least(before))
+    false => counted(is_lower, before => sort.greatest(before))
   }
 
   // A pass compares each tie twice.
-  expect comparisons <= cards.size + cards.size / 4 + ties.size
+  expect ties.cost <= cards.size + cards.size / 4 + ties.answer.size
 }
 
 test "ties that had to be read one by one aren't counted again either" {
-  var sort = LazySort(each(Shape.all).cards(each(10, 200, 2000))), comparisons = 0
+  var sort = LazySort(each(Shape.all).cards(each(10, 200, 2000)))
   _ = sort.next_items(sort.remaining() / 2, is_lower)
   ties = (sort.least(is_lower), sort.greatest(is_lower))
-  expect sort.least((a, b) => counted(edit comparisons, a, b)) == ties.0
-  expect sort.greatest((a, b) => counted(edit comparisons, a, b)) == ties.1
-  expect comparisons == 0
+  expect sort.least(give_up) == ties.0
+  expect sort.greatest(give_up) == ties.1
 }
 
 // The items that arrive late are the last 8,000 of these. There have to be others ahead of them.
@@ -184,85 +169,68 @@ fn sort_with_latecomers(cards: [Card]) -> LazySort<Card> {
 test "a page after an addition pays once for each new item, and not again for the old ones" {
   set_time_limit(120s)
   cards = each(Shape.all).cards(each(8001, 16_000))
-  var sort = sort_with_latecomers(cards), first = 0, again = 0
-  _ = sort.next_items(20, (a, b) => counted(edit first, a, b))
-  expect first <= 8000 + 500
+  var sort = sort_with_latecomers(cards)
+  expect counted(is_lower, before => sort.next_items(20, before)).cost <= 8000 + 500
 
   // Nor do the other requests make it pay, on either side of the addition.
   is_asked = each(true, false)
   if is_asked { _ = sort.median(is_lower) }
   sort.add_items(List.filled_by(10, at => Card { value: -at, id: cards.size + at }))
   if is_asked { _ = sort.greatest(is_lower) }
-  _ = sort.next_items(20, (a, b) => counted(edit again, a, b))
-  expect again <= 500
+  expect counted(is_lower, before => sort.next_items(20, before)).cost <= 500
 }
 
 test "what the other requests did before the first addition still serves the pages" {
   cards = each(Shape.all).cards(8000)
-  var sort = LazySort(cards), comparisons = 0
+  var sort = LazySort(cards)
   _ = sort.smallest(20, is_lower)
   sort.add(Card { value: 5, id: cards.size })
-  _ = sort.next_items(20, (a, b) => counted(edit comparisons, a, b))
-  expect comparisons <= 20
+  expect counted(is_lower, before => sort.next_items(20, before)).cost <= 20
 }
 
 test "after an addition the other requests cost what they would on a new sort, and only once" {
   cards = each(Shape.all).cards(10_000)
-  var grown = sort_with_latecomers(cards), fresh = LazySort(cards), first = 0, anew = 0, again = 0
-  median = grown.median((a, b) => counted(edit first, a, b))
-  least = grown.least((a, b) => counted(edit first, a, b))
-  expect fresh.median((a, b) => counted(edit anew, a, b)) == median
-  expect fresh.least((a, b) => counted(edit anew, a, b)) == least
-  expect first == anew
+  var grown = sort_with_latecomers(cards), fresh = LazySort(cards)
+  median = counted(is_lower, before => grown.median(before))
+  least = counted(is_lower, before => grown.least(before))
+  expect counted(is_lower, before => fresh.median(before)) == median
+  expect counted(is_lower, before => fresh.least(before)) == least
 
   // Neither a page nor an empty list makes them forget.
   _ = grown.next_items(20, is_lower)
   grown.add_items([])
-  expect grown.median((a, b) => counted(edit again, a, b)) == median
-  expect grown.least((a, b) => counted(edit again, a, b)) == least
-  expect again == 0
+  expect grown.median(give_up) == median.answer
+  expect grown.least(give_up) == least.answer
 }
 
 test "items that are added before any request, or an empty list, cost what they do in a new sort" {
   cards = each(Shape.all).cards(2000)
-  var grown = LazySort(cards[..500].list()), fresh = LazySort(cards), in_grown = 0, in_fresh = 0
+  var grown = LazySort(cards[..500].list()), fresh = LazySort(cards)
   grown.add_items(cards[500..].list())
   for _ in 0..3 {
-    expect grown.next_items(20, (a, b) => counted(edit in_grown, a, b))
-      == fresh.next_items(20, (a, b) => counted(edit in_fresh, a, b))
+    expect counted(is_lower, before => grown.next_items(20, before))
+      == counted(is_lower, before => fresh.next_items(20, before))
     grown.add_items([])
   }
-
-  expect in_grown == in_fresh
 }
 
 test "what a page had found when it failed isn't sorted again, even after an addition" {
   cards = each(Shape.all).cards(9000)
-  var sort = sort_with_latecomers(cards), trial = copy sort, left = 0, comparisons = 0
-  _ = trial.next_items(2000, (a, b) => counted(edit left, a, b))
-  expect sort.next_items(9000, (a, b) => {
-    if left == 0 { fail GaveUp {} }
-    left -= 1
-    is_lower(a, b)
-  }) fails GaveUp {}
+  var sort = sort_with_latecomers(cards), trial = copy sort
+  page = counted(is_lower, before => trial.next_items(2000, before))
+  expect within_quota(page.cost, is_lower, before => sort.next_items(9000, before)) fails GaveUp {}
 
   // Each is compared with the first latecomer, in case that's a new one.
   sort.add(Card { value: 5, id: cards.size })
-  _ = sort.next_items(2000, (a, b) => counted(edit comparisons, a, b))
-  expect comparisons <= 2000 + 200
+  expect counted(is_lower, before => sort.next_items(2000, before)).cost <= 2000 + 200
 }
 
 test "what a page had found when it failed is taken with no comparison, if nothing is added" {
   cards = each(Shape.all).cards(9000)
-  var sort = sort_with_latecomers(cards), trial = copy sort, left = 0
-  page = trial.next_items(100, (a, b) => counted(edit left, a, b))
-  expect sort.next_items(9000, (a, b) => {
-    if left == 0 { fail GaveUp {} }
-    left -= 1
-    is_lower(a, b)
-  }) fails GaveUp {}
-
-  expect sort.next_items(100, give_up) == page
+  var sort = sort_with_latecomers(cards), trial = copy sort
+  page = counted(is_lower, before => trial.next_items(100, before))
+  expect within_quota(page.cost, is_lower, before => sort.next_items(9000, before)) fails GaveUp {}
+  expect sort.next_items(100, give_up) == page.answer
 }
 
 // A reader is 20 items in, and the last 8,000 of the cards may have arrived since.
@@ -276,39 +244,35 @@ fn partly_read(cards: [Card], has_grown: Bool) -> LazySort<Card> {
 test "each kind of look makes as many comparisons as that way of taking" {
   set_time_limit(120s)
   var looker = partly_read(each(Shape.all).cards(10_000), each(true, false)), taker = copy looker
-  var in_look = 0, in_take = 0
   match each(1, 100, 1500) {
-    1 => expect looker.peek((a, b) => counted(edit in_look, a, b))
-      == taker.next((a, b) => counted(edit in_take, a, b))
-    100 => expect looker.peek_items(100, (a, b) => counted(edit in_look, a, b))
-      == taker.next_items(100, (a, b) => counted(edit in_take, a, b))
-    else => expect looker.peek_positions(1500, (a, b) => counted(edit in_look, a, b))
-      == taker.next_positions(1500, (a, b) => counted(edit in_take, a, b))
+    1 => expect counted(is_lower, before => looker.peek(before))
+      == counted(is_lower, before => taker.next(before))
+    100 => expect counted(is_lower, before => looker.peek_items(100, before))
+      == counted(is_lower, before => taker.next_items(100, before))
+    else => expect counted(is_lower, before => looker.peek_positions(1500, before))
+      == counted(is_lower, before => taker.next_positions(1500, before))
   }
-
-  expect in_look == in_take
 }
 
 test "a reader who always looks a page ahead pays what one who only takes does" {
   set_time_limit(120s)
   var looker = partly_read(each(Shape.all).cards(10_000), each(true, false)), taker = copy looker
-  var in_looks = 0, in_takes = 0
+  var in_looks = 0
   for _ in 0..50 {
-    _ = looker.peek_items(40, (a, b) => counted(edit in_looks, a, b))
+    in_looks += counted(is_lower, before => looker.peek_items(40, before)).cost
     _ = looker.next_items(20, give_up)
   }
 
-  _ = taker.next_items(51 * 20, (a, b) => counted(edit in_takes, a, b))
-  expect in_looks == in_takes
+  expect in_looks == counted(is_lower, before => taker.next_items(51 * 20, before)).cost
 }
 
 test "after an addition, what was looked at costs about one comparison for each that's asked for" {
   set_time_limit(120s)
   cards = each(Shape.all).cards(10_000)
-  var sort = partly_read(cards, each(true, false)), comparisons = 0
+  var sort = partly_read(cards, each(true, false))
   _ = sort.peek_items(2000, is_lower)
   sort.add(Card { value: each(-100_000, 100_000), id: cards.size })
   count = each(20, 2000)
-  _ = sort.next_items(count, (a, b) => counted(edit comparisons, a, b))
-  expect comparisons <= count + 2 * cards.size.bit_width()
+  expect counted(is_lower, before => sort.next_items(count, before)).cost
+    <= count + 2 * cards.size.bit_width()
 }

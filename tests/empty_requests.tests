@@ -2,18 +2,7 @@
 import lazysort { LazySort }
 import sim
 import tasks
-import ./helpers { is_less, shuffled }
-
-// Returns the next page, and how many comparisons it took.
-fn counted_page(edit sort: LazySort<Int>, count: Int) -> (List<Int>, Int) {
-  var comparisons = 0
-  page = sort.next_items(count, (a, b) => {
-    comparisons += 1
-    a < b
-  })
-
-  (page, comparisons)
-}
+import ./helpers { counted, is_less, shuffled }
 
 type Request =
   | next
@@ -50,16 +39,16 @@ test "items that arrive after an empty sort was asked anything cost what they do
   set_time_limit(120s)
   numbers = shuffled(200_000)
   var fresh = LazySort(numbers)
-  first = counted_page(edit fresh, 20)
-  rest = counted_page(edit fresh, numbers.size)
+  first = counted(is_less, before => fresh.next_items(20, before))
+  rest = counted(is_less, before => fresh.next_items(numbers.size, before))
 
   // Each request is tried alone, and then all of them in turn.
   for requests in Request.all.map(request => List.filled(1, request)) + [Request.all.list()] {
     var sort = LazySort<Int>.new([])
     for request in requests { expect request.gives_nothing(edit sort) }
     sort.add_items(numbers)
-    expect counted_page(edit sort, 20) == first
-    expect counted_page(edit sort, numbers.size) == rest
+    expect counted(is_less, before => sort.next_items(20, before)) == first
+    expect counted(is_less, before => sort.next_items(numbers.size, before)) == rest
   }
 }
 
@@ -72,7 +61,8 @@ test "so do those that arrive after requests for no items, or for those past the
   sort.add_items(shuffled(200_000))
 
   var fresh = LazySort(copy sort.items)
-  expect counted_page(edit sort, 20) == counted_page(edit fresh, 20)
+  expect counted(is_less, before => sort.next_items(20, before))
+    == counted(is_less, before => fresh.next_items(20, before))
 }
 
 test "a sort that began with an empty page still takes latecomers in their turn" {
@@ -94,8 +84,8 @@ test "once the sorting has begun, an empty request on either side of an addition
   plain.add(7)
   expect asked.smallest(0, is_less).is_empty() and asked.peek_items(0, is_less).is_empty()
 
-  (page, comparisons) = counted_page(edit asked, 20)
-  expect (page, comparisons) == counted_page(edit plain, 20) and comparisons <= 20
+  page = counted(is_less, before => asked.next_items(20, before))
+  expect page == counted(is_less, before => plain.next_items(20, before)) and page.cost <= 20
 }
 
 test "a negative count is a mistake, also in a sort of nothing" {

@@ -1,7 +1,8 @@
 import lazysort { LazySort, Median }
 import ./adversary { Adversary, Direction }
 import ./helpers {
-  Card, GaveUp, Shape, cards_of, fully_sorted, give_up, is_less, is_lower, numbers_below,
+  Card, GaveUp, Shape, cards_of, counted, fails_at_comparison, fully_sorted, give_up, is_less,
+  is_lower, numbers_below, within_quota,
 }
 
 test "each request carries on where the last one stopped" {
@@ -141,12 +142,11 @@ test "a comparison that fails takes nothing, and spoils no later answer" (
   cards = shape.cards(size)
   var sort = LazySort(cards), taken = 0
   for (request, allowance) in requests {
-    var left = Int(allowance)
-    check(edit sort, edit taken, request, (a, b) => {
-      if left == 0 { fail GaveUp {} }
-      left -= 1
-      is_lower(a, b)
-    }) catch _ {}
+    within_quota(
+      allowance,
+      is_lower,
+      before => check(edit sort, edit taken, request, before),
+    ) catch _ {}
 
     expect sort.taken == taken
   }
@@ -171,12 +171,12 @@ test "a long list agrees with a full sort too, whichever comparisons fail" (
   cards = shape.cards(250 + 8 * Int(extra), seed)
   var sort = LazySort(cards), taken = 0
   for (request, allowance) in requests.first_items(12) {
-    var left = allowance.map(share => Int(share) * cards.size / 128) else Int.max_value()
-    check(edit sort, edit taken, request, (a, b) => {
-      if left == 0 { fail GaveUp {} }
-      left -= 1
-      is_lower(a, b)
-    }) catch _ {}
+    quota = allowance.map(share => Int(share) * cards.size / 128) else Int.max_value()
+    within_quota(
+      quota,
+      is_lower,
+      before => check(edit sort, edit taken, request, before),
+    ) catch _ {}
 
     expect sort.taken == taken
   }
@@ -195,25 +195,16 @@ test "a comparison that fails at any stage of the buckets spoils no later answer
   var sort = LazySort(cards)
   expect sort.next_items(20, is_lower) == sorted[..20]
 
-  var trial = copy sort, cost = 0
-  _ = trial.next_items(2000, (a, b) => {
-    cost += 1
-    is_lower(a, b)
-  })
-
-  var left = each(0..12) * cost / 12
-  expect sort.next_items(2000, (a, b) => {
-    if left == 0 { fail GaveUp {} }
-    left -= 1
-    is_lower(a, b)
-  }) fails GaveUp {}
+  var trial = copy sort
+  cost = counted(is_lower, before => trial.next_items(2000, before)).cost
+  quota = each(0..12) * cost / 12
+  expect within_quota(quota, is_lower, before => sort.next_items(2000, before)) fails GaveUp {}
 
   expect sort.taken == 20
   expect sort.least(is_lower) == cards.filter(card => card.value == sorted[0].value)
   expect sort.next_items(cards.size, is_lower) == sorted[20..]
 }
 
-// Only one comparison fails, so a failure that's dropped isn't hidden by the next.
 test "a request fails exactly when one of its comparisons does" (
   shape: Shape,
   size: u8,
@@ -225,16 +216,11 @@ test "a request fails exactly when one of its comparisons does" (
   var sort = LazySort(cards), taken = 0
   for (request, share) in requests.first_items(12) {
     failing = 1 + Int(share) * cards.size / 128
-    var made = 0, has_failed = false
-    check(edit sort, edit taken, request, (a, b) => {
-      made += 1
-      if made == failing { fail GaveUp {} }
-      is_lower(a, b)
-    }) catch _ {
-      has_failed = true
-    }
-
-    expect has_failed == (made >= failing)
+    _ = fails_at_comparison(
+      failing,
+      is_lower,
+      before => check(edit sort, edit taken, request, before),
+    )
   }
 }
 
@@ -249,12 +235,12 @@ test "a comparison that fails among the fallbacks fails its call, and spoils no 
   sorted = positions.sorted_indexes((a, b) => adversary.is_lower(a, b))
 
   for failing in 1..=adversary.comparisons by 7 {
-    var sort = LazySort(positions), made = 0
-    expect sort.nth(rank, (a, b) => {
-      made += 1
-      if made == failing { fail GaveUp {} }
-      adversary.is_lower(a, b)
-    }) fails GaveUp {}
+    var sort = LazySort(positions)
+    expect fails_at_comparison(
+      failing,
+      (a: Int, b: Int) => adversary.is_lower(a, b),
+      before => sort.nth(rank, before),
+    )
 
     expect sort.smallest(positions.size, (a, b) => adversary.is_lower(a, b)) == sorted
   }
@@ -358,16 +344,11 @@ test "any mix of additions and requests agrees with the plain version, whichever
       :ask(request) => model.check(edit sort, request, is_lower)
       :ask_and_fail(request, share) => {
         failing = 1 + Int(share) * model.arrived.size / 128
-        var made = 0, has_failed = false
-        model.check(edit sort, request, (a, b) => {
-          made += 1
-          if made == failing { fail GaveUp {} }
-          is_lower(a, b)
-        }) catch _ {
-          has_failed = true
-        }
-
-        expect has_failed == (made >= failing)
+        _ = fails_at_comparison(
+          failing,
+          is_lower,
+          before => model.check(edit sort, request, before),
+        )
       }
     }
 
@@ -387,12 +368,11 @@ test "pages that fail at any two points, with an addition between them, spoil no
   model.check(edit sort, :next, is_lower)
   for allowance in [each(0..24), each(0..24)] {
     sort.add_items(model.arrive([20, 1, 9, 0, 2, 1]))
-    var left = allowance
-    model.check(edit sort, :next_positions(10), (a, b) => {
-      if left == 0 { fail GaveUp {} }
-      left -= 1
-      is_lower(a, b)
-    }) catch _ {}
+    within_quota(
+      allowance,
+      is_lower,
+      before => model.check(edit sort, :next_positions(10), before),
+    ) catch _ {}
   }
 
   model.check(edit sort, :next_items(2), is_lower)
@@ -418,12 +398,7 @@ test "what was looked at is looked at again and taken with no comparison, whatev
   seen_up_to = sort.taken + count
 
   for (request, allowance) in later.first_items(8) {
-    var left = Int(allowance)
-    model.check(edit sort, request, (a, b) => {
-      if left == 0 { fail GaveUp {} }
-      left -= 1
-      is_lower(a, b)
-    }) catch _ {}
+    within_quota(allowance, is_lower, before => model.check(edit sort, request, before)) catch _ {}
 
     if sort.taken >= seen_up_to { break }
     rest = u8(seen_up_to - sort.taken)
