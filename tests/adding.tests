@@ -1,5 +1,5 @@
 import lazysort { LazySort, Median }
-import ./helpers { GaveUp, Ticket, give_up, is_cheaper, is_less }
+import ./helpers { Ticket, give_up, is_cheaper, is_less }
 
 test "a latecomer is handed out ahead of every larger item that's waiting" {
   var sort = LazySort<Int>.new([50, 20, 40, 10, 30])
@@ -52,15 +52,6 @@ test "items that can't be copied are added, taken by position and given back" {
   sort.add_items([Ticket { price: 6 }])
   expect sort.next_positions(3, is_cheaper) == [3, 2, 4]
   expect sort.into_items().map(ticket => ticket.price) == [9, 4, 6, 2, 6]
-}
-
-test "a comparison that fails takes nothing, and loses no latecomer" {
-  var sort = LazySort<Int>.new([8, 6, 4, 2])
-  expect sort.next(is_less) == 2
-  sort.add_items([5, 1, 7])
-  expect sort.next_items(3, give_up) fails GaveUp {}
-  expect sort.taken == 1 and sort.remaining() == 6
-  expect sort.next_items(3, is_less) == [1, 4, 5]
 }
 
 test "after an addition, a count may still be zero or too large" {

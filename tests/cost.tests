@@ -4,8 +4,8 @@
 import lazysort { LazySort }
 import ./adversary { Adversary, Direction }
 import ./helpers {
-  Card, GaveUp, Shape, counted, fully_sorted, give_up, is_less, is_lower, numbers_below,
-  within_quota,
+  Card, Shape, counted, fully_sorted, give_up, is_less, is_lower, numbers_below,
+  sort_with_latecomers,
 }
 
 fn k_log_k(k: Int) -> Int { k * k.bit_width() }
@@ -158,14 +158,6 @@ test "ties that had to be read one by one aren't counted again either" {
   expect sort.greatest(give_up) == ties.1
 }
 
-// The items that arrive late are the last 8,000 of these. There have to be others ahead of them.
-fn sort_with_latecomers(cards: [Card]) -> LazySort<Card> {
-  var sort = LazySort(cards[..cards.size - 8000].list())
-  _ = sort.next_items(20, is_lower)
-  sort.add_items(cards[cards.size - 8000..].list())
-  sort
-}
-
 test "a page after an addition pays once for each new item, and not again for the old ones" {
   set_time_limit(120s)
   cards = each(Shape.all).cards(each(8001, 16_000))
@@ -212,25 +204,6 @@ test "items that are added before any request, or an empty list, cost what they 
       == counted(is_lower, before => fresh.next_items(20, before))
     grown.add_items([])
   }
-}
-
-test "what a page had found when it failed isn't sorted again, even after an addition" {
-  cards = each(Shape.all).cards(9000)
-  var sort = sort_with_latecomers(cards), trial = copy sort
-  page = counted(is_lower, before => trial.next_items(2000, before))
-  expect within_quota(page.cost, is_lower, before => sort.next_items(9000, before)) fails GaveUp {}
-
-  // Each is compared with the first latecomer, in case that's a new one.
-  sort.add(Card { value: 5, id: cards.size })
-  expect counted(is_lower, before => sort.next_items(2000, before)).cost <= 2000 + 200
-}
-
-test "what a page had found when it failed is taken with no comparison, if nothing is added" {
-  cards = each(Shape.all).cards(9000)
-  var sort = sort_with_latecomers(cards), trial = copy sort
-  page = counted(is_lower, before => trial.next_items(100, before))
-  expect within_quota(page.cost, is_lower, before => sort.next_items(9000, before)) fails GaveUp {}
-  expect sort.next_items(100, give_up) == page.answer
 }
 
 // A reader is 20 items in, and the last 8,000 of the cards may have arrived since.

@@ -1,3 +1,4 @@
+import lazysort { LazySort }
 import random
 
 // Cards are compared by their value alone, so the id shows whether ties kept their order.
@@ -47,6 +48,14 @@ pub fn Shape.cards(self, size: Size, seed: u8 = 0) -> List<Card> {
     :organ_pipe => min(at, size - at)
     :sawtooth => at % (size / 10 + 2)
   }))
+}
+
+// The items that arrive late are the last 8,000 of these. There have to be others ahead of them.
+pub fn sort_with_latecomers(cards: [Card]) -> LazySort<Card> {
+  var sort = LazySort(cards[..cards.size - 8000].list())
+  _ = sort.next_items(20, is_lower)
+  sort.add_items(cards[cards.size - 8000..].list())
+  sort
 }
 
 // How a comparison fails.

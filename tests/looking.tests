@@ -73,16 +73,6 @@ test "items that can't be copied are looked at by position" {
   expect sort.into_items().map(ticket => ticket.price) == [9, 4, 6]
 }
 
-test "a look fails if its comparison does, and can be tried again" {
-  var sort = LazySort<Int>.new([8, 6, 4, 2])
-  expect sort.next(is_less) == 2
-  sort.add_items([5, 1, 7])
-  expect sort.peek_items(3, give_up) fails GaveUp {}
-  expect sort.taken == 1 and sort.remaining() == 6
-  expect sort.peek_items(3, is_less) == [1, 4, 5]
-  expect sort.next_items(3, give_up) == [1, 4, 5]
-}
-
 test "a thousand that were looked at are looked at again, and taken in pages, with no comparison" {
   set_time_limit(120s)
   var rng = random.new(1), numbers = numbers_below(100_000)

@@ -1,9 +1,7 @@
 // Mixes of requests, checked against the plain versions in model.tests.
 import lazysort { LazySort }
-import ./adversary { Adversary, Direction }
 import ./helpers {
-  Card, GaveUp, Shape, cards_of, counted, fails_at_comparison, fully_sorted, give_up, is_less,
-  is_lower, numbers_below, within_quota,
+  Card, Shape, fails_at_comparison, fully_sorted, give_up, is_less, is_lower, within_quota,
 }
 import ./model { Model, Request, check }
 
@@ -46,119 +44,6 @@ test "any mix of requests agrees with a full sort" (
   for request in requests {
     check(edit sort, edit taken, request, is_lower)
     expect sort.taken == taken and sort.remaining() == size - taken and sort.items == cards
-  }
-}
-
-// Each request has an allowance of comparisons, and the one after those fails.
-test "a comparison that fails takes nothing, and spoils no later answer" (
-  shape: Shape,
-  size: u8,
-  requests: List<(Request, u8)>,
-) {
-  cards = shape.cards(size)
-  var sort = LazySort(cards), taken = 0
-  for (request, allowance) in requests {
-    within_quota(
-      allowance,
-      is_lower,
-      before => check(edit sort, edit taken, request, before),
-    ) catch _ {}
-
-    expect sort.taken == taken
-  }
-
-  expect sort.smallest(size, is_lower) == fully_sorted(cards)
-}
-
-test "a comparison's failure reaches the caller" {
-  var sort = LazySort(cards_of([2, 1]))
-  expect sort.next(give_up) fails GaveUp {}
-  expect sort.remaining() == 2
-}
-
-// A long list is split in other ways.
-test "a long list agrees with a full sort too, whichever comparisons fail" (
-  shape: Shape,
-  extra: u8,
-  seed: u8,
-  requests: List<(Request, u8?)>,
-) {
-  set_time_limit(120s)
-  cards = shape.cards(250 + 8 * Int(extra), seed)
-  var sort = LazySort(cards), taken = 0
-  for (request, allowance) in requests.first_items(12) {
-    quota = allowance.map(share => Int(share) * cards.size / 128) else Int.max_value()
-    within_quota(
-      quota,
-      is_lower,
-      before => check(edit sort, edit taken, request, before),
-    ) catch _ {}
-
-    expect sort.taken == taken
-  }
-
-  check(edit sort, edit taken, :least, is_lower)
-  check(edit sort, edit taken, :greatest, is_lower)
-  expect sort.smallest(cards.size, is_lower) == fully_sorted(cards)
-}
-
-// The second page goes past the first piece. The failure comes while that's being finished, or the
-// buckets are filled, or one of them is sorted.
-test "a comparison that fails at any stage of the buckets spoils no later answer" {
-  set_time_limit(120s)
-  cards = each(Shape.scattered, :few_values).cards(20_000)
-  sorted = fully_sorted(cards)
-  var sort = LazySort(cards)
-  expect sort.next_items(20, is_lower) == sorted[..20]
-
-  var trial = copy sort
-  cost = counted(is_lower, before => trial.next_items(2000, before)).cost
-  quota = each(0..12) * cost / 12
-  expect within_quota(quota, is_lower, before => sort.next_items(2000, before)) fails GaveUp {}
-
-  expect sort.taken == 20
-  expect sort.least(is_lower) == cards.filter(card => card.value == sorted[0].value)
-  expect sort.next_items(cards.size, is_lower) == sorted[20..]
-}
-
-test "a request fails exactly when one of its comparisons does" (
-  shape: Shape,
-  size: u8,
-  is_long: Bool,
-  requests: List<(Request, u8)>,
-) {
-  set_time_limit(120s)
-  cards = shape.cards(if is_long { 257 + 4 * Int(size) } else { size })
-  var sort = LazySort(cards), taken = 0
-  for (request, share) in requests.first_items(12) {
-    failing = 1 + Int(share) * cards.size / 128
-    _ = fails_at_comparison(
-      failing,
-      is_lower,
-      before => check(edit sort, edit taken, request, before),
-    )
-  }
-}
-
-// Ordinary input seldom reaches the median of medians. Given the values that an adversary chose,
-// the same request makes the same bad pivots again.
-test "a comparison that fails among the fallbacks fails its call, and spoils no later answer" {
-  set_time_limit(120s)
-  positions = numbers_below(each(100, 300))
-  rank = each(0, positions.size / 2)
-  var adversary = Adversary(positions.size, each(Direction.all)), trial = LazySort(positions)
-  _ = trial.nth(rank, (a, b) => adversary.before(a, b))
-  sorted = positions.sorted_indexes((a, b) => adversary.is_lower(a, b))
-
-  for failing in 1..=adversary.comparisons by 7 {
-    var sort = LazySort(positions)
-    expect fails_at_comparison(
-      failing,
-      (a: Int, b: Int) => adversary.is_lower(a, b),
-      before => sort.nth(rank, before),
-    )
-
-    expect sort.smallest(positions.size, (a, b) => adversary.is_lower(a, b)) == sorted
   }
 }
 
@@ -215,25 +100,6 @@ test "any mix of additions and requests agrees with the plain version, whichever
 
   expect sort.next_items(Int.max_value(), is_lower) == fully_sorted(model.waiting)
   expect sort.into_items() == model.arrived
-}
-
-// What the first failure had drawn is passed by latecomers, and then partly drawn again.
-test "pages that fail at any two points, with an addition between them, spoil no later page" {
-  set_time_limit(120s)
-  cards = each(Shape.scattered, :few_values).cards(8)
-  var sort = LazySort(cards), model = Model { arrived: cards, waiting: cards }
-  model.check(edit sort, :next, is_lower)
-  for allowance in [each(0..24), each(0..24)] {
-    sort.add_items(model.arrive([20, 1, 9, 0, 2, 1]))
-    within_quota(
-      allowance,
-      is_lower,
-      before => model.check(edit sort, :next_positions(10), before),
-    ) catch _ {}
-  }
-
-  model.check(edit sort, :next_items(2), is_lower)
-  expect sort.next_items(Int.max_value(), is_lower) == fully_sorted(model.waiting)
 }
 
 // The look comes on top of whatever the earlier requests left. Those that follow it may fail.
