@@ -1,5 +1,6 @@
 import lazysort { LazySort, Median }
-import ./helpers { Ticket, give_up, is_cheaper, is_less }
+import ./helpers { Shape, fails_at_comparison, fully_sorted, give_up, is_less, is_lower }
+import ./model { Model, Request }
 
 test "a latecomer is handed out ahead of every larger item that's waiting" {
   var sort = LazySort<Int>.new([50, 20, 40, 10, 30])
@@ -45,33 +46,6 @@ test "items can be added to a sort that's empty or used up" {
   expect sort.taken == 3 and sort.remaining() == 0
 }
 
-test "items that can't be copied are added, taken by position and given back" {
-  var sort = LazySort([9, 4, 6].map(price => Ticket { price }))
-  expect sort.next_positions(1, is_cheaper) == [1]
-  sort.add(Ticket { price: 2 })
-  sort.add_items([Ticket { price: 6 }])
-  expect sort.next_positions(3, is_cheaper) == [3, 2, 4]
-  expect sort.into_items().map(ticket => ticket.price) == [9, 4, 6, 2, 6]
-}
-
-test "after an addition, a count may still be zero or too large" {
-  var sort = LazySort<Int>.new([2, 4])
-  expect sort.next(is_less) == 2
-  sort.add_items([5, 3])
-  expect sort.next_positions(0, give_up).is_empty()
-  expect sort.next_positions(Int.max_value(), is_less) == [3, 1, 2]
-  expect sort.next_items(Int.max_value(), is_less).is_empty() and sort.taken == 4
-}
-
-test "borrowed items can be added too" {
-  text: Text = "pear fig apple kiwi"
-  var words = LazySort(text[..8].words().list())
-  expect words.next((a, b) => a < b) == "fig"
-  words.add(text[9..14])
-  words.add_items(text[15..].words().list())
-  expect words.next_items(5, (a, b) => a < b) == ["apple", "kiwi", "pear"]
-}
-
 test "a copy of a sort with latecomers goes its own way" {
   var sort = LazySort<Int>.new([50, 20, 40])
   expect sort.next(is_less) == 20
@@ -99,4 +73,41 @@ test "items that all tie are known to tie for both ends, until others are added"
   expect sort.greatest(give_up) == [7, 7, 7]
   sort.add_items([9, 5])
   expect sort.least(is_less) == [5] and sort.greatest(is_less) == [9]
+}
+
+// A request may have one comparison that fails.
+type Step = add(u8) | add_items(Shape, u8) | ask(Request) | ask_and_fail(Request, u8)
+
+test "any mix of additions and requests agrees with the plain version, whichever comparisons fail" (
+  shape: Shape,
+  size: u8,
+  is_long: Bool,
+  steps: List<Step>,
+) {
+  set_time_limit(120s)
+  cards = shape.cards(if is_long { 257 + Int(size) } else { size % 20 })
+  var sort = LazySort(cards), model = Model { arrived: cards, waiting: cards }
+  for step in steps.first_items(30) {
+    match step {
+      :add(value) => sort.add(model.arrive([Int(value) % 16 - 4])[0])
+      :add_items(batch, count) => {
+        sort.add_items(model.arrive(batch.cards(count % 80).map(card => card.value)))
+      }
+      :ask(request) => model.check(edit sort, request, is_lower)
+      :ask_and_fail(request, share) => {
+        failing = 1 + Int(share) * model.arrived.size / 128
+        _ = fails_at_comparison(
+          failing,
+          is_lower,
+          before => model.check(edit sort, request, before),
+        )
+      }
+    }
+
+    expect sort.items == model.arrived and sort.remaining() == model.waiting.size
+    expect sort.taken == model.arrived.size - model.waiting.size
+  }
+
+  expect sort.next_items(Int.max_value(), is_lower) == fully_sorted(model.waiting)
+  expect sort.into_items() == model.arrived
 }

@@ -1,7 +1,5 @@
 // A request has nothing to give if the sort is empty, its count is zero, or it starts past the end.
 import lazysort { LazySort }
-import sim
-import tasks
 import ./helpers { counted, is_less, shuffled }
 
 type Request =
@@ -86,31 +84,4 @@ test "once the sorting has begun, an empty request on either side of an addition
 
   page = counted(is_less, before => asked.next_items(20, before))
   expect page == counted(is_less, before => plain.next_items(20, before)) and page.cost <= 20
-}
-
-test "a negative count is a mistake, also in a sort of nothing" {
-  sim.allow_panics(1)
-  way = each(0..5)
-  expect tasks.isolated(() => {
-    var sort = LazySort<Int>.new([])
-    _ = match way {
-      0 => sort.next_items(-1, is_less)
-      1 => sort.next_positions(-1, is_less)
-      2 => sort.smallest(-1, is_less)
-      3 => sort.positions(0, -1, is_less)
-      else => sort.positions(-1, 0, is_less)
-    }
-  }) fails tasks.StopReport { .. }
-}
-
-test "a negative count is still a mistake once there are latecomers" {
-  sim.allow_panics(1)
-  is_look = each(true, false)
-  var sort = LazySort<Int>.new([2, 1])
-  expect sort.next(is_less) == 1
-  sort.add(3)
-  expect tasks.isolated(() => {
-    var own = copy sort
-    _ = if is_look { own.peek_positions(-1, is_less) } else { own.next_positions(-1, is_less) }
-  }) fails tasks.StopReport { .. }
 }

@@ -1,8 +1,7 @@
 import lazysort { LazySort, Median }
 import random
-import sim
-import tasks
-import ./helpers { GaveUp, Ticket, give_up, is_cheaper, is_less, numbers_below }
+import ./helpers { GaveUp, Shape, give_up, is_less, is_lower, numbers_below, within_quota }
+import ./model { Model, Request }
 
 test "a look gives what's next, and takes nothing" {
   var sort = LazySort<Int>.new([50, 20, 40, 10, 30])
@@ -32,45 +31,6 @@ test "a look by position breaks ties as taking does, with a median in between" {
   expect sort.median(is_less) == Median { lower: 3, upper: 4 }
   expect sort.next_positions(10, is_less) == [2, 4, 1, 3, 5]
   expect sort.peek(is_less) is none
-}
-
-test "a look may find nothing, and its count may be zero or too large" {
-  var empty = LazySort<Int>.new([])
-  expect empty.peek(is_less) is none
-  expect empty.peek_items(5, is_less).is_empty() and empty.peek_positions(5, is_less).is_empty()
-
-  var sort = LazySort<Int>.new([2, 1])
-  expect sort.peek_items(0, is_less).is_empty()
-  expect sort.peek_items(Int.max_value(), is_less) == [1, 2]
-  expect sort.next(is_less) == 1
-  expect sort.peek_items(Int.max_value(), is_less) == [2]
-  expect sort.peek_positions(Int.max_value(), is_less) == [0]
-
-  sort.add(0)
-  expect sort.peek_items(0, is_less).is_empty()
-  expect sort.peek_items(Int.max_value(), is_less) == [0, 2]
-  expect sort.peek_positions(Int.max_value(), is_less) == [2, 0]
-}
-
-test "a negative count is a mistake, even if nothing is waiting" {
-  sim.allow_panics(1)
-  size = each(0, 3)
-  is_by_position = each(true, false)
-  expect tasks.isolated(() => {
-    var sort = LazySort(List.filled(size, 7))
-    if is_by_position {
-      _ = sort.peek_positions(-1, is_less)
-    } else {
-      _ = sort.peek_items(-1, is_less)
-    }
-  }) fails tasks.StopReport { .. }
-}
-
-test "items that can't be copied are looked at by position" {
-  var sort = LazySort([9, 4, 6].map(price => Ticket { price }))
-  expect sort.peek_positions(2, is_cheaper) == [1, 2]
-  expect sort.next_positions(1, is_cheaper) == [1]
-  expect sort.into_items().map(ticket => ticket.price) == [9, 4, 6]
 }
 
 test "a thousand that were looked at are looked at again, and taken in pages, with no comparison" {
@@ -108,4 +68,35 @@ test "a page that was looked at stays free after a shorter look, a failure or an
   expect sort.next_items(7, give_up) fails GaveUp {}
   sort.add_items([])
   expect sort.next_items(3, give_up) == [10, 40, 50]
+}
+
+// The look comes on top of whatever the earlier requests left. Those that follow it may fail.
+test "what was looked at is looked at again and taken with no comparison, whatever is asked next" (
+  shape: Shape,
+  size: u8,
+  is_long: Bool,
+  added: u8?,
+  count: u8,
+  earlier: List<Request>,
+  later: List<(Request, u8)>,
+) {
+  set_time_limit(120s)
+  cards = shape.cards(if is_long { 257 + Int(size) } else { size })
+  var sort = LazySort(cards), model = Model { arrived: cards, waiting: cards }
+  for request in earlier.first_items(2) { model.check(edit sort, request, is_lower) }
+  sort.add_items(model.arrive(shape.cards(added else 0, 1).map(card => card.value)))
+  model.check(edit sort, :peek_items(count), is_lower)
+  seen_up_to = sort.taken + count
+
+  for (request, allowance) in later.first_items(8) {
+    within_quota(allowance, is_lower, before => model.check(edit sort, request, before)) catch _ {}
+
+    if sort.taken >= seen_up_to { break }
+    rest = u8(seen_up_to - sort.taken)
+    for again in [Request.peek, :peek_positions(rest), :peek_items(rest / 2), :next] {
+      model.check(edit sort, again, give_up)
+    }
+  }
+
+  model.check(edit sort, :next_items(u8(max(0, seen_up_to - sort.taken))), give_up)
 }

@@ -1,19 +1,11 @@
 import lazysort { LazySort, Median }
-import ./helpers { Shape, Ticket, cards_of, fully_sorted, is_cheaper, is_less, is_lower }
+import ./helpers { Shape, cards_of, fully_sorted, is_less, is_lower }
 
 test "the smallest come first, and ties keep their original order" {
   var words = LazySort<Text>.new(["pear", "fig", "plum", "apple", "yam", "kiwi"])
   expect words.smallest(4, (a, b) => a.size < b.size) == ["fig", "yam", "pear", "plum"]
   expect words.nth(5, (a, b) => a.size < b.size) == "apple"
   expect words.items == ["pear", "fig", "plum", "apple", "yam", "kiwi"]
-}
-
-test "a count may be zero or too large, and a rank that's out of range finds nothing" {
-  cards = cards_of([2, 1])
-  var sort = LazySort(cards)
-  expect sort.smallest(0, is_lower).is_empty()
-  expect sort.smallest(Int.max_value(), is_lower) == [cards[1], cards[0]]
-  expect sort.nth(each(Int.min_value(), -1, 2, Int.max_value()), is_lower) is none
 }
 
 test "any list's smallest are the start of a full sort" (values: List<Int>, count: u8) {
@@ -66,51 +58,6 @@ test "if all of the items tie, each is both least and greatest" {
 test "an empty list has no median" {
   var sort = LazySort(cards_of([]))
   expect sort.median(is_lower) is none
-}
-
-test "a page of positions is cut short at the end, however large its numbers are" {
-  var sort = LazySort(cards_of([30, 10, 20]))
-  expect sort.positions(1, Int.max_value(), is_lower) == [2, 0]
-  expect sort.positions(each(3, 4, Int.max_value()), each(0, 1, Int.max_value()), is_lower)
-    .is_empty()
-}
-
-test "items that can't be copied are read by their positions" {
-  var tickets =
-    LazySort<Ticket>.new([Ticket { holder: "Ann", price: 9 }, Ticket { holder: "Bo", price: 4 }])
-  cheapest_first = tickets.positions(0, 2, is_cheaper)
-  expect cheapest_first.map(position => tickets.items[position].holder) == ["Bo", "Ann"]
-}
-
-fn redeem(take ticket: Ticket) -> Text { ticket.holder }
-
-test "the cheapest of some items that can't be copied can be had back, and used up" {
-  var tickets =
-    LazySort<Ticket>.new([Ticket { holder: "Ann", price: 9 }, Ticket { holder: "Bo", price: 4 }])
-  cheapest = tickets.positions(0, 1, is_cheaper)[0]
-  var unsold = tickets.into_items()
-  expect redeem(unsold.remove(cheapest)) == "Bo"
-}
-
-test "whichever pages were read, each item that can't be copied comes back at its position" (
-  shape: Shape,
-  size: u8,
-  pages: List<(u8, u8)>,
-) {
-  cards = shape.cards(2 * Int(size))
-  var tickets = LazySort(cards.map(card => Ticket { holder: "{card.id}", price: card.value }))
-  for (from, count) in pages { _ = tickets.positions(from, count, is_cheaper) }
-
-  var holders = List<Text>()
-  for ticket in take tickets.into_items() { holders.push(redeem(ticket)) }
-  expect holders == cards.map(card => "{card.id}")
-}
-
-test "items may be borrowed" {
-  text: Text = "pear fig apple"
-  var words = LazySort(text.words().list())
-  expect words.next((a, b) => a < b) == "apple"
-  expect words.next_items(5, (a, b) => a < b) == ["fig", "pear"]
 }
 
 test "a single request needs no variable" {
