@@ -1,5 +1,5 @@
 import ./bits
-import ./tests/helpers { Shape, is_lower }
+import ./tests/shapes { Shape, is_lower }
 
 type Spacing = Int where 1 <= it <= 5
 

@@ -1,4 +1,4 @@
-import ./tests/helpers { Card, Shape, cards_of, is_lower }
+import ./tests/shapes { Card, Shape, cards_of, is_lower }
 
 // `split` relies on this to tell a valid comparison from one that contradicts itself.
 fn check_median_of_medians(cards: [Card]) {

@@ -1,4 +1,4 @@
-import ./tests/helpers { Card, Shape, is_lower }
+import ./tests/shapes { Card, Shape, is_lower }
 
 fn check_any_rank_first<P: Position>(cards: [Card], first: Int) {
   sorted = cards.sorted_indexes(is_lower)

@@ -1,5 +1,6 @@
 // The laws are proved, for comparisons that have no effects. These run them on lists of every kind.
-import ./tests/helpers { Shape, counted }
+import ./tests/helpers { counted }
+import ./tests/shapes { Shape }
 
 fn is_lower_tenth(a: Int, b: Int) -> Bool { a / 10 < b / 10 }
 

@@ -1,5 +1,6 @@
 import random
-import ./tests/helpers { Card, GaveUp, Shape, is_lower, within_quota }
+import ./tests/helpers { GaveUp, within_quota }
+import ./tests/shapes { Card, Shape, is_lower }
 
 // Asks for these ranks, and then for all of them.
 fn check_ranks<P: Position>(cards: [Card], ranks: [u16]) {

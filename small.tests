@@ -1,4 +1,4 @@
-import ./tests/helpers { Card, Shape, cards_of, is_lower }
+import ./tests/shapes { Card, Shape, cards_of, is_lower }
 
 // Asks for these ranks, and then for all of them.
 fn check_ranks(cards: [Card], ranks: [Int]) {

@@ -1,4 +1,4 @@
-import ./tests/helpers { Shape, is_lower }
+import ./tests/shapes { Shape, is_lower }
 
 test "a run of any length is marked as a stable sort would split it" {
   cards = Shape.few_values.cards(each(1, 63, 64, 65, 130))

@@ -1,4 +1,5 @@
-import ./tests/helpers { Shape, counted, is_lower }
+import ./tests/helpers { counted }
+import ./tests/shapes { Shape, is_lower }
 
 type Step = enter(u8) | leave(u8) | come_back(u8) | play
 

@@ -3,61 +3,7 @@
 // The cost for each item stops growing at 2^19 items, where the buckets reach their limit.
 import lazysort { LazySort }
 import random
-import /tests/adversary { Adversary, Direction }
-
-type Shape = scattered | few_values | all_equal | rising | falling | organ_pipe | sawtooth
-
-fn Shape.values(self, size: Size) -> List<Int> {
-  var rng = random.new(size)
-  List.filled_by(size, at => match self {
-    :scattered => rng.below(4 * size)
-    :few_values => rng.below(3)
-    :all_equal => 7
-    :rising => at
-    :falling => -at
-    :organ_pipe => min(at, size - at)
-    :sawtooth => at % (size / 10 + 2)
-  })
-}
-
-// What a sensor reads after a long time at zero. The buckets can't divide the zeros, and a check
-// that they're in order only fails when it's nearly done.
-type Burst = two | small | around_zero | fading
-
-fn Burst.values(self, size: Size) -> List<Int> {
-  var rng = random.new(size)
-  burst: List<Int> = match self {
-    :two => [2, 1]
-    :small => List.filled_by(100, _ => 1 + rng.below(9))
-    :around_zero => List.filled_by(size / 70, _ => rng.below(19) - 9)
-    :fading => List.filled_by(size / 50, at => size / 50 - at)
-  }
-
-  List.filled(max(0, size - burst.size), 0) + burst.last_items(size)
-}
-
-type Input = ordinary(Shape) | mostly_zero(Burst) | hostile(Direction)
-
-type Answers = values(List<Int>) | adversary(Adversary)
-
-// Compares positions, and counts how often.
-type Judge { answers: Answers, comparisons: Int = 0 }
-
-fn Judge.new(input: Input, size: Size) -> Judge {
-  match input {
-    :ordinary(shape) => Judge { answers: :values(shape.values(size)) }
-    :mostly_zero(burst) => Judge { answers: :values(burst.values(size)) }
-    :hostile(direction) => Judge { answers: :adversary(Adversary(size, direction)) }
-  }
-}
-
-fn Judge.before(edit self, a: Int, b: Int) -> Bool {
-  @comparisons += 1
-  match edit @answers {
-    :values(values) => values[a] < values[b]
-    :adversary(adversary) => adversary.before(a, b)
-  }
-}
+import ./inputs { Input, Judge, table_inputs }
 
 type Reading =
   | first(Size)
@@ -117,7 +63,7 @@ fn Reading.bound(self, input: Input, size: Size) -> Int {
   for_each = match input {
     :hostile(_) => hostile
     // Only the bursts need the last two of these, so the shapes are held to less.
-    :ordinary(_) if self is :first(_) | :last(_) | :scattered_ranks(_) => ordinary - 2
+    :ordinary(:shaped(_)) if self is :first(_) | :last(_) | :scattered_ranks(_) => ordinary - 2
     else => ordinary
   }
 
@@ -197,10 +143,7 @@ fn check_quota(input: Input, size: Size, edit rng: random.Rng) {
 
 fn check(size: Size) {
   var rng = random.new(size)
-  inputs = Shape.all.map(shape => Input.ordinary(shape))
-    + Burst.all.map(burst => Input.mostly_zero(burst))
-    + Direction.all.map(direction => Input.hostile(direction))
-  for input in inputs {
+  for input in table_inputs() {
     check_quota(input, size, edit rng)
     for reading in readings_of(size) {
       cost = reading.cost(input, size)

@@ -2,24 +2,8 @@
 // largest number of items for which to check the README's bound on comparisons.
 import lazysort { LazySort }
 import random
-import /tests/adversary { Adversary, Direction }
-
-// The items are positions, and this compares their values and counts how often.
-type Judge { values: List<Int>, adversary: Adversary? = none, comparisons: Int = 0 }
-
-fn Judge.before(edit self, a: Int, b: Int) -> Bool {
-  @comparisons += 1
-  if edit @adversary is some(adversary) { adversary.before(a, b) } else { @values[a] < @values[b] }
-}
-
-// The order that the pages should follow. The adversary's last values agree with all its answers.
-fn Judge.is_ahead(self, a: Int, b: Int) -> Bool {
-  if @adversary is some(adversary) {
-    return adversary.is_lower(a, b) or (a < b and not adversary.is_lower(b, a))
-  }
-
-  (@values[a], a) < (@values[b], b)
-}
+import /tests/adversary { Direction }
+import ./inputs { Input, Judge, Pattern }
 
 // So many items arrive, then so many are taken, and then so many more are looked at.
 data Round { arriving: Size, page_size: Size, look_size: Size = 0 }
@@ -76,7 +60,7 @@ fn check_few_after_a_million() {
   rounds = [Round { arriving: 1_000_000, page_size: 20 }]
     + List.filled(200, Round { arriving: 10, page_size: 20 })
 
-  var judge = Judge { values }, sort = LazySort<Int>.new([])
+  var judge = Judge.of(values), sort = LazySort<Int>.new([])
   var pages = read(edit sort, edit judge, rounds[..1])
   judge.comparisons = 0
   pages.append(read(edit sort, edit judge, rounds[1..]))
@@ -86,11 +70,11 @@ fn check_few_after_a_million() {
 }
 
 fn check_falling() {
-  var judge = Judge { values: List.filled_by(100_000, at => 100_000 - at) }
-  var sort = LazySort<Int>.new([])
+  values = List.filled_by(100_000, at => 100_000 - at)
+  var judge = Judge.of(values), sort = LazySort<Int>.new([])
   rounds =
     List.filled(100, Round { arriving: 1000, page_size: 1 }) + [Round { arriving: 0, page_size: 3 }]
-  found = read(edit sort, edit judge, rounds).flat_map(page => page).map(at => judge.values[at])
+  found = read(edit sort, edit judge, rounds).flat_map(page => page).map(at => values[at])
   if found != List.filled_by(100, at => 99_001 - 1000 * at) + [2, 3, 4] {
     fail WrongPage { round: 0 }
   }
@@ -99,18 +83,11 @@ fn check_falling() {
   check_cost("falling", judge.comparisons, 16 * 100_000)
 }
 
-type Input = scattered | few_values | rising | falling | hostile_low | hostile_high
-
-fn Judge.new(input: Input, size: Size) -> Judge {
-  var rng = random.new(size)
-  match input {
-    :scattered => Judge { values: List.filled_by(size, _ => rng.below(size)) }
-    :few_values => Judge { values: List.filled_by(size, _ => rng.below(3)) }
-    :rising => Judge { values: List.filled_by(size, at => at) }
-    :falling => Judge { values: List.filled_by(size, at => -at) }
-    :hostile_low => Judge { values: [], adversary: Adversary(size, Direction.low) }
-    :hostile_high => Judge { values: [], adversary: Adversary(size, Direction.high) }
-  }
+fn inputs_of(size: Size) -> List<Input> {
+  patterns: List<Pattern> =
+    [:random_below(size), :shaped(:few_values), :shaped(:rising), :shaped(:falling)]
+  patterns.map(pattern => Input.ordinary(pattern))
+    + Direction.all.map(direction => Input.hostile(direction))
 }
 
 // Reads a few of the early items, and then the late ones in rounds. An item that's looked at counts
@@ -124,7 +101,7 @@ fn check_bound(input: Input, early: Size, late: Size, round: Round) {
   // An empty first page doesn't begin the sorting, so then the next round's items are early.
   early_count = if early == 0 { round.arriving } else { early }
   late_count = early + late - early_count
-  for_each_early = if judge.adversary is none { 12 } else { 16 }
+  for_each_early = if input is :ordinary(_) { 12 } else { 16 }
   given = pages.sum(page => page.size)
   bound = for_each_early * early_count + 2 * late_count + 2 * given * (1 + given.bit_width())
   check_cost("{input} {early} {late} {round}", judge.comparisons, bound)
@@ -138,7 +115,7 @@ fn main() {
   check_few_after_a_million()
   check_falling()
   while size >= 2 {
-    for input in Input.all {
+    for input in inputs_of(size) {
       for early in [0, 1, size / 2] {
         late = size - early
         for arriving in [1, 2, late.isqrt(), late] {

@@ -1,6 +1,7 @@
 import lazysort { LazySort, Median }
-import ./helpers { Shape, fails_at_comparison, fully_sorted, give_up, is_less, is_lower }
+import ./helpers { fails_at_comparison, fully_sorted, give_up, is_less }
 import ./model { Model, Request }
+import ./shapes { Shape, is_lower }
 
 test "a latecomer is handed out ahead of every larger item that's waiting" {
   var sort = LazySort<Int>.new([50, 20, 40, 10, 30])

@@ -2,7 +2,8 @@
 // still comes out once, and in good time.
 import lazysort { LazySort }
 import random
-import ./helpers { Card, GaveUp, counted, give_up, is_less, numbers_below }
+import ./helpers { GaveUp, counted, give_up, is_less, numbers_below }
+import ./shapes { Card }
 
 fn check_each_comes_out_once(size: Size, before: fn(Int, Int) -> Bool) {
   positions = numbers_below(size)

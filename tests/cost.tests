@@ -3,10 +3,8 @@
 // small loss. callers/costs.stet checks the README's, which hold at every size.
 import lazysort { LazySort }
 import ./adversary { Adversary, Direction }
-import ./helpers {
-  Card, Shape, counted, fully_sorted, give_up, is_less, is_lower, numbers_below,
-  sort_with_latecomers,
-}
+import ./helpers { counted, fully_sorted, give_up, is_less, numbers_below, sort_with_latecomers }
+import ./shapes { Card, Shape, is_lower }
 
 fn k_log_k(k: Int) -> Int { k * k.bit_width() }
 

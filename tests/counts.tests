@@ -2,7 +2,8 @@
 import lazysort { LazySort }
 import sim
 import tasks
-import ./helpers { cards_of, give_up, is_less, is_lower }
+import ./helpers { give_up, is_less }
+import ./shapes { cards_of, is_lower }
 
 test "a count may be zero or too large, and a rank that's out of range finds nothing" {
   cards = cards_of([2, 1])

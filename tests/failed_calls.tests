@@ -3,10 +3,11 @@
 import lazysort { LazySort }
 import ./adversary { Adversary, Direction }
 import ./helpers {
-  Card, GaveUp, Shape, cards_of, counted, fails_at_comparison, fully_sorted, give_up, is_less,
-  is_lower, numbers_below, shuffled, sort_with_latecomers, within_quota,
+  GaveUp, counted, fails_at_comparison, fully_sorted, give_up, is_less, numbers_below, shuffled,
+  sort_with_latecomers, within_quota,
 }
 import ./model { Model, Request, check }
+import ./shapes { Card, Shape, cards_of, is_lower }
 
 test "a comparison's failure reaches the caller" {
   var sort = LazySort(cards_of([2, 1]))

@@ -1,14 +1,6 @@
 import lazysort { LazySort }
 import random
-
-// Cards are compared by their value alone, so the id shows whether ties kept their order.
-pub data Card { value: Int, id: Int }
-
-pub fn is_lower(a: Card, b: Card) -> Bool { a.value < b.value }
-
-pub fn cards_of(values: [Int]) -> List<Card> {
-  List.filled_by(values.size, id => Card { value: values[id], id })
-}
+import ./shapes { Card, is_lower }
 
 pub fn is_less(a: Int, b: Int) -> Bool { a < b }
 
@@ -32,22 +24,6 @@ pub fn fully_sorted(cards: [Card]) -> List<Card> {
   var sorted = copy cards
   sorted.sort_with(is_lower)
   sorted
-}
-
-// Inputs that are common in practice, or known to trouble a quicksort.
-pub type Shape = scattered | few_values | all_equal | rising | falling | organ_pipe | sawtooth
-
-pub fn Shape.cards(self, size: Size, seed: u8 = 0) -> List<Card> {
-  var rng = random.new(seed)
-  cards_of(List.filled_by(size, at => match self {
-    :scattered => rng.below(4 * size)
-    :few_values => rng.below(3)
-    :all_equal => 7
-    :rising => at
-    :falling => -at
-    :organ_pipe => min(at, size - at)
-    :sawtooth => at % (size / 10 + 2)
-  }))
 }
 
 // The items that arrive late are the last 8,000 of these. There have to be others ahead of them.

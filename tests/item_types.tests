@@ -1,6 +1,7 @@
 // Items that can't be copied, and items that are borrowed.
 import lazysort { LazySort }
-import ./helpers { Shape, Ticket, is_cheaper }
+import ./helpers { Ticket, is_cheaper }
+import ./shapes { Shape }
 
 test "items that can't be copied are read by their positions" {
   var tickets =

@@ -1,7 +1,8 @@
 import lazysort { LazySort, Median }
 import random
-import ./helpers { GaveUp, Shape, give_up, is_less, is_lower, numbers_below, within_quota }
+import ./helpers { GaveUp, give_up, is_less, numbers_below, within_quota }
 import ./model { Model, Request }
+import ./shapes { Shape, is_lower }
 
 test "a look gives what's next, and takes nothing" {
   var sort = LazySort<Int>.new([50, 20, 40, 10, 30])

@@ -1,7 +1,8 @@
 // Plain, slow versions of a sort, to check any request against. They share no code with the
 // package.
 import lazysort { LazySort, Median }
-import ./helpers { Card, fully_sorted }
+import ./helpers { fully_sorted }
+import ./shapes { Card }
 
 pub type Request =
   | next

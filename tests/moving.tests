@@ -1,6 +1,7 @@
 // A program that runs for long moves its waiting items to a new sort, as README.md shows.
 import lazysort { LazySort, Median }
-import ./helpers { Card, GaveUp, Shape, Ticket, give_up, is_cheaper, is_less, is_lower }
+import ./helpers { GaveUp, Ticket, give_up, is_cheaper, is_less }
+import ./shapes { Card, Shape, is_lower }
 
 data Job { name: Text, priority: Int }
 

@@ -1,5 +1,6 @@
 import lazysort { LazySort, Median }
-import ./helpers { Shape, cards_of, fully_sorted, is_less, is_lower }
+import ./helpers { fully_sorted, is_less }
+import ./shapes { Shape, cards_of, is_lower }
 
 test "the smallest come first, and ties keep their original order" {
   var words = LazySort<Text>.new(["pear", "fig", "plum", "apple", "yam", "kiwi"])

@@ -1,7 +1,8 @@
 // Several requests in a row, on a sort that has nothing added.
 import lazysort { LazySort }
-import ./helpers { Card, Shape, fully_sorted, give_up, is_less, is_lower }
+import ./helpers { fully_sorted, give_up, is_less }
 import ./model { Request, check }
+import ./shapes { Card, Shape, is_lower }
 
 test "each request carries on where the last one stopped" {
   var numbers = LazySort<Int>.new([40, 10, 50, 30, 20])
