@@ -3,6 +3,8 @@
 // The cost for each item stops growing at 2^19 items, where the buckets reach their limit.
 import lazysort { LazySort }
 import random
+import /tests/limits { log2 }
+import ./checks { allowance, check_cost, sizes_from_arguments }
 import ./inputs { Input, Judge, table_inputs }
 
 type Reading =
@@ -48,34 +50,15 @@ fn Reading.cost(self, input: Input, size: Size) -> Int {
   judge.comparisons
 }
 
-// How many comparisons an item are allowed, on ordinary input and against the adversary.
-fn Reading.allowance(self, size: Size) -> (Int, Int) {
-  match self {
-    :first(_) | :last(_) => (14, 16)
-    :scattered_ranks(count) => (14 + count.bit_width(), 16 + count.bit_width())
-    :least | :greatest if size > 256 => (3, 5)
-    :rank(_) | :median | :least | :greatest => (10, 15)
-  }
-}
-
 fn Reading.bound(self, input: Input, size: Size) -> Int {
-  (ordinary, hostile) = @allowance(size)
-  for_each = match input {
-    :hostile(_) => hostile
-    // Only the bursts need the last two of these, so the shapes are held to less.
-    :ordinary(:shaped(_)) if self is :first(_) | :last(_) | :scattered_ranks(_) => ordinary - 2
-    else => ordinary
+  match self {
+    :first(count) | :last(count) => allowance(:first_k, input) * size + count * count.bit_width()
+    :rank(_) | :median => allowance(:one_rank, input) * size
+    :least | :greatest if size <= 256 => allowance(:ties_of_short_list, input) * size
+    :least | :greatest => allowance(:ties_of_long_list, input) * size
+    :scattered_ranks(count) => (allowance(:scattered_ranks, input) + log2(count)) * size
   }
-
-  k = match self {
-    :first(count) | :last(count) => count
-    else => 0
-  }
-
-  for_each * size + k * k.bit_width()
 }
-
-data TooCostly { size: Size, input: Input, reading: Reading, cost: Int, bound: Int }
 
 type Call = look(Size) | take_page(Size) | positions(Size, Size) | median | least | greatest
 
@@ -115,8 +98,6 @@ fn Call.make_within(self, quota: Int, edit sort: LazySort<Int>, edit judge: Judg
   })
 }
 
-data QuotaTooSmall { size: Size, input: Input, call: Call, cost: Int, quota: Int }
-
 // Each call fails twice, at any point, and a copy of the sort shows what each try would have needed
 // to succeed. Some of the items may arrive after the second call.
 fn check_quota(input: Input, size: Size, edit rng: random.Rng) {
@@ -132,8 +113,8 @@ fn check_quota(input: Input, size: Size, edit rng: random.Rng) {
       var trial = copy sort, trial_judge = copy judge
       given = call.make_within(Int.max_value(), edit trial, edit trial_judge)
       cost = trial_judge.comparisons
-      quota = 20 * sort.items.size + 2 * given * (given.bit_width() - 1)
-      if cost > quota { fail QuotaTooSmall { size, input, call, cost, quota } }
+      quota = 20 * sort.items.size + 2 * given * log2(given)
+      check_cost("{input} {size} {call}", cost, quota)
 
       allowed = if tried < 2 { rng.below(max(1, cost)) } else { quota }
       _ = call.make_within(allowed, edit sort, edit judge) catch _ { 0 }
@@ -146,27 +127,11 @@ fn check(size: Size) {
   for input in table_inputs() {
     check_quota(input, size, edit rng)
     for reading in readings_of(size) {
-      cost = reading.cost(input, size)
-      bound = reading.bound(input, size)
-      if cost > bound { fail TooCostly { size, input, reading, cost, bound } }
+      check_cost("{input} {size} {reading}", reading.cost(input, size), reading.bound(input, size))
     }
   }
 }
 
-data Usage {}
-
-fn size_from(argument: Str) -> Size {
-  Size.of(argument.to_int() else fail Usage {}) else fail Usage {}
-}
-
 fn main() {
-  [first, second] = Env.args() else fail Usage {}
-  (each_up_to, largest) = (size_from(first), size_from(second))
-  for size in 1..=each_up_to { check(size) }
-
-  var size = largest
-  while size > each_up_to {
-    check(size)
-    size = size * 3 / 4
-  }
+  for size in sizes_from_arguments() { check(size) }
 }

@@ -3,13 +3,13 @@
 import lazysort { LazySort }
 import random
 import /tests/adversary { Direction }
+import ./checks { Usage, allowance, check_cost, size_from }
 import ./inputs { Input, Judge, Pattern }
 
 // So many items arrive, then so many are taken, and then so many more are looked at.
 data Round { arriving: Size, page_size: Size, look_size: Size = 0 }
 
 data WrongPage { round: Int }
-data TooCostly { what: Text, cost: Int, bound: Int }
 
 // Returns each round's page, followed by what was looked at.
 fn read(edit sort: LazySort<Int>, edit judge: Judge, rounds: [Round]) -> List<List<Int>> {
@@ -49,9 +49,8 @@ fn check_pages(judge: Judge, rounds: [Round], pages: [List<Int>]) {
   }
 }
 
-fn check_cost(what: Str, cost: Int, bound: Int) {
-  if cost >= bound { fail TooCostly { what, cost, bound } }
-}
+// The bounds here mustn't even be reached.
+fn check_cost_below(what: Str, cost: Int, bound: Int) { check_cost(what, cost, bound - 1) }
 
 fn check_few_after_a_million() {
   var rng = random.new(1), values = List.filled_by(1_000_000, value => value)
@@ -66,7 +65,7 @@ fn check_few_after_a_million() {
   pages.append(read(edit sort, edit judge, rounds[1..]))
   check_pages(judge, rounds, pages)
   Console.print("200 small batches after a million: {judge.comparisons} comparisons")
-  check_cost("small batches", judge.comparisons, 1_000_000)
+  check_cost_below("small batches", judge.comparisons, 1_000_000)
 }
 
 fn check_falling() {
@@ -80,7 +79,7 @@ fn check_falling() {
   }
 
   Console.print("100,000 that fall: {judge.comparisons} comparisons")
-  check_cost("falling", judge.comparisons, 16 * 100_000)
+  check_cost_below("falling", judge.comparisons, 16 * 100_000)
 }
 
 fn inputs_of(size: Size) -> List<Input> {
@@ -101,17 +100,15 @@ fn check_bound(input: Input, early: Size, late: Size, round: Round) {
   // An empty first page doesn't begin the sorting, so then the next round's items are early.
   early_count = if early == 0 { round.arriving } else { early }
   late_count = early + late - early_count
-  for_each_early = if input is :ordinary(_) { 12 } else { 16 }
+  for_each_early = allowance(:first_k, input)
   given = pages.sum(page => page.size)
   bound = for_each_early * early_count + 2 * late_count + 2 * given * (1 + given.bit_width())
-  check_cost("{input} {early} {late} {round}", judge.comparisons, bound)
+  check_cost_below("{input} {early} {late} {round}", judge.comparisons, bound)
 }
-
-data Usage {}
 
 fn main() {
   [argument] = Env.args() else fail Usage {}
-  var size = Size.of(argument.to_int() else fail Usage {}) else fail Usage {}
+  var size = size_from(argument)
   check_few_after_a_million()
   check_falling()
   while size >= 2 {

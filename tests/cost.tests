@@ -1,9 +1,9 @@
 // Each split does a fixed amount of other work for each comparison, so these tests count
 // comparisons in place of time. Their bounds are tight for the sizes that they try, to catch a
-// small loss. callers/costs.stet checks the README's, which hold at every size.
+// small loss. The README's looser ones are checked by limits.tests and callers/costs.stet.
 import lazysort { LazySort }
 import ./adversary { Adversary, Direction }
-import ./helpers { counted, fully_sorted, give_up, is_less, numbers_below, sort_with_latecomers }
+import ./helpers { counted, fully_sorted, give_up, numbers_below, sort_with_latecomers }
 import ./shapes { Card, Shape, is_lower }
 
 fn k_log_k(k: Int) -> Int { k * k.bit_width() }
@@ -60,28 +60,6 @@ test "ordinary input: the median of 8,000 takes three comparisons an item" {
   size = 8000
   var sort = LazySort(each(Shape.all).cards(size))
   expect counted(is_lower, before => sort.median(before)).cost <= 3 * size
-}
-
-test "a million readings that are all zero but for the last two keep to the README's limit" {
-  set_time_limit(120s)
-  readings = List.filled(999_998, 0) + [2, 1]
-  count = each(17_000, 20_000)
-  var sort = LazySort(readings)
-  page = counted(is_less, before => sort.next_positions(count, before))
-  expect page.answer == numbers_below(count)
-  expect page.cost <= 14 * readings.size + count * (count.bit_width() - 1)
-}
-
-// The second rank is just past the piece that the first cut off, so it pays for the buckets.
-test "so do four ranks of readings that are zero until a burst at the end" {
-  set_time_limit(120s)
-  readings = List.filled(756_182, 0) + List.filled_by(13_411, at => 13_411 - at)
-  var sort = LazySort(readings), comparisons = 0
-  for rank in [readings.size - 1, readings.size - 14_000, 0, readings.size / 2] {
-    comparisons += counted(is_less, before => sort.nth(rank, before)).cost
-  }
-
-  expect comparisons <= (15 + 2) * readings.size
 }
 
 test "reading in pages makes no more comparisons than reading all at once" {
