@@ -163,7 +163,7 @@ Even if the comparison fails or isn't a valid order:
 - **That a look costs what taking would, and that looking again or taking then compares nothing,** in the same way, on up to 200,000 items.
 - **That looking and taking would have given the same page,** if the comparison fails or isn't a valid order. That you then take what you saw is proved.
 - **That a call fails if its comparison does, and that later answers are still right,** on lists of up to 20,000, which is enough for buckets.
-- **What a failed call keeps, and that the quota above is enough,** by counting comparisons. callers/costs.stet checks the quota after failures at random points, on the table's inputs and sizes.
+- **What a failed call keeps, and that the quota above is enough,** by counting comparisons. callers/quota.stet checks the quota after failures at random points, on the table's inputs and sizes.
 - **That pages of `positions` have each item once** if the comparison fails or isn't a valid order.
 - **Comparisons that have effects,** such as one that answers at random, on lists of up to 20,000.
 - **That moving the waiting items to a new sort keeps their turns.** test/readme.sh also runs the examples on this page.

@@ -1,6 +1,6 @@
-// Checks the README's bounds on comparisons and its quota, which are the same at every size. It
-// tries each size up to the first argument, and then sizes that grow by a third up to the second.
-// The cost for each item stops growing at 2^19 items, where the buckets reach their limit.
+// Checks the README's table of comparisons, which is the same at every size. It tries each size up
+// to the first argument, and then sizes that grow by a third up to the second. The cost for each
+// item stops growing at 2^19 items, where the buckets reach their limit.
 import lazysort { LazySort }
 import random
 import /tests/limits { log2 }
@@ -60,78 +60,13 @@ fn Reading.bound(self, input: Input, size: Size) -> Int {
   }
 }
 
-type Call = look(Size) | take_page(Size) | positions(Size, Size) | median | least | greatest
-
-// Short pages are as likely as long ones, and a range often starts near the end.
-fn Call.at_random(edit rng: random.Rng, size: Size) -> Call {
-  count = 1 + (rng.below(size / 8 + 1) >> rng.below(size.bit_width()))
-  match rng.below(6) {
-    0 => :look(count)
-    1 => :take_page(count)
-    2 => :positions(size - 1 - (rng.below(size) >> rng.below(8)), count)
-    3 => :median
-    4 => :least
-    else => :greatest
-  }
-}
-
-// Returns how many items the call gave.
-fn Call.make<E>(self, edit sort: LazySort<Int>, before: fn(Int, Int) -> Bool fails E) -> Int
-    fails E {
-  match self {
-    :look(count) => sort.peek_positions(count, before).size
-    :take_page(count) => sort.next_positions(count, before).size
-    :positions(from, count) => sort.positions(from, count, before).size
-    :median => if sort.median(before) is none { 0 } else { 1 }
-    :least => sort.least(before).size
-    :greatest => sort.greatest(before).size
-  }
-}
-
-data OverQuota {}
-
-fn Call.make_within(self, quota: Int, edit sort: LazySort<Int>, edit judge: Judge) -> Int {
-  judge.comparisons = 0
-  @make(edit sort, (a, b) => {
-    if judge.comparisons == quota { fail OverQuota {} }
-    judge.before(a, b)
-  })
-}
-
-// Each call fails twice, at any point, and a copy of the sort shows what each try would have needed
-// to succeed. Some of the items may arrive after the second call.
-fn check_quota(input: Input, size: Size, edit rng: random.Rng) {
-  early = if rng.below(4) == 0 { rng.below(size) } else { size }
-  var judge = Judge(input, size), sort = LazySort(List.filled_by(early, position => position))
-  for turn in 0..4 {
-    if turn == 2 {
-      sort.add_items(List.filled_by(size - early, at => early + at))
-    }
-
-    call = Call.at_random(edit rng, size)
-    for tried in 0..3 {
-      var trial = copy sort, trial_judge = copy judge
-      given = call.make_within(Int.max_value(), edit trial, edit trial_judge)
-      cost = trial_judge.comparisons
-      quota = 20 * sort.items.size + 2 * given * log2(given)
-      check_cost("{input} {size} {call}", cost, quota)
-
-      allowed = if tried < 2 { rng.below(max(1, cost)) } else { quota }
-      _ = call.make_within(allowed, edit sort, edit judge) catch _ { 0 }
-    }
-  }
-}
-
-fn check(size: Size) {
-  var rng = random.new(size)
-  for input in table_inputs() {
-    check_quota(input, size, edit rng)
-    for reading in readings_of(size) {
-      check_cost("{input} {size} {reading}", reading.cost(input, size), reading.bound(input, size))
-    }
-  }
-}
-
 fn main() {
-  for size in sizes_from_arguments() { check(size) }
+  for size in sizes_from_arguments() {
+    for input in table_inputs() {
+      for reading in readings_of(size) {
+        cost = reading.cost(input, size)
+        check_cost("{input} {size} {reading}", cost, reading.bound(input, size))
+      }
+    }
+  }
 }

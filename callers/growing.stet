@@ -83,8 +83,12 @@ fn check_falling() {
 }
 
 fn inputs_of(size: Size) -> List<Input> {
-  patterns: List<Pattern> =
-    [:random_below(size), :shaped(:few_values), :shaped(:rising), :shaped(:falling)]
+  patterns: List<Pattern> = [
+    :random_below(size),
+    :shaped(:few_values),
+    :shaped(:rising),
+    :shaped(:falling),
+  ]
   patterns.map(pattern => Input.ordinary(pattern))
     + Direction.all.map(direction => Input.hostile(direction))
 }

@@ -25,11 +25,7 @@ fn check_pattern(pattern: Pattern, size: Size) {
   median = Median { lower: sorted[(size - 1) / 2], upper: sorted[size / 2] }
   least = cards.filter(card => card.value == sorted[0].value)
   greatest = cards.filter(card => card.value == sorted[size - 1].value)
-  check(
-    "first 100",
-    cards,
-    (edit sort) => sort.smallest(100, is_lower) == sorted.first_items(100),
-  )
+  check("first 100", cards, (edit sort) => sort.smallest(100, is_lower) == sorted.first_items(100))
   check("median", cards, (edit sort) => sort.median(is_lower) == median)
   check("least", cards, (edit sort) => sort.least(is_lower) == least)
   check("greatest", cards, (edit sort) => sort.greatest(is_lower) == greatest)

@@ -1,5 +1,5 @@
 // A call whose comparison fails takes nothing, spoils no later answer, and keeps the steps that it
-// finished. callers/costs.stet checks that the README's quota is enough on other input.
+// finished. callers/quota.stet checks that the README's quota is enough on other input.
 import lazysort { LazySort }
 import ./adversary { Adversary, Direction }
 import ./helpers {

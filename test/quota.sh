@@ -1,0 +1,2 @@
+#!/bin/sh
+exec callers/run.sh quota 1000 1000000
