@@ -109,7 +109,7 @@ So if `before` fails after so many calls in each try, a small quota may never su
 ### Building with it
 Each place where you call a request gets its own copy of the code, so the first example builds to 1.2 MB. A first optimized build can take a minute, and a first release about three.
 
-`stet add` warns of 121 unproved guards, because its check doesn't use a generic package's claims. As far as the proofs below reach, only a negative `count` or `from` can make one fail. A program that says `must not panic` can't call the package, but one that says `must only panic explicitly` can.
+`stet add` warns of 118 unproved guards, because its check doesn't use a generic package's claims. As far as the proofs below reach, only a negative `count` or `from` can make one fail. A program that says `must not panic` can't call the package, but one that says `must only panic explicitly` can.
 
 ## What's proved
 The proofs cover lists of every length, for items of Int with any comparison that has no effects, and for the calls that the demo makes on its records.

@@ -11,4 +11,4 @@ cp "$package/package.stet" .
 stet add "$package" local/lazysort >add.log 2>&1 || { cat add.log; exit 1; }
 cat add.log
 guards=$(sed -n 's/^`local\/lazysort` has \([0-9]*\) unproved guards that could panic\. .*/\1/p' add.log)
-[ -n "$guards" ] && [ "$guards" -le 121 ]
+[ -n "$guards" ] && [ "$guards" -le 118 ]
