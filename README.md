@@ -50,7 +50,7 @@ It has to be a *valid order*, which means that you could give each item a score 
 Unlike with `sort_with`, `before` may be given the same item on both sides, and then it has to return false. So a comparison that fails on equal items, to catch duplicates, can fail when there are none, and can miss real ones. Look for duplicates separately.
 
 ## Adding items as you read
-You can add at any time. Old positions stay good, and what's taken stays taken. You always take the smallest items that are waiting now, and a look reserves nothing, so a smaller item that you add comes ahead of those that you looked at. Ranks shift when items arrive, so don't page by `positions` or `nth`.
+You can add at any time, and adding an empty list changes nothing. Old positions stay good, and what's taken stays taken. You always take the smallest items that are waiting now, and a look reserves nothing, so a smaller item that you add comes ahead of those that you looked at. Ranks shift when items arrive, so don't page by `positions` or `nth`.
 
 The sorting begins with the first request that has something to give, even if it fails. A request has nothing to give if the sort is empty, its count is zero, or it starts past the end. An item that's added after the sorting has begun is a *latecomer*. Latecomers are much slower, so add what you can first: a first page of two million took 50 ms, and reading them all took over 3 s.
 
@@ -97,12 +97,12 @@ This table limits the comparisons for each item. **It isn't a guarantee,** even 
 | `least` or `greatest`, of more | 3 | 5 |
 | m scattered ranks | 15 + log₂ m | 17 + log₂ m |
 
-Adding makes no comparison. With latecomers, the tested limit for pages is the first row for each early item, 2 for each latecomer, and about 2k log₂ k in all, where k counts each item that's taken or looked at. The calls about all of the items start afresh after each addition, so a median after every one takes quadratic time in all. After other requests, `least` and `greatest` can cost as much as reading all of their ties.
+Adding makes no comparison, and the next page doesn't pay again for the items that were there. With latecomers, the tested limit for pages is the first row for each early item, 2 for each latecomer, and about 2k log₂ k in all, where k counts each item that's taken or looked at. The calls about all of the items start afresh after each addition, so a median after every one takes quadratic time in all. After other requests, `least` and `greatest` can cost as much as reading all of their ties.
 
 Besides the items, a sort needs up to 800 bytes, and usually under a byte an item for a first page or a median. Reading everything needs about 5 bytes an item (9 beyond 2³² items), and unlucky or hostile input needs about 12 for a while. A latecomer needs about 18, and once there are any, each item that you've looked at and not taken needs 8 more.
 
 ### When a call fails
-If `before` fails, so does the call. It takes nothing, and you can try it again. It keeps all earlier sorting, the items that it had found, and each step that it finished, such as a pass over some of the items. It loses the whole step that it was in, and the next try may also repeat a pass that didn't help, or count ties again.
+If `before` fails, so does the call. It takes nothing, and you can try it again. It keeps all earlier sorting, the items that it had found, and each step that it finished. It loses the whole step that it was in, which can be 8 or more comparisons for each item. The next try may also repeat a pass that didn't help, or count ties again.
 
 So if `before` fails after so many calls in each try, a small quota may never succeed. A look at 20 of 100,000 shuffled numbers needs about 105,000 comparisons, and with 50,000 a try it fails forever. A quota of 20n + 2k log₂ k is enough for any call, whatever came before it, where n is `items.size` and k is how many items the call gives, which for `least` and `greatest` can be n. That isn't a guarantee either, so to be sure, double the quota after each failure.
 
